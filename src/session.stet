@@ -1,0 +1,152 @@
+// The event loop. It keeps both programs on pseudo-terminals, and joins them and the clerk's
+// terminal to the Switcher.
+import children { Children }
+import error
+import exec
+import io
+import system
+import tasks
+import terminal
+import extra/tui
+import ./office { Office, Program, Side }
+import ./switcher { Switcher }
+import ./view
+
+// How much may wait for a program that isn't reading its terminal, and how much of a paste is held.
+const max_pending_bytes = 1 << 20
+
+// A program is stopped as it would be if its own window were closed.
+const hang_up = exec.StopOptions { signal: :hup, grace: 2s }
+
+type Session {
+  switcher: Switcher,
+  programs: Children<Side>,
+  keyboard: tui.InputParser,
+  keyboard_deadline: MonotonicTime = MonotonicTime.distant_future(),
+  display: tui.Display,
+}
+
+// Runs until both programs have ended, the terminal closes or the task is canceled.
+pub fn run(office: Office, screen: terminal.Screen) {
+  var session = Session {
+    switcher: Switcher.new(office),
+    programs: Children<Side>.new(max_pending_bytes),
+    keyboard: tui.InputParser.new(max_pending_bytes),
+    display: tui.Display.new(tui.Modes { palette: terminal.palette(:output) }),
+  }
+
+  while not session.switcher.is_finished() and not tasks.is_canceled() {
+    session.carry_out_requests()
+    if not session.draw(screen) or not session.handle_next_events(screen) { break }
+  }
+
+  session.programs.stop_all()
+}
+
+// Fails unless both programs can be found, so that a mistake shows before the window opens.
+pub fn check_programs(office: Office) {
+  for side in Side.all {
+    program = office.program(side)
+    exec.check_exists(command_of(program)) catch reason {
+      fail error.other("can't run {program.command[0]}: {reason}")
+    }
+  }
+}
+
+fn command_of(program: Program) -> Command {
+  exec.any_program(program.command[0], program.command[1..])
+}
+
+fn start(program: Program) -> exec.StartResult {
+  options = exec.Start {
+    input: :terminal,
+    output: :terminal,
+    error: :terminal,
+    columns: program.columns,
+    rows: program.rows,
+    settings: [
+      exec.EnvVar { name: "TERM", value: "xterm-256color" },
+      exec.unset("COLUMNS"),
+      exec.unset("LINES"),
+    ],
+  }
+
+  exec.start(command_of(program), options)
+}
+
+fn describe(status: exec.ExitStatus) -> Text {
+  match status {
+    :exited(0) => "has ended"
+    :exited(code) => "ended with exit code {code}"
+    :killed(signal) => "was killed by signal {signal}"
+    :not_runnable => "isn't a program that can be run"
+    :failed(reason) => "couldn't start: {reason}"
+    :timed_out | :needs_terminal | :too_large | :canceled => "was stopped"
+  }
+}
+
+fn Session.carry_out_requests(edit self) {
+  for request in @switcher.take_requests() {
+    match request {
+      // As on a real terminal, keys are lost if a program lets its queue fill up.
+      :send(side, bytes) => _ = @programs.send(side, bytes)
+      :start(side) => if not @programs.add(
+        side,
+        start(@switcher.office.program(side)),
+        stop: hang_up,
+      ) {
+        panic("a program is only started after its last run has ended")
+      }
+    }
+  }
+}
+
+// Returns false if the terminal has gone.
+fn Session.draw(edit self, screen: terminal.Screen) -> Bool {
+  changes = @display.draw(view.draw(@switcher, screen.size()))
+  if changes.is_empty() { return true }
+  io.write_stdout(changes) catch _ { return false }
+  true
+}
+
+// Waits for something to happen, and passes it on. Returns false if the terminal has gone.
+fn Session.handle_next_events(edit self, screen: terminal.Screen) -> Bool {
+  time_left = @keyboard_deadline - Clock.monotonic()
+  (_, input, was_resized, _) = tasks.race(
+    () => @programs.wait(),
+    () => Stdin.read(4096),
+    () => screen.wait_for_resize(),
+    () => tasks.sleep(time_left),
+  )
+
+  now = Clock.monotonic()
+  if was_resized { @display.invalidate() }
+  while @programs.next() is some(event) {
+    match event {
+      :output(side, bytes) | :error(side, bytes) => @switcher.handle_output(side, bytes)
+      :exited(side, result) => @switcher.handle_exit(side, describe(result.status))
+      :writable(_) => {}
+    }
+  }
+
+  match input {
+    :ok(bytes) => {
+      @keyboard.push(bytes)
+      @handle_keys(now)
+    }
+    // Only a pause tells the Esc key from the start of a longer sequence.
+    :timed_out | :canceled => if now >= @keyboard_deadline {
+      @keyboard.flush()
+      @handle_keys(now)
+    }
+    :closed | :failed(_) | :malformed => return false
+  }
+
+  true
+}
+
+fn Session.handle_keys(edit self, now: MonotonicTime) {
+  while @keyboard.next() is some(event) { @switcher.handle_input(event) }
+  @keyboard_deadline =
+    @keyboard.next_timeout().map(wait => now + wait) else MonotonicTime.distant_future()
+}

@@ -1,0 +1,62 @@
+// Draws the window: the visible program's screen, and a bar below it.
+import extra/tui
+import ./switcher { Switcher }
+
+const plain_bar = tui.Style { reverse: true }
+const warning_bar = tui.Style { color: :black, background: :yellow }
+
+data Bar { text: Text, style: tui.Style }
+
+pub fn draw(switcher: Switcher, size: (Int, Int)) -> tui.Frame {
+  var frame = tui.Frame.new(size)
+  screen = switcher.terminal(switcher.visible).pane.frame(0)
+  frame.put_frame(0, 0, screen)
+  frame.cursor = screen.cursor
+
+  // In a window with no spare row, the bar only covers the screen when it has something to say.
+  if news(switcher, frame) is some(bar) {
+    put_bar(edit frame, bar)
+  } else if frame.rows > screen.rows {
+    put_bar(edit frame, Bar { text: key_help(switcher), style: plain_bar })
+  }
+
+  frame
+}
+
+fn news(switcher: Switcher, frame: tui.Frame) -> Bar? {
+  program = switcher.office.program(switcher.visible)
+  if switcher.terminal(switcher.visible).ending is some(ending) {
+    text = "{program.name} {ending}. Enter starts it again. To leave, end both programs."
+    return Bar { text, style: warning_bar }
+  }
+
+  if frame.columns < program.columns or frame.rows < program.rows {
+    text = "{program.name} needs a window of {program.columns} by {program.rows}."
+    return Bar { text, style: warning_bar }
+  }
+
+  none
+}
+
+fn key_help(switcher: Switcher) -> Text {
+  office = switcher.office
+  here = office.program(switcher.visible).name
+  there = office.program(switcher.visible.other).name
+  "{here} | {key_name(office.switch_key)}: switch to {there}"
+}
+
+fn key_name(key: tui.Keystroke) -> Text { key.text().upper_ascii() }
+
+// Covers as many of the last rows as the text needs.
+fn put_bar(edit frame: tui.Frame, bar: Bar) {
+  rows = tui.wrap([tui.Run { text: bar.text, style: bar.style }], max(frame.columns - 2, 1))
+  top = max(frame.rows - rows.size, 0)
+  for index, row in rows {
+    frame.put(0, top + index, " ".repeat(frame.columns), bar.style)
+    frame.put_row(1, top + index, row)
+  }
+
+  if frame.cursor is some((column, row)) and (column >= frame.columns or row >= top) {
+    frame.cursor = none
+  }
+}
