@@ -1,0 +1,4 @@
+{
+  "source": { "name": "Tenancy", "command": ["python3", "demo/tenancy.py"] },
+  "destination": { "name": "Jobs", "command": ["python3", "demo/jobs.py"] }
+}
