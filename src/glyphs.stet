@@ -1,0 +1,39 @@
+// Text as a terminal lays it out, where a letter may take two columns and its accent takes none.
+import unicode
+import extra/tui
+
+pub type Columns = Size where it >= 1
+
+pub data Glyph { text: Text, width: Columns }
+
+pub fn Glyph.is_space(self) -> Bool { @text == " " }
+
+pub fn of(text: Str) -> List<Glyph> {
+  var glyphs = List<Glyph>()
+  for grapheme in unicode.graphemes(text) {
+    width = tui.display_width(grapheme)
+    if width == 0 and edit glyphs.last() is some(previous) {
+      previous.text.add(grapheme)
+    } else {
+      glyphs.push(Glyph { text: grapheme, width: max(width, 1) })
+    }
+  }
+
+  glyphs
+}
+
+pub fn to_text(glyphs: [Glyph]) -> Text { glyphs.map(glyph => copy glyph.text).join("") }
+
+// Returns the text in each column. The second column of a wide character is empty.
+pub fn cells(text: Str) -> List<Text> {
+  var result = List<Text>()
+  for glyph in of(text) {
+    result.push(glyph.text)
+    result.grow_by(glyph.width - 1, "")
+  }
+
+  result
+}
+
+expect cells("e\u{301}王x") == ["e\u{301}", "王", "", "x"]
+expect cells("a\u{200b}b") == ["a\u{200b}", "b"]

@@ -1,0 +1,59 @@
+// A copy of one program's screen at one instant, as plain text in rows and columns.
+import unicode
+import extra/tui
+import ./glyphs
+
+pub data Position { row: Size, column: Size }
+
+// A stretch of one row.
+pub data Slot { row: Size, column: Size, width: tui.Dimension }
+
+pub fn Slot.end(self) -> Int { @column + @width }
+
+pub fn Slot.contains(self, position: Position) -> Bool {
+  position.row == @row and @column <= position.column < @end()
+}
+
+// `cursor` is none while the program hides it.
+pub type Grid { pub readonly rows: List<List<Text>>, pub readonly cursor: Position? }
+
+pub fn Grid.of(pane: tui.Pane) -> Grid {
+  frame = pane.frame(0)
+  var rows = frame.text().lines().map(line => glyphs.cells(line))
+  rows.grow_to(pane.rows, [])
+  for edit row in rows { row.grow_to(pane.columns, " ") }
+
+  Grid { rows, cursor: frame.cursor.map(((column, row)) => Position { row, column }) }
+}
+
+pub fn Grid.has_room_for(self, slot: Slot) -> Bool {
+  @rows.get(slot.row) is some(row) and slot.end() <= row.size
+}
+
+pub fn Grid.text_in(self, slot: Slot) -> Text {
+  require @has_room_for(slot)
+
+  @rows[slot.row][slot.column..slot.end()].join("")
+}
+
+// Returns whether an edge just before this column would cut a word or a wide character in two.
+pub fn Grid.cuts_word(self, row: Size, column: Size) -> Bool {
+  cells = @rows[row]
+  if column == 0 or column >= cells.size { return false }
+  cells[column].is_empty() or (is_word_part(cells[column - 1]) and is_word_part(cells[column]))
+}
+
+fn is_word_part(cell: Str) -> Bool {
+  first = cell.chars.first() else return true
+  unicode.is_letter(first) or unicode.is_digit(first)
+}
+
+// Returns whether these cells are shown at the position, and not as part of a longer word.
+pub fn Grid.shows(self, cells: [Text], at: Position) -> Bool {
+  row = @rows[at.row]
+  end = at.column + cells.size
+  end <= row.size
+    and row[at.column..end] == cells
+    and not @cuts_word(at.row, at.column)
+    and not @cuts_word(at.row, end)
+}

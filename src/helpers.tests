@@ -1,0 +1,9 @@
+import extra/tui
+import ./grid { Grid }
+
+// Returns the screen of a program that has printed these lines. Its cursor is after the last one.
+pub fn screen_of(lines: [Str]) -> Grid {
+  var pane = tui.Pane.new(40, 12, 0)
+  _ = pane.push(lines.join("\r\n").bytes)
+  Grid.of(pane)
+}
