@@ -79,8 +79,9 @@ fn find_labels(screen: Grid, title: Str, places: [Place]) -> Map<Text, Position>
 // The character that a program draws in the unused part of a field, such as _.
 pub type Filler = Text where it.char_count() == 1, "has to be one character"
 
+// Removes the unused end of a field.
 pub fn without_padding(shown: Str, filler: Filler) -> Text {
-  var text = shown.trim()
-  while text.strip_suffix(filler) is some(shorter) { text = shorter.trim() }
+  var text = shown.trim_end()
+  while text.strip_suffix(filler) is some(shorter) { text = shorter.trim_end() }
   text
 }

@@ -56,5 +56,5 @@ test "any output makes a grid that can be searched" (output: Text) {
   _ = read_places(["REPAIR", output, "Flat: 1"], [flat, notes]) catch _ {}
 }
 
-expect without_padding(" a_b__ _ ", "_") == "a_b"
-expect without_padding("  a  ", " ") == "a"
+expect without_padding("a_b__ _ ", "_") == "a_b"
+expect without_padding("  a  ", " ") == "  a"

@@ -1,0 +1,62 @@
+import ./helpers { screen_of }
+
+const repair = """
+  \{
+    "title": "REPAIR", "prompt": "Command:", "filler": "_",
+    "fields": [
+      \{ "name": "tenant", "label": "Tenant:", "width": 10 },
+      \{ "name": "phone", "label": "Phone:", "width": 5, "optional": true },
+      \{ "name": "notes", "label": "Notes:", "width": 8, "rows": 2 }
+    ]
+  }
+  """
+
+fn read_lines(lines: [Str], description: Str = repair) -> List<Text> {
+  json.decode_strict<RecordScreen>(description).read(screen_of(lines)).values()
+}
+
+fn with_notes(first: Str, second: Str, last: Str = "Command: ") -> List<Text> {
+  ["REPAIR", "Tenant: Ann  Lee__ Phone: _____", "Notes: {first}", "       {second}", last]
+}
+
+fn read_notes(
+  first: Str,
+  second: Str,
+  last: Str = "Command: ",
+  description: Str = repair,
+) -> List<Text> {
+  lines = with_notes(first, second, last)
+  read_lines(lines.map(line => line[..]), description)
+}
+
+test "values lose their padding, and rows are joined by a space" {
+  expect read_notes("tap_____", "drips___") == ["Ann Lee", "", "tap drips"]
+}
+
+test "rows that break in the middle of a word are joined without one" {
+  description = repair.replace(`"rows": 2`, `"rows": 2, "breaks_words": true`)
+  expect read_notes("tap drip", "s a lot_", description: description)[2] == "tap drips a lot"
+  expect read_notes("the tap ", "drips", description: description)[2] == "the tap drips"
+  expect read_notes("tap_____", "drips", description: description)[2] == "tap drips"
+}
+
+test "a field can only be blank if it's optional" {
+  expect read_notes("________", "") fails Problem.blank("Notes")
+}
+
+test "a value that's wider than its field isn't cut short" {
+  expect read_notes("dripping|", "")[2] == "dripping"
+  expect read_notes("overflowing", "") fails Problem.cut_off("Notes")
+  expect read_notes("", "1234567王") fails Problem.cut_off("Notes")
+}
+
+test "nothing is read until the cursor is back at the prompt" {
+  last = each("", "Command: n", "Command: \r\n", "Command: \u{1b}[2;9H", "Command: \u{1b}[?25l")
+  expect read_notes("tap", "", last) fails Problem.not_at_prompt("Command:")
+  expect read_notes("tap", "", last, repair.replace("Command:", ""))[2] == "tap"
+}
+
+test "the prompt can't be left out, and a misspelled option isn't ignored" {
+  expect read_lines([], repair.replace(`"prompt": "Command:",`, "")) fails json.Error { .. }
+  expect read_lines([], repair.replace(`"rows"`, `"row"`)) fails json.Error { .. }
+}
