@@ -1,0 +1,55 @@
+fn rule(text: Str) -> Rule { json.decode_strict<Rule>(text) }
+
+fn level(block: Str, floor: Str) -> Text? {
+  rules = [
+    rule(
+      `{"when": {"block": "Cedar"}, "from": "{n}", "to": "{nn}", "min": 1, "max": 4, "add": -1}`
+    ),
+    rule(`{"when": {"block": "Alder"}, "from": "{n}", "to": "{nn}", "min": 1, "max": 120}`),
+    rule(`{"from": "Level {n}a", "to": "M{n}"}`),
+    rule(`{"from": "G", "to": "00"}`),
+    rule(`{"from": "G", "to": "never reached"}`),
+  ]
+
+  Code { name: "level", field: "floor", rules }.convert(Map.of_pairs([
+    ("block", block),
+    ("floor", floor),
+  ]))
+}
+
+test "the first rule that applies gives the code, whatever the case" {
+  expect level("Alder", each("G", "g")) == "00"
+  expect level("Alder", "LEVEL 03A") == "M3"
+}
+
+test "a rule can depend on another field" {
+  expect level("Alder", "1") == "01"
+  expect level("CEDAR", "1") == "00"
+  expect level("Cedar", "4") == "03"
+}
+
+test "padding never drops a digit" { expect level("Alder", "120") == "120" }
+
+test "a value with no rule isn't guessed" {
+  expect level("Birch", "1") is none
+  expect level("Cedar", each("0", "5", "", "-1", "+1", "1.0", "1 2", "GG", "Level a", "٣")) is none
+  expect level("Cedar", each("4294967297", "18446744073709551617")) is none
+}
+
+test "two floors of one block never get the same code" (a: u8, b: u8) {
+  block = each("Alder", "Cedar")
+  if a != b and level(block, "{a}") is some(code) { expect level(block, "{b}") != code }
+}
+
+test "a rule that makes no sense is refused" {
+  text = each(
+    `{"from": "{n}-{n}", "to": "x"}`,
+    `{"from": "{x}", "to": "x"}`,
+    `{"from": "{n}", "to": "{block}"}`,
+    `{"from": "G", "to": "{n}"}`,
+    `{"from": "{n}", "to": "{n}", "min": 2, "max": 1}`,
+    `{"from": "{n}", "to": "{n}", "add": -1}`,
+  )
+
+  expect rule(text) fails json.Error { .. }
+}
