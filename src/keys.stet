@@ -1,0 +1,67 @@
+// The only keys that the switcher can type: printable text, and the key that moves to the next
+// field.
+import json { Json }
+import extra/tui
+
+fn is_control(byte: u8) -> Bool { byte < 0x20 or byte == 0x7f }
+
+pub type Printable = Text where it.bytes.all(byte => not is_control(byte))
+
+pub type Stroke = text(Printable) | next_field
+
+// A program chooses which of two sequences the arrow keys send.
+pub table NextKey | normal: Str | application: Str {
+  tab             | "\t"        | "\t"
+  enter           | "\r"        | "\r"
+  down            | "\u{1b}[B"  | "\u{1b}OB"
+}
+
+pub type SubmitKey { pub readonly key: tui.Keystroke, pub readonly bytes: List<u8> }
+  where bytes.size > 0 and is_control(bytes[0])
+
+pub SubmitKey is Shown, FromText {
+  misfit = "must be a key that doesn't type a character, such as enter, f10 or ctrl+s"
+
+  fn text(self) -> Text { @key.text() }
+
+  fn read(text: Str) -> SubmitKey? {
+    key = try tui.Keystroke.read(text)
+    sent = bytes_sent_for(key)
+    if not is_control(try sent.first()) { return none }
+
+    // A terminal usually turns Enter into a line feed, so a program can't tell it from Ctrl-J.
+    SubmitKey { key, bytes: if sent == "\n".bytes { ['\r'] } else { sent } }
+  }
+}
+
+pub fn bytes_sent_for(key: tui.Keystroke) -> List<u8> {
+  tui.Pane.new(1, 1, 0).encode_event(:key(key.key, key.mods), 0, 0)
+}
+
+pub data FormKeys is Json { next_key: NextKey = :tab, submit_key: SubmitKey }
+  where are_distinct(next_key.normal.bytes, submit_key.bytes)
+      and are_distinct(next_key.application.bytes, submit_key.bytes),
+    "\"next_key\" could be taken for \"submit_key\""
+
+fn are_distinct(a: [u8], b: [u8]) -> Bool { not a.starts_with(b) and not b.starts_with(a) }
+
+pub fn FormKeys.encode(self, stroke: Stroke, has_application_arrows: Bool) -> List<u8> {
+  // The submit key doesn't begin at any of these bytes, whatever is sent after them.
+  claim every at in 0..result.size {
+    not result[at..].starts_with(@submit_key.bytes)
+      and not @submit_key.bytes.starts_with(result[at..])
+  }
+
+  claim not result.has('\n')
+  claim if stroke is :text(text) { result == text.bytes }
+
+  match stroke {
+    :text(text) => copy text.bytes
+    :next_field if has_application_arrows => copy @next_key.application.bytes
+    :next_field => copy @next_key.normal.bytes
+  }
+}
+
+pub fn has_application_arrows(pane: tui.Pane) -> Bool {
+  pane.encode_event(:key(:down, :plain), 0, 0) == NextKey.down.application.bytes
+}
