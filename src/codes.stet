@@ -3,7 +3,7 @@
 import json { Json }
 import unicode
 import ./layout { Label }
-import ./record { Record }
+import ./record { Record, value_in }
 import ./template { Template }
 
 // In `from`, {n} stands for a number from `min` to `max`. In `to`, it's that number plus `add`, and
@@ -62,8 +62,4 @@ fn Rule.apply(self, field: Str, record: Record) -> Text? {
   number = try u32.of(try digits.parse_digits(10))
   if number < @min or number > @max { return none }
   @to.fill(name => (Int(number) + Int(@add)).zero_pad(name.size))
-}
-
-pub fn value_in(record: Record, name: Str) -> Text {
-  record.get(name) else panic("the office file's names were checked when it was read")
 }

@@ -8,6 +8,10 @@ import ./layout { Filler, Label, Place }
 // Each field's value, by the name that the office gave it.
 pub type Record = Map<Text, Text>
 
+pub fn value_in(record: Record, name: Str) -> Text {
+  record.get(name) else panic("the office file's names were checked when it was read")
+}
+
 // `breaks_words` is for a program that fills each row to its edge, even in the middle of a word.
 pub data Field is Json {
   name: Label,

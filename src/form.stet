@@ -1,0 +1,108 @@
+// Works out everything that's to be typed into the destination's form, before any of it is.
+import format
+import json { Json }
+import unicode
+import ./glyphs
+import ./keys { FormKeys, Printable }
+import ./layout { Filler, Place }
+import ./lines
+import ./record { Record }
+import ./template { Template }
+
+// A field with no `value` is stepped over, and keeps whatever it has.
+pub data Field is Json { place: format.Flat<Place>, value: Template? = none, upper: Bool = false }
+
+// `fields` are in the order that the next-field key visits them. Only ASCII is typed by default,
+// since a program that drops the eighth bit would read the second byte of č as Enter.
+pub data Form is Json {
+  title: layout.Label,
+  keys: format.Flat<FormKeys>,
+  filler: Filler = " ",
+  accepts_unicode: Bool = false,
+  replace: Map<Text, Text> = Map(),
+  fields: List<Field>,
+}
+  where fields.any(field => field.value is not none), "no field has a \"value\"",
+    replace.all((from, _) => unicode.grapheme_count(from) == 1),
+    "\"replace\" takes single characters"
+
+// What belongs in one row of a field. `text` is none for a row that's stepped over.
+pub data Entry { caption: Text, text: Printable? }
+
+pub type Problem =
+  | too_long(caption: Text, left_over: Text)
+  | too_narrow(caption: Text)
+  | untypable(caption: Text, character: Char)
+
+// Every problem that the form has with a record.
+pub data Unfit { problems: List<Problem> }
+
+pub Unfit is Shown {
+  fn text(self) -> Text {
+    @problems
+      .map(problem => match problem {
+        :too_long(caption, left_over) => "{caption} has no room for \"{left_over}\"."
+        :too_narrow(caption) => "{caption} is too narrow for a wide character."
+        :untypable(caption, character) => "{caption} can't take the character \"{character}\"."
+      })
+      .join(" ")
+  }
+}
+
+// Returns an entry for each row of each field, in order.
+pub fn Form.plan(self, values: Record) -> List<Entry> {
+  var entries = List<Entry>(), problems = List<Problem>()
+  for field in @fields {
+    place = field.place.value
+    texts = @texts_for(field, values) catch problem {
+      problems.push(problem)
+      continue
+    }
+
+    for row in 0..place.rows {
+      caption = if place.rows == 1 { place.caption() } else { "{place.caption()} line {row + 1}" }
+      entries.push(Entry { caption, text: texts.map(rows => copy rows[row]) })
+    }
+  }
+
+  if not problems.is_empty() { fail Unfit { problems } }
+  entries
+}
+
+fn Form.texts_for(self, field: Field, values: Record) -> List<Printable>? {
+  template = try field.value
+  text = @reshape(template.fill(name => record.value_in(values, name)), field.upper)
+  if text.chars.first_where(character => not @accepts(character)) is some(character) {
+    fail Problem.untypable(field.place.value.caption(), character)
+  }
+
+  fit(text, field.place.value)
+}
+
+fn Form.reshape(self, text: Str, upper: Bool) -> Text {
+  replaced = unicode.graphemes(unicode.nfc(text))
+    .map(letter => Text(@replace.get(letter) else letter))
+    .join("")
+  spaced = unicode.words(replaced).list().join(" ")
+  if upper { unicode.upper(spaced) } else { spaced }
+}
+
+fn Form.accepts(self, character: Char) -> Bool {
+  character is ' '..='~' or (@accepts_unicode and unicode.category(character).label != "Cc")
+}
+
+// Returns the text for each of the place's rows. Unused rows are empty.
+fn fit(text: Str, place: Place) -> List<Printable> {
+  divided = lines.divide(glyphs.of(text), place.width) else fail Problem.too_narrow(place.caption())
+  if divided.size > place.rows {
+    left_over = divided[place.rows..].flat_map(line => line.shown + line.gap)
+    fail Problem.too_long(place.caption(), glyphs.to_text(left_over))
+  }
+
+  var rows: List<Printable> = divided.map(line => {
+    Printable.of(glyphs.to_text(line.shown)) else panic("control characters were refused")
+  })
+
+  rows.grow_to(place.rows, "")
+  rows
+}

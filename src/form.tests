@@ -1,0 +1,64 @@
+const job = """
+  \{
+    "title": "JOB", "submit_key": "enter", "replace": \{ "é": "e", "½": "1/2" },
+    "fields": [
+      \{ "label": "Who:", "width": 6, "value": "\{who}", "upper": true },
+      \{ "label": "Priority:", "width": 1 },
+      \{ "label": "Work:", "width": 10, "rows": 3, "value": "Fix \{what}" }
+    ]
+  }
+  """
+
+const unicode_job = job.replace(`"title"`, `"accepts_unicode": true, "title"`)
+
+fn plan_for(who: Str, what: Str, description: Str = job) -> List<Entry> {
+  json.decode_strict<Form>(description).plan(Map.of_pairs([("who", who), ("what", what)]))
+}
+
+test "there's an entry for each row, even one that's unused or stepped over" {
+  expect plan_for("Ann", "the back door") == [
+    Entry { caption: "Who", text: "ANN" },
+    Entry { caption: "Priority", text: none },
+    Entry { caption: "Work line 1", text: "Fix the" },
+    Entry { caption: "Work line 2", text: "back door" },
+    Entry { caption: "Work line 3", text: "" },
+  ]
+}
+
+test "every field that won't fit is reported, with what's left over" {
+  unfit = Unfit { problems: [:too_long("Who", "OKAFOR"), :too_long("Work", "front door too")] }
+  expect plan_for("Ann Okafor", "the back door and the front door too") fails Unfit {
+    problems: [:too_long("Who", "OKAFOR"), :too_long("Work", "front door too")],
+  }
+
+  expect unfit.text() == `Who has no room for "OKAFOR". Work has no room for "front door too".`
+}
+
+test "text is measured after it has been reshaped" {
+  expect plan_for(each("Renée", "Rene\u{301}e"), "")[0].text == "RENEE"
+  expect plan_for("Ann ½", "") fails Unfit { problems: [:too_long("Who", "1/2")] }
+  expect plan_for("Strauß", "", unicode_job) fails Unfit { problems: [:too_long("Who", "S")] }
+}
+
+test "only a form that accepts Unicode is sent any" {
+  expect plan_for("Ann", "čaj") fails Unfit { problems: [:untypable("Work", 'č')] }
+  expect plan_for("Ann", "čaj", unicode_job)[2].text == "Fix čaj"
+  expect plan_for("Ann", "\u{1b}", unicode_job) fails Unfit {
+    problems: [:untypable("Work", '\u{1b}')],
+  }
+
+  expect plan_for("王", "", unicode_job.replace("6", "1")) fails Unfit {
+    problems: [:too_narrow("Who")],
+  }
+}
+
+test "any text is either refused or planned in full" (what: Text) {
+  entries = plan_for("Ann", what, unicode_job.replace(`"é": "e", "½": "1/2"`, "")) catch Unfit(_) {
+    return
+  }
+
+  planned = entries[2..].filter_map(entry => copy entry.text)
+  expect planned.all(line => unicode.display_width(line) <= 10)
+  expect planned.join("").replace(" ", "")
+    == unicode.words(unicode.nfc("Fix {what}")).list().join("")
+}
