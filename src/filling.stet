@@ -1,0 +1,169 @@
+// Types a plan into the form and reads it back. It looks at the form before every key, so it never
+// types ahead of the program.
+import ./form { Entry, Form }
+import ./grid { Grid }
+import ./keys { Stroke }
+import ./layout { Filler }
+
+// `row` is an index of the plan's entries, and `offset` counts columns from that row's start.
+pub data Cursor { row: Size, offset: Size }
+
+// The form as it's shown now, with a row for each entry. `cursor` is none if it isn't in any.
+pub data Sight { rows: List<Text>, filler: Filler, cursor: Cursor?, is_settled: Bool }
+
+pub fn look(form: Form, screen: Grid, is_settled: Bool) -> Sight {
+  places = form.fields.map(field => copy field.place.value)
+  slots = layout.locate(screen, form.title, places).flat_map(rows => copy rows)
+  var cursor: Cursor? = none
+  if screen.cursor is some(at) {
+    // In a row that's full, the cursor rests just past the end.
+    found = slots.find_where(slot => slot.contains(at))
+      else slots.find_where(slot => slot.row == at.row and slot.end() == at.column)
+    cursor = found.map(row => Cursor { row, offset: at.column - slots[row].column })
+  }
+
+  Sight { rows: slots.map(slot => screen.text_in(slot)), filler: form.filler, cursor, is_settled }
+}
+
+// Whether the row shows this text and nothing else. A program may align it to the right.
+fn Sight.holds(self, row: Size, text: Str) -> Bool {
+  rest = @rows[row].trim_start().strip_prefix(text) else return false
+  layout.without_padding(rest, @filler).is_empty()
+}
+
+fn Sight.has_cursor_in(self, row: Int) -> Bool { @cursor is some(cursor) and cursor.row == row }
+
+pub type Obstacle =
+  | unsettled
+  | not_empty(caption: Text)
+  | no_cursor(caption: Text)
+  | differs(caption: Text, expected: Text, shown: Text)
+
+pub Obstacle is Shown {
+  fn text(self) -> Text {
+    match self {
+      :unsettled => "The form keeps changing."
+      :not_empty(caption) => "{caption} isn't empty."
+      :no_cursor(caption) => "The cursor isn't at the start of {caption}."
+      :differs(caption, expected, shown) => "{caption} shows \"{shown}\" instead of \"{expected}\"."
+    }
+  }
+}
+
+// After `wait`, the obstacle may still clear. `proceed` is progress that needed no key.
+pub type Step = wait(Obstacle) | proceed | press(Stroke) | stop(Obstacle) | verified
+
+type Stage = starting | entering | leaving | checking
+
+// `at` is the row that's being entered or left.
+pub type Filling { pub readonly entries: List<Entry>, stage: Stage = :starting, at: Size = 0 }
+  where at < entries.size
+
+pub fn Filling.new(take entries: List<Entry>) -> Filling {
+  require not entries.is_empty()
+  claim result.entries == old entries and result.stage is :starting
+
+  Filling { entries }
+}
+
+pub fn Filling.step(edit self, sight: Sight) -> Step {
+  require sight.rows.size == @entries.size
+  claim @entries == old @entries
+
+  // No key is pressed until the form has been seen to be settled and empty.
+  claim if old @stage is :starting { result is not :press(_) }
+  claim if old @stage is :starting and @stage is not :starting {
+    sight.is_settled and every row, entry in @entries { entry.text is none or sight.holds(row, "") }
+  }
+
+  // Text is only typed at the start of the row that it's meant for, while that's empty.
+  claim if result is :press(:text(text)) {
+    sight.cursor is some(cursor)
+      and cursor.offset == 0
+      and cursor.row < @entries.size
+      and @entries[cursor.row].text == text
+      and sight.holds(cursor.row, "")
+  }
+
+  // Some forms submit when the cursor leaves their last field, so it's never asked to.
+  claim if result is :press(:next_field) {
+    sight.cursor is some(cursor) and cursor.row + 1 < @entries.size
+  }
+
+  // It's only verified when one settled screen shows every entry.
+  claim if result is :verified {
+    sight.is_settled and every row, entry in @entries {
+      if entry.text is some(text) { sight.holds(row, text) }
+    }
+  }
+
+  match @stage {
+    :starting => @start(sight)
+    :entering => @enter_row(sight)
+    :leaving => @leave_row(sight)
+    :checking => @read_back(sight)
+  }
+}
+
+fn Filling.start(edit self, sight: Sight) -> Step {
+  if not sight.is_settled { return :wait(:unsettled) }
+  for row, entry in @entries {
+    if entry.text is not none and not sight.holds(row, "") {
+      return :stop(:not_empty(entry.caption))
+    }
+  }
+
+  if not sight.has_cursor_in(0) { return :stop(:no_cursor(@entries[0].caption)) }
+  @stage = :entering
+  :proceed
+}
+
+fn Filling.enter_row(edit self, sight: Sight) -> Step {
+  entry = @entries[@at]
+  if not sight.has_cursor_in(@at) { return :wait(:no_cursor(entry.caption)) }
+  if entry.text is some(text) and not text.is_empty() {
+    if not sight.holds(@at, "") { return :stop(:not_empty(entry.caption)) }
+    if sight.cursor?.offset != 0 { return :wait(:no_cursor(entry.caption)) }
+    @stage = :leaving
+    return :press(:text(text))
+  }
+
+  @stage = :leaving
+  :proceed
+}
+
+fn Filling.leave_row(edit self, sight: Sight) -> Step {
+  if @difference(sight, @at) is some(obstacle) { return :wait(obstacle) }
+  if not @entries[@at + 1..].any(entry => entry.text is some(text) and not text.is_empty()) {
+    @stage = :checking
+    return :proceed
+  }
+
+  // Some programs move on by themselves from a full row, and then a key would skip the next one.
+  has_moved_on = sight.has_cursor_in(@at + 1)
+  if not has_moved_on {
+    if sight.rows[@at] == @entries[@at].text and not sight.is_settled { return :wait(:unsettled) }
+    if not sight.has_cursor_in(@at) { return :wait(:no_cursor(@entries[@at + 1].caption)) }
+  }
+
+  @at += 1
+  @stage = :entering
+  if has_moved_on { :proceed } else { :press(:next_field) }
+}
+
+// A program may change a field after the cursor has left it, so all of them are read again.
+fn Filling.read_back(self, sight: Sight) -> Step {
+  if not sight.is_settled { return :wait(:unsettled) }
+  for row in 0..@entries.size {
+    if @difference(sight, row) is some(obstacle) { return :stop(obstacle) }
+  }
+
+  :verified
+}
+
+fn Filling.difference(self, sight: Sight, row: Size) -> Obstacle? {
+  entry = @entries[row]
+  text = try entry.text
+  if sight.holds(row, text) { return none }
+  :differs(entry.caption, text, layout.without_padding(sight.rows[row], sight.filler).trim_start())
+}

@@ -1,0 +1,93 @@
+import json
+import ./helpers { screen_of }
+
+const entries: List<Entry> = [
+  Entry { caption: "Ref", text: "R-1" },
+  Entry { caption: "Priority", text: none },
+  Entry { caption: "Work 1", text: "tap" },
+  Entry { caption: "Work 2", text: "" },
+]
+
+// `rows` are separated by |.
+fn sight_of(rows: Str, row: Size, offset: Size = 0, is_settled: Bool = true) -> Sight {
+  Sight {
+    rows: rows.split('|').map(text => copy text),
+    filler: "_",
+    cursor: Cursor { row, offset },
+    is_settled,
+  }
+}
+
+// Takes steps for as long as they need no key.
+fn Filling.next(edit self, sight: Sight) -> Step {
+  loop {
+    step = @step(sight)
+    if step is not :proceed { return step }
+  }
+}
+
+// Returns a Filling that has just typed its first entry.
+fn begun() -> Filling {
+  var filling = Filling.new(entries)
+  expect filling.next(sight_of("___|3|____|____", 0)) == :press(:text("R-1"))
+  filling
+}
+
+// Returns a Filling that has just typed its last entry.
+fn typed() -> Filling {
+  var filling = begun()
+  expect filling.next(sight_of("R-1|3|____|____", 0, 3)) == :press(:next_field)
+  expect filling.next(sight_of("R-1|3|____|____", 1, 1)) == :press(:next_field)
+  expect filling.next(sight_of("R-1|3|____|____", 2)) == :press(:text("tap"))
+  filling
+}
+
+test "it stops at the last text, and reads the settled form back" {
+  var filling = typed()
+  expect filling.next(sight_of("R-1|3|tap_|____", 2, 3, false)) == :wait(:unsettled)
+  expect filling.next(sight_of(each("R-1|3|tap_|____", "R-1|1| tap|    "), 2, 3)) == :verified
+}
+
+test "a field that changes after it's typed is caught" {
+  (rows, obstacle) = each(
+    ("R-7|3|tap_|____", Obstacle.differs("Ref", "R-1", "R-7")),
+    ("R-1|3|tap_|x___", Obstacle.differs("Work 2", "", "x")),
+  )
+
+  var filling = typed()
+  expect filling.next(sight_of(rows, 2, 3)) == :stop(obstacle)
+}
+
+test "it goes no further until exactly what it typed has arrived" {
+  shown = each("", "R", "R1", "r-1", "R-11")
+  var filling = begun()
+  expect filling.next(sight_of("{shown}_|3|____|____", 0)) == :wait(:differs("Ref", "R-1", shown))
+}
+
+test "a full row is given time to move the cursor by itself" {
+  var filling = begun()
+  expect filling.next(sight_of("R-1|3|____|____", 0, 3, false)) == :wait(:unsettled)
+  expect filling.next(sight_of("R-1|3|____|____", 1)) == :press(:next_field)
+  expect filling.next(sight_of("R-1|3|____|____", 2)) == :press(:text("tap"))
+}
+
+test "nothing is pressed while the cursor is somewhere unexpected" {
+  var filling = begun()
+  expect filling.next(sight_of("R-1|3|____|____", 3)) == :wait(:no_cursor("Priority"))
+}
+
+test "it doesn't begin on a form that's in use" {
+  var filling = Filling.new(entries)
+  expect filling.next(sight_of("___|3|____|old_", 0)) == :stop(:not_empty("Work 2"))
+  expect filling.next(sight_of("___|3|____|____", 2)) == :stop(:no_cursor("Ref"))
+  expect filling.next(sight_of("___|3|____|____", 0, 1)) == :wait(:no_cursor("Ref"))
+}
+
+test "the cursor is found in a row, or just past its end" {
+  description = `{"title": "JOB", "submit_key": "enter", "fields": [{"label": "Work:", "width": 3, "rows": 2, "value": "x"}]}`
+  form = json.decode_strict<Form>(description)
+  sight = look(form, screen_of(["JOB", "Work: ab", "      cde"]), true)
+  expect sight.rows == ["ab ", "cde"] and sight.cursor == Cursor { row: 1, offset: 3 }
+  expect look(form, screen_of(["JOB", "Work: "]), true).cursor == Cursor { row: 0, offset: 0 }
+  expect look(form, screen_of(["JOB", "Work:"]), true).cursor is none
+}
