@@ -1,6 +1,8 @@
 import extra/tui
 import ./grid { Grid }
 
+pub const office_file: Str = embed "../test/office.json"
+
 // Returns the screen of a program that has printed these lines. Its cursor is after the last one.
 pub fn screen_of(lines: [Str]) -> Grid {
   var pane = tui.Pane.new(40, 12, 0)

@@ -2,15 +2,9 @@
 import exec { Script, ScriptStep }
 import extra/tui
 import server/scenarios { CommandResult, HostProcess, becomes_true, run_command, start_command }
+import ./helpers { office_file }
 
 with scenarios
-
-const office_file = """
-  \{
-    "source": \{ "name": "Tenancy", "command": ["tenancy"], "rows": 20 },
-    "destination": \{ "name": "Jobs", "command": ["jobs", "--new"], "rows": 20 }
-  }
-  """
 
 const switch_key = "\u{1b}[19~"
 

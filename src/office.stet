@@ -1,6 +1,10 @@
 // The office file, which holds everything that differs from one office to the next.
 import json { Json }
 import extra/tui
+import ./codes { Code }
+import ./form { Entry, Form }
+import ./keys
+import ./record { Record, RecordScreen, value_in }
 
 pub type Name = Text where not it.is_blank(), "can't be blank"
 pub type CommandLine = List<Text> where not it.is_empty(), "has to name a program"
@@ -19,10 +23,82 @@ pub table Side | other: Side {
   destination  | :source
 }
 
+pub type Milliseconds = Int where it >= 1
+
+pub type Hotkey = tui.Keystroke
+  where is_recognizable(it), "must be a key of its own, such as f8 or ctrl+t"
+
+// A screen is settled once its program has been silent for `settle_ms`. A copy gives up when any
+// one step takes longer than `timeout_ms`.
 pub data Office is Json {
   source: Program,
   destination: Program,
-  switch_key: tui.Keystroke = tui.Keystroke { key: :function(8) },
+  record: RecordScreen,
+  codes: List<Code> = [],
+  form: Form,
+  switch_key: Hotkey = tui.Keystroke { key: :function(8) },
+  copy_key: Hotkey = tui.Keystroke { key: :function(9) },
+  settle_ms: Milliseconds = 300,
+  timeout_ms: Milliseconds = 5000,
+}
+  where switch_key != copy_key, "\"switch_key\" and \"copy_key\" are the same",
+    settle_ms < timeout_ms, "\"timeout_ms\" has to be above \"settle_ms\""
+
+// A terminal sends some keys as others, such as Ctrl-M as Enter, so those would never be seen.
+fn is_recognizable(key: tui.Keystroke) -> Bool {
+  if key.key is :char(_) and key.mods is :plain or key.key is :escape { return false }
+  var parser = tui.InputParser.new(64)
+  parser.push(keys.bytes_sent_for(key))
+  parser.next() == :key(key.key, key.mods)
+}
+
+pub type NameError = unknown(Text) | repeated(Text)
+
+pub NameError is Shown {
+  fn text(self) -> LogLine {
+    match self {
+      :unknown(name) => "no field or earlier code is named {name}"
+      :repeated(name) => "two fields or codes are named {name}"
+    }
+  }
+}
+
+// Fails unless every name that's used stands for exactly one value.
+pub fn Office.check_names(self) {
+  var known = Set<Text>()
+  for field in @record.fields {
+    if not known.add(field.name) { fail NameError.repeated(field.name) }
+  }
+
+  for code in @codes {
+    check_known(code.inputs(), known)
+    if not known.add(code.name) { fail NameError.repeated(code.name) }
+  }
+
+  for field in @form.fields {
+    if field.value is some(template) { check_known(template.names(), known) }
+  }
+}
+
+fn check_known(names: [Text], known: Set<Text>) {
+  if names.first_where(name => not known.has(name)) is some(name) { fail NameError.unknown(name) }
+}
+
+pub data NoRule { code: Text, field: Text, value: Text }
+
+pub NoRule is Shown {
+  fn text(self) -> Text { "No rule gives the {@code} for {@field} \"{@value}\"." }
+}
+
+// Converts the record's codes, and returns what belongs in each row of the form.
+pub fn Office.plan(self, record: Record) -> List<Entry> {
+  var values = copy record
+  for code in @codes {
+    values[code.name] = code.convert(values)
+      else fail NoRule { code: code.name, field: code.field, value: value_in(values, code.field) }
+  }
+
+  @form.plan(values)
 }
 
 pub fn Office.program(self, side: Side) -> read Program {
