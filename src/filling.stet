@@ -66,6 +66,8 @@ pub fn Filling.new(take entries: List<Entry>) -> Filling {
   Filling { entries }
 }
 
+pub fn Filling.has_begun(self) -> Bool { @stage is not :starting }
+
 pub fn Filling.step(edit self, sight: Sight) -> Step {
   require sight.rows.size == @entries.size
   claim @entries == old @entries

@@ -5,7 +5,7 @@ pub const office_file: Str = embed "../test/office.json"
 
 // Returns the screen of a program that has printed these lines. Its cursor is after the last one.
 pub fn screen_of(lines: [Str]) -> Grid {
-  var pane = tui.Pane.new(40, 12, 0)
+  var pane = tui.Pane.new(80, 12, 0)
   _ = pane.push(lines.join("\r\n").bytes)
   Grid.of(pane)
 }

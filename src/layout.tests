@@ -47,8 +47,8 @@ test "a screen with two records, or none, is refused" {
 
 test "a field has to be on the screen" {
   lines = ["REPAIR", "Flat: 1"]
-  expect read_places(lines, [Place { ..flat, width: 34, rows: 11 }]).size == 1
-  expect read_places(lines, [Place { ..flat, width: 35 }]) fails Problem.off_screen("Flat:")
+  expect read_places(lines, [Place { ..flat, width: 74, rows: 11 }]).size == 1
+  expect read_places(lines, [Place { ..flat, width: 75 }]) fails Problem.off_screen("Flat:")
   expect read_places(lines, [Place { ..flat, rows: 12 }]) fails Problem.off_screen("Flat:")
 }
 

@@ -52,6 +52,9 @@ fn is_recognizable(key: tui.Keystroke) -> Bool {
   parser.next() == :key(key.key, key.mods)
 }
 
+pub fn Office.settle_time(self) -> Duration { Duration.from_ms(@settle_ms) }
+pub fn Office.timeout(self) -> Duration { Duration.from_ms(@timeout_ms) }
+
 pub type NameError = unknown(Text) | repeated(Text)
 
 pub NameError is Shown {

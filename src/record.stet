@@ -43,7 +43,7 @@ pub Problem is Shown {
 
 pub fn RecordScreen.read(self, screen: Grid) -> Record {
   located = layout.locate(screen, @title, @fields.map(field => copy field.place.value))
-  if not is_at_prompt(screen, @prompt) { fail Problem.not_at_prompt(@prompt) }
+  if not @is_at_prompt(screen) { fail Problem.not_at_prompt(@prompt) }
 
   var record = Map<Text, Text>()
   for index, field in @fields {
@@ -54,10 +54,10 @@ pub fn RecordScreen.read(self, screen: Grid) -> Record {
 }
 
 // A program that pauses halfway through a record leaves its cursor where it was drawing.
-fn is_at_prompt(screen: Grid, prompt: Str) -> Bool {
-  if prompt.is_empty() { return true }
+pub fn RecordScreen.is_at_prompt(self, screen: Grid) -> Bool {
+  if @prompt.is_empty() { return true }
   cursor = screen.cursor else return false
-  screen.rows[cursor.row][..cursor.column].join("").trim_end().ends_with(prompt.trim_end())
+  screen.rows[cursor.row][..cursor.column].join("").trim_end().ends_with(@prompt.trim_end())
 }
 
 fn Field.read(self, screen: Grid, slots: [Slot], filler: Filler) -> Text {

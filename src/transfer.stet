@@ -1,0 +1,150 @@
+// One copy, from the hotkey to its report: read the record, plan the form, type it and check both
+// screens again.
+import ./filling { Filling }
+import ./form { Entry }
+import ./grid { Grid }
+import ./keys { Stroke }
+import ./office { Office }
+import ./record { Record }
+
+// A program's screen, and how long ago the program last wrote anything or was sent a key.
+pub data Observation { screen: Grid, quiet_for: Duration }
+
+// A `pending` obstacle ends the copy if it lasts until the deadline.
+pub type Outcome = pending(Text) | progressed | press(Stroke) | copied | failed(Text)
+
+type Job { record: Record, filling: Filling }
+
+// `job` is none until the record has been read and all of it is known to fit.
+pub type Transfer {
+  job: Job? = none,
+  deadline: MonotonicTime,
+  pub readonly has_typed: Bool = false,
+}
+
+pub fn Transfer.new(office: Office, now: MonotonicTime) -> Transfer {
+  claim result.job is none
+
+  Transfer { deadline: now + office.timeout() }
+}
+
+pub fn Transfer.has_read_record(self) -> Bool { @job is not none }
+
+pub fn Transfer.advance(
+  edit self,
+  office: Office,
+  source: Observation,
+  destination: Observation,
+  now: MonotonicTime,
+) -> Outcome {
+  // The whole plan comes from one settled screen, before any key is pressed, and never changes.
+  claim if old @job is none { result is not :press(_) | :copied }
+  claim if old @job is none and @job is some(job) {
+    source.quiet_for >= office.settle_time() and is_planned_from(job, office, source.screen)
+  }
+
+  claim if old @job is some(earlier) {
+    @job is some(job)
+      and job.filling.entries == earlier.filling.entries
+      and identical(job.record, earlier.record)
+  }
+
+  // It's only reported as copied if the source has settled on the same record again.
+  claim if result is :copied {
+    source.quiet_for >= office.settle_time()
+      and @job is some(job)
+      and read_record(office, source.screen) is :read(record)
+      and record == job.record
+  }
+
+  outcome = if edit @job is some(job) {
+    job.advance(office, source, destination)
+  } else {
+    @begin(office, source)
+  }
+
+  if outcome is :pending(obstacle) {
+    return if now >= @deadline { :failed(obstacle) } else { outcome }
+  }
+
+  if outcome is :press(_) { @has_typed = true }
+  @deadline = now + office.timeout()
+  outcome
+}
+
+spec fn is_planned_from(job: Job, office: Office, screen: Grid) -> Bool {
+  read_record(office, screen) is :read(record)
+    and identical(job.record, record)
+    and plan(office, record) is :planned(entries)
+    and job.filling.entries == entries
+}
+
+type Reading = read(Record) | still_drawing(Text) | unreadable(Text)
+
+fn read_record(office: Office, screen: Grid) -> Reading {
+  :read(office.record.read(screen) catch e {
+    return if office.record.is_at_prompt(screen) {
+      :unreadable("{e}")
+    } else {
+      :still_drawing("{e}")
+    }
+  })
+}
+
+type Planning = planned(List<Entry>) | refused(Text)
+
+fn plan(office: Office, record: Record) -> Planning {
+  :planned(office.plan(record) catch e { return :refused("{e}") })
+}
+
+fn Transfer.begin(edit self, office: Office, source: Observation) -> Outcome {
+  if source.quiet_for < office.settle_time() { return :pending("The record keeps changing.") }
+  record = match read_record(office, source.screen) {
+    :read(found) => found
+    :still_drawing(reason) => return :pending(reason)
+    :unreadable(reason) => return :failed(reason)
+  }
+
+  match plan(office, record) {
+    :planned(entries) => @job = Job { record, filling: Filling.new(entries) }
+    :refused(reason) => return :failed(reason)
+  }
+
+  :progressed
+}
+
+fn Job.advance(
+  edit self,
+  office: Office,
+  source: Observation,
+  destination: Observation,
+) -> Outcome {
+  // A full wait after every key would be slow. Each step also waits for the effect that it expects.
+  if destination.quiet_for < office.settle_time() / 5 {
+    return :pending("{filling.Obstacle.unsettled}")
+  }
+
+  is_settled = destination.quiet_for >= office.settle_time()
+  sight = filling.look(office.form, destination.screen, is_settled) catch e {
+    return if is_settled and not @filling.has_begun() { :failed("{e}") } else { :pending("{e}") }
+  }
+
+  match @filling.step(sight) {
+    :wait(obstacle) => :pending("{obstacle}")
+    :proceed => :progressed
+    :press(stroke) => :press(stroke)
+    :stop(obstacle) => :failed("{obstacle}")
+    :verified => @confirm_record(office, source)
+  }
+}
+
+// This catches a source that had only paused when it was read, and has drawn the rest since.
+fn Job.confirm_record(self, office: Office, source: Observation) -> Outcome {
+  changed = "The record changed while it was being copied."
+  if source.quiet_for < office.settle_time() { return :pending(changed) }
+  match read_record(office, source.screen) {
+    :read(record) if record == @record => :copied
+    :still_drawing(_) => :pending(changed)
+    :read(_) | :unreadable(_) => :failed(changed)
+  }
+}

@@ -1,0 +1,63 @@
+import json
+import ./helpers { office_file, screen_of }
+
+const start = MonotonicTime.distant_past()
+
+fn test_office() -> Office { json.decode_strict<Office>(office_file) }
+
+fn request(tenant: Str, last_line: Str = "Command: ", quiet_for: Duration = 1s) -> Observation {
+  lines: List<Str> = ["REPAIR", "Block: Alder", "Details: Tap", "Tenant: "]
+  Observation { screen: screen_of([lines.join("\r\n") + tenant, last_line]), quiet_for }
+}
+
+// `cursor` is a row and a column, counted from 1.
+fn job_form(site: Str = "", name: Str = "", work: Str = "", cursor: Str = "2;7") -> Observation {
+  screen = screen_of(["NEW JOB", "Site: {site}", "Name: {name}", "Work: {work}\u{1b}[{cursor}H"])
+  Observation { screen, quiet_for: 1s }
+}
+
+// Advances for as long as that needs no key and no wait.
+fn Transfer.next(
+  edit self,
+  source: Observation,
+  destination: Observation,
+  at: Duration = 0s,
+) -> Outcome {
+  loop {
+    outcome = @advance(test_office(), source, destination, start + at)
+    if outcome is not :progressed { return outcome }
+  }
+}
+
+fn new_transfer() -> Transfer { Transfer.new(test_office(), start) }
+
+test "a record that never settles is given up on at the deadline" {
+  source = each(request("Ann", quiet_for: 299ms), request("Ann", ""))
+  var transfer = new_transfer()
+  expect transfer.next(source, job_form(), 4999ms) is :pending(_)
+  expect transfer.next(source, job_form(), 5s) is :failed(_)
+  expect not transfer.has_read_record()
+}
+
+test "a record that can't be copied is refused at once" {
+  var transfer = new_transfer()
+  expect transfer.next(request(""), job_form()) == :failed("Tenant is blank.")
+  expect transfer.next(request("Ann Okafor"), job_form())
+    == :failed(`Name has no room for "Okafor".`)
+  expect transfer.next(request("Ann"), request("Ann")) == :failed(`"NEW JOB" isn't on the screen.`)
+  expect not transfer.has_typed
+}
+
+test "what's typed is the record that was read, and a change since then is reported" {
+  var transfer = new_transfer()
+  expect transfer.next(request("Ann"), job_form()) == :press(:text("ALD"))
+  expect transfer.next(request("Bob"), job_form("ALD", cursor: "3;7")) == :press(:text("Ann"))
+  expect transfer.next(request("Bob"), job_form("ALD", "Ann", cursor: "4;7"))
+    == :press(:text("Tap"))
+
+  filled = job_form("ALD", "Ann", "Tap", "4;10")
+  expect transfer.next(request("Bob"), filled)
+    == :failed("The record changed while it was being copied.")
+  expect transfer.next(request("Ann", quiet_for: 0s), filled) is :pending(_)
+  expect transfer.next(request("Ann"), filled) == :copied
+}
