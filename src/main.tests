@@ -7,6 +7,7 @@ import ./helpers { office_file }
 with scenarios
 
 const switch_key = "\u{1b}[19~"
+const copy_key = "\u{1b}[20~"
 
 fn with_programs(tenancy: [ScriptStep], jobs: [ScriptStep], scene: fn(HostProcess)) {
   scenarios.run(main, autostart: false, files: [("office.json", office_file)], () => {
@@ -82,5 +83,73 @@ test "mistakes are reported before the window opens" {
 
     expect run_command("missing.json").exit_code == 2
     expect run_command("--help").stdout.contains("usage")
+  })
+}
+
+fn showing(tenant: Str) -> List<ScriptStep> {
+  record = "REPAIR\r\nTenant: {tenant}\r\nBlock: Alder\r\nDetails: The tap drips\r\nCommand: "
+  [:stdout(record), :read_to_end]
+}
+
+const empty_form = ScriptStep.stdout("NEW JOB\r\nSite:\r\nName:\r\nWork:\u{1b}[2;7H")
+
+// Waits for each text, and shows it. Then it waits for Tab, and moves to the next row.
+fn echoing(texts: [Str]) -> List<ScriptStep> {
+  var steps: List<ScriptStep> = [empty_form]
+  for index, text in texts {
+    steps += [:read_until(text), :stdout(text), :read_until("\t"), :stdout("\u{1b}[{index + 3};7H")]
+  }
+
+  steps + [:read_to_end]
+}
+
+test "the hotkey fills in the form, and leaves the clerk to submit it" {
+  with_programs(showing("Ann"), echoing(["ALD", "Ann", "The tap", "drips"]), carry => {
+    press(carry, "", "F9: copy this record")
+    press(carry, "{copy_key}\r", "Copied and checked. Look it over, and press ENTER to submit it.")
+    expect window(carry).starts_with("NEW JOB\nSite: ALD\nName: Ann\nWork: The tap\n      drips\n")
+    expect Exec.stdin_of(0) == "" and Exec.stdin_of(1) == "ALD\tAnn\tThe tap\tdrips"
+
+    press(carry, "\r", "Jobs | F8")
+    expect becomes_true(1s, () => Exec.stdin_of(1).ends_with("drips\r"))
+  })
+}
+
+test "text that won't fit is reported, and nothing is typed" {
+  with_programs(showing("Ann Okafor"), echoing([]), carry => {
+    press(carry, copy_key, `Nothing was typed. Name has no room for "Okafor". Press Esc to go on.`)
+    press(carry, "\u{1b}", "Tenancy | F8")
+    expect Exec.stdin_of(1) == ""
+  })
+}
+
+test "after a failed check, Enter does nothing until the report has been dismissed" {
+  jobs: List<ScriptStep> = [empty_form, :read_until("ALD"), :stdout("AD"), :read_to_end]
+  with_programs(showing("Ann"), jobs, carry => {
+    press(carry, copy_key, `Don't submit this form as it is. Site shows "AD" instead of "ALD".`)
+    press(carry, "\r{switch_key}", "Tenant: Ann")
+    press(carry, "\u{1b}", "Tenancy | F8")
+    expect Exec.stdin_of(1) == "ALD"
+  })
+}
+
+test "Esc stops a copy" {
+  with_programs(showing("Ann"), echoing([]), carry => {
+    carry.type_text(copy_key)
+    expect becomes_true(2s, () => Exec.stdin_of(1) == "ALD")
+    press(carry, "\u{1b}", "Don't submit this form as it is. You stopped the copy.")
+  })
+}
+
+test "a copy stops if a program ends" {
+  with_programs(showing("Ann"), [empty_form, :read_until("ALD")], carry => {
+    press(carry, copy_key, "Don't submit this form as it is. Jobs has ended.")
+  })
+}
+
+test "only a record that the clerk can see is copied" {
+  with_programs(showing("Ann"), echoing([]), carry => {
+    press(carry, "{switch_key}{copy_key}", "To copy a record, first press F8 to show Tenancy.")
+    expect Exec.stdin_of(1) == ""
   })
 }

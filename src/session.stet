@@ -15,6 +15,9 @@ import ./view
 // How much may wait for a program that isn't reading its terminal, and how much of a paste is held.
 const max_pending_bytes = 1 << 20
 
+// How often a copy looks at the screens.
+const copy_interval = 10ms
+
 // A program is stopped as it would be if its own window were closed.
 const hang_up = exec.StopOptions { signal: :hup, grace: 2s }
 
@@ -111,7 +114,9 @@ fn Session.draw(edit self, screen: terminal.Screen) -> Bool {
 
 // Waits for something to happen, and passes it on. Returns false if the terminal has gone.
 fn Session.handle_next_events(edit self, screen: terminal.Screen) -> Bool {
-  time_left = @keyboard_deadline - Clock.monotonic()
+  started = Clock.monotonic()
+  is_copying = @switcher.mode is :copying(_)
+  time_left = min(@keyboard_deadline - started, if is_copying { copy_interval } else { forever })
   (_, input, was_resized, _) = tasks.race(
     () => @programs.wait(),
     () => Stdin.read(4096),
@@ -123,7 +128,7 @@ fn Session.handle_next_events(edit self, screen: terminal.Screen) -> Bool {
   if was_resized { @display.invalidate() }
   while @programs.next() is some(event) {
     match event {
-      :output(side, bytes) | :error(side, bytes) => @switcher.handle_output(side, bytes)
+      :output(side, bytes) | :error(side, bytes) => @switcher.handle_output(side, bytes, now)
       :exited(side, result) => @switcher.handle_exit(side, describe(result.status))
       :writable(_) => {}
     }
@@ -142,11 +147,13 @@ fn Session.handle_next_events(edit self, screen: terminal.Screen) -> Bool {
     :closed | :failed(_) | :malformed => return false
   }
 
+  // The terminals were polled after `started`, so only a silence up to then is known to be real.
+  @switcher.advance(started)
   true
 }
 
 fn Session.handle_keys(edit self, now: MonotonicTime) {
-  while @keyboard.next() is some(event) { @switcher.handle_input(event) }
+  while @keyboard.next() is some(event) { @switcher.handle_input(event, now) }
   @keyboard_deadline =
     @keyboard.next_timeout().map(wait => now + wait) else MonotonicTime.distant_future()
 }

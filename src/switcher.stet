@@ -1,20 +1,40 @@
 // The window's state: both programs' screens, and which of them the clerk sees. It takes events,
 // and leaves requests for the session to carry out, so it uses no ports.
 import extra/tui
+import ./grid { Grid }
+import ./keys { Stroke }
 import ./office { Office, Program, Side }
+import ./transfer { Observation, Transfer }
 
 pub type Request = send(Side, List<u8>) | start(Side)
 
 // `ending` says how the program ended, and is none while it runs.
-pub type Terminal { pub readonly pane: tui.Pane, pub readonly ending: Text? = none }
+pub type Terminal {
+  pub readonly pane: tui.Pane,
+  pub readonly ending: Text? = none,
+  last_activity: MonotonicTime = MonotonicTime.distant_past(),
+}
 
 fn Terminal.new(program: Program) -> Terminal {
   Terminal { pane: tui.Pane.new(program.columns, program.rows, 0) }
 }
 
+fn Terminal.observe(self, now: MonotonicTime) -> Observation {
+  quiet_for = if @pane.is_updating() { 0s } else { now - @last_activity }
+  Observation { screen: Grid.of(@pane), quiet_for }
+}
+
+// A message that goes away at the next key.
+pub type Hint = key_help | wrong_program | copied
+
+// The clerk's keys only reach a program while it's `idle`. So an Enter that's typed too soon can't
+// submit a form that's half filled in, or one that failed its check.
+pub type Mode = idle(Hint?) | copying(Transfer) | failed(reason: Text, has_typed: Bool)
+
 pub type Switcher {
   pub readonly office: Office,
   pub readonly visible: Side = :source,
+  pub readonly mode: Mode = :idle(:key_help),
   source: Terminal,
   destination: Terminal,
   requests: List<Request> = [:start(:source), :start(:destination)],
@@ -40,23 +60,79 @@ pub fn Switcher.is_finished(self) -> Bool {
   @source.ending is not none and @destination.ending is not none
 }
 
-pub fn Switcher.handle_output(edit self, side: Side, bytes: [u8]) {
+pub fn Switcher.handle_output(edit self, side: Side, bytes: [u8], now: MonotonicTime) {
   edit terminal = @terminal(side)
+  terminal.last_activity = now
   replies = terminal.pane.push(bytes)
-  @send(side, replies.bytes)
+  @send(side, replies.bytes, now)
 }
 
 pub fn Switcher.handle_exit(edit self, side: Side, ending: Str) { @terminal(side).ending = ending }
 
-pub fn Switcher.handle_input(edit self, event: tui.Event) {
+pub fn Switcher.handle_input(edit self, event: tui.Event, now: MonotonicTime) {
+  claim if old @mode is not :idle(_) { @requests == old @requests }
+
   keystroke = tui.Keystroke.from_event(event)
-  if keystroke == @office.switch_key {
-    @visible = @visible.other
-  } else if @terminal(@visible).ending is none {
-    @send(@visible, @terminal(@visible).pane.encode_event(event, 0, 0))
+  is_escape = event is :key(:escape, _)
+  match @mode {
+    :copying(_) => if is_escape { @abandon_copy("You stopped the copy.") }
+    :failed(..) if is_escape => @mode = :idle(none)
+    :failed(..) => if keystroke == @office.switch_key { @visible = @visible.other }
+    :idle(_) if keystroke == @office.copy_key => @begin_copy(now)
+    :idle(_) if keystroke == @office.switch_key => {
+      @visible = @visible.other
+      @mode = :idle(none)
+    }
+    :idle(_) => {
+      @mode = :idle(none)
+      @pass_on(event, now)
+    }
+  }
+}
+
+fn Switcher.pass_on(edit self, event: tui.Event, now: MonotonicTime) {
+  if @terminal(@visible).ending is none {
+    @send(@visible, @terminal(@visible).pane.encode_event(event, 0, 0), now)
   } else if event is :key(:enter, :plain) {
     @restart(@visible)
   }
+}
+
+fn Switcher.begin_copy(edit self, now: MonotonicTime) {
+  @mode = match @visible {
+    :source => :copying(Transfer.new(@office, now))
+    :destination => :idle(:wrong_program)
+  }
+}
+
+// Moves a copy along, if one is under way. Everything that the programs wrote before `now` has to
+// have been handled, or a screen that's still being drawn would look settled.
+pub fn Switcher.advance(edit self, now: MonotonicTime) {
+  for side in Side.all {
+    if @terminal(side).ending is some(ending) {
+      @abandon_copy("{@office.program(side).name} {ending}.")
+    }
+  }
+
+  if edit @mode is :copying(transfer) {
+    outcome = transfer.advance(@office, @source.observe(now), @destination.observe(now), now)
+    if transfer.has_read_record() { @visible = :destination }
+    match outcome {
+      :pending(_) | :progressed => {}
+      :press(stroke) => @press(stroke, now)
+      :copied => @mode = :idle(:copied)
+      :failed(reason) => @abandon_copy(reason)
+    }
+  }
+}
+
+fn Switcher.press(edit self, stroke: Stroke, now: MonotonicTime) {
+  bytes = @office.form.keys.value.encode(stroke, keys.has_application_arrows(@destination.pane))
+  @send(:destination, bytes, now)
+}
+
+fn Switcher.abandon_copy(edit self, reason: Str) {
+  if @mode is :copying(transfer) { @mode = :failed(reason, transfer.has_typed) }
 }
 
 fn Switcher.restart(edit self, side: Side) {
@@ -64,6 +140,8 @@ fn Switcher.restart(edit self, side: Side) {
   @requests.push(:start(side))
 }
 
-fn Switcher.send(edit self, side: Side, bytes: [u8]) {
-  if not bytes.is_empty() { @requests.push(:send(side, copy bytes)) }
+fn Switcher.send(edit self, side: Side, bytes: [u8], now: MonotonicTime) {
+  if bytes.is_empty() { return }
+  @terminal(side).last_activity = now
+  @requests.push(:send(side, copy bytes))
 }

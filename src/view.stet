@@ -1,8 +1,10 @@
 // Draws the window: the visible program's screen, and a bar below it.
 import extra/tui
-import ./switcher { Switcher }
+import ./switcher { Hint, Switcher }
 
 const plain_bar = tui.Style { reverse: true }
+const success_bar = tui.Style { color: :black, background: :green }
+const failure_bar = tui.Style { color: :numbered(15), background: :red, bold: true }
 const warning_bar = tui.Style { color: :black, background: :yellow }
 
 data Bar { text: Text, style: tui.Style }
@@ -24,6 +26,39 @@ pub fn draw(switcher: Switcher, size: (Int, Int)) -> tui.Frame {
 }
 
 fn news(switcher: Switcher, frame: tui.Frame) -> Bar? {
+  match switcher.mode {
+    :idle(hint) => warning(switcher, frame) else hint.map(which => hint_bar(switcher, which))
+    :copying(transfer) => {
+      doing = if transfer.has_read_record() { "Filling in the form" } else { "Reading the record" }
+      Bar { text: "{doing}. Esc stops.", style: warning_bar }
+    }
+    :failed(reason, has_typed) => {
+      result = if has_typed { "Don't submit this form as it is." } else { "Nothing was typed." }
+      Bar { text: "{result} {reason} Press Esc to go on.", style: failure_bar }
+    }
+  }
+}
+
+fn hint_bar(switcher: Switcher, hint: Hint) -> Bar {
+  match hint {
+    :key_help => Bar { text: key_help(switcher), style: plain_bar }
+    :wrong_program => {
+      office = switcher.office
+      text =
+        "To copy a record, first press {key_name(office.switch_key)} to show {office.source.name}."
+      Bar { text, style: warning_bar }
+    }
+    :copied => {
+      submit = key_name(switcher.office.form.keys.value.submit_key.key)
+      Bar {
+        text: "Copied and checked. Look it over, and press {submit} to submit it.",
+        style: success_bar,
+      }
+    }
+  }
+}
+
+fn warning(switcher: Switcher, frame: tui.Frame) -> Bar? {
   program = switcher.office.program(switcher.visible)
   if switcher.terminal(switcher.visible).ending is some(ending) {
     text = "{program.name} {ending}. Enter starts it again. To leave, end both programs."
@@ -42,7 +77,12 @@ fn key_help(switcher: Switcher) -> Text {
   office = switcher.office
   here = office.program(switcher.visible).name
   there = office.program(switcher.visible.other).name
-  "{here} | {key_name(office.switch_key)}: switch to {there}"
+  help = "{here} | {key_name(office.switch_key)}: switch to {there}"
+  if switcher.visible is :source {
+    "{help} | {key_name(office.copy_key)}: copy this record"
+  } else {
+    help
+  }
 }
 
 fn key_name(key: tui.Keystroke) -> Text { key.text().upper_ascii() }
