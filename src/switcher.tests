@@ -1,0 +1,157 @@
+// These tests run the Switcher against models of two programs that are slow and unreliable.
+import json
+import ./helpers { office_file }
+
+const records: List<(Text, Text, Text)> = [
+  ("Ann", "Alder", "The tap drips all night"),
+  ("Roberto", "Birch", "No heating"),
+  ("Cy", "Alder", "Everything in the flat is broken or damp"),
+]
+
+// What each record should put in the form, worked out by hand. The last one doesn't fit.
+const forms: List<List<Text>> = [
+  ["ALD", "Ann", "The tap", "drips all", "night"],
+  ["BIR", "Roberto", "No heating", "", ""],
+]
+
+const widths = [3, 8, 10, 10, 10]
+
+type RecordNumber = Int where 0 <= it <= 2
+type Ticks = Int where 0 <= it <= 100  // Each is 10 ms.
+type Lag = Int where 0 <= it <= 20
+
+// The key that the job program loses or doubles is counted from its first.
+type Fault = none_at_all | loses_key(Lag) | doubles_key(Lag) | starts_with_old_text
+
+data Jobs { lag: Lag, moves_on_when_full: Bool, fault: Fault }
+
+// `due` has the output that's on its way, with the tick when it arrives.
+type World {
+  switcher: Switcher,
+  jobs: Jobs,
+  tick: Int = 0,
+  due: List<(Int, Side, Text)> = [],
+  rows: List<Text> = ["", "", "", "", ""],
+  row: Size = 0,
+  received: List<u8> = [],
+}
+
+fn World.new(jobs: Jobs) -> World {
+  var world = World { switcher: Switcher.new(json.decode_strict<Office>(office_file)), jobs }
+  if jobs.fault is :starts_with_old_text { world.rows[4] = "old" }
+  world.draw_form()
+  world
+}
+
+fn World.now(self) -> MonotonicTime { MonotonicTime.distant_past() + 1h + 10ms * @tick }
+
+// Draws over the last record, and pauses between the tenant and the rest.
+fn World.draw_record(edit self, number: RecordNumber, delay: Int, pause: Int) {
+  (tenant, block, details) = records[number]
+  @due.push((@tick + delay, :source, "\u{1b}[HREPAIR\r\nTenant: {tenant}\u{1b}[K"))
+  rest = "\r\nBlock: {block}\u{1b}[K\r\nDetails: {details}\u{1b}[K\r\nCommand: "
+  @due.push((@tick + delay + pause, :source, rest))
+}
+
+fn World.draw_form(edit self) {
+  var screen = "\u{1b}[HNEW JOB"
+  for row, label in ["Site:", "Name:", "Work:", "     ", "     "] {
+    screen.add("\r\n{label} {@rows[row]}")
+  }
+
+  screen.add("\u{1b}[{@row + 2};{@rows[@row].size + 7}H")
+  @due.push((@tick + @jobs.lag, :destination, screen))
+}
+
+fn World.receive(edit self, byte: u8) {
+  times = match @jobs.fault {
+    :loses_key(number) if number == @received.size => 0
+    :doubles_key(number) if number == @received.size => 2
+    else => 1
+  }
+
+  @received.push(byte)
+  for _ in 0..times {
+    if byte != '\t' and @rows[@row].size < widths[@row] { @rows[@row].push_char(Char(byte)) }
+    is_full = @rows[@row].size == widths[@row]
+    if byte == '\t' or (is_full and @jobs.moves_on_when_full) { @row = min(@row + 1, 4) }
+  }
+}
+
+fn World.run_one_tick(edit self) {
+  @tick += 1
+  now = @now()
+  for (tick, side, output) in replace(edit @due, []) {
+    if tick <= @tick {
+      @switcher.handle_output(side, output.bytes, now)
+    } else {
+      @due.push((tick, side, output))
+    }
+  }
+
+  @switcher.advance(now)
+  for request in @switcher.take_requests() {
+    if request is :send(side, bytes) {
+      expect side is :destination
+      for byte in bytes { @receive(byte) }
+      @draw_form()
+    }
+  }
+}
+
+// Presses the hotkey, and then leans on Enter until the copy is over.
+fn World.copy_record(edit self) {
+  @switcher.handle_input(:key(:function(9), :plain), @now())
+  while @switcher.mode is :copying(_) {
+    @switcher.handle_input(:key(:enter, :plain), @now())
+    @run_one_tick()
+  }
+}
+
+test "however the programs behave, a copy is right or is reported" (
+  first: RecordNumber,
+  second: RecordNumber,
+  delay: Ticks,
+  pause: Ticks,
+  jobs: Jobs,
+) {
+  var world = World.new(jobs)
+  world.draw_record(first, 0, 0)
+  world.run_one_tick()
+  world.draw_record(second, delay, pause)
+  world.copy_record()
+
+  expect not world.received.has('\r') and not world.received.has('\n')
+  match world.switcher.mode {
+    :idle(hint) => expect hint == :copied and forms.has(world.rows)
+    :failed(_, has_typed) => expect has_typed == not world.received.is_empty()
+    :copying(_) => panic("the copy is over")
+  }
+
+  // Even a copy that fails only ever sends the start of one tenant's details.
+  sent = world.received.filter(byte => byte != '\t')
+  expect forms.any(form => form.join("").bytes.starts_with(sent))
+  if jobs.fault is :starts_with_old_text or (first == 2 and second == 2) { expect sent.is_empty() }
+}
+
+test "with programs that are only slow, the new record is copied" (
+  pause: Ticks,
+  lag: Lag,
+  moves_on_when_full: Bool,
+) {
+  number: RecordNumber = each(0, 1)
+  var world = World.new(Jobs { lag, moves_on_when_full, fault: :none_at_all })
+  world.draw_record(1 - number, 0, 0)
+  world.run_one_tick()
+  world.draw_record(number, 0, pause)
+  world.copy_record()
+  expect world.switcher.mode is :idle(some(:copied)) and world.rows == forms[number]
+}
+
+test "a screen isn't settled in the middle of a synchronized update" {
+  var world = World.new(Jobs { lag: 0, moves_on_when_full: false, fault: :none_at_all })
+  world.draw_record(0, 0, 0)
+  world.due.push((0, :source, "\u{1b}[?2026h"))
+  world.copy_record()
+  expect world.switcher.mode is :failed("The record keeps changing.", false)
+}
