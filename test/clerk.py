@@ -11,9 +11,12 @@ import time
 
 DEMO = pathlib.Path(__file__).resolve().parent.parent / "demo"
 
+# Each window has a socket of its own, since the last window's server may still be exiting.
+windows_opened = 0
+
 
 def tmux(*arguments):
-    command = ["tmux", "-u", "-f", "/dev/null", "-S", "tmux.socket", *arguments]
+    command = ["tmux", "-u", "-f", "/dev/null", "-S", f"tmux{windows_opened}.socket", *arguments]
     return subprocess.run(command, check=True, capture_output=True, encoding="utf-8").stdout
 
 
@@ -27,6 +30,8 @@ def demo_office():
 
 @contextlib.contextmanager
 def at_window(office, columns=80, rows=25):
+    global windows_opened
+    windows_opened += 1
     if not shutil.which("tmux"):
         pathlib.Path(os.environ["SKIP_FILE"]).write_text("tmux isn't installed")
         sys.exit(0)

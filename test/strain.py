@@ -1,0 +1,74 @@
+#!/usr/bin/env python3
+"""Tries a very large record, a program that floods its terminal, and a window that's closed."""
+import pathlib
+import sys
+import textwrap
+import time
+
+from clerk import at_window, demo_office, press, wait_for
+
+# A form that's only rows of text. It saves every byte that it's sent.
+FORM = r"""
+import os, tty
+tty.setraw(0)
+os.write(1, b"JOB\r\nWork: ")
+with open("typed", "wb", buffering=0) as log:
+    while keys := os.read(0, 4096):
+        log.write(keys)
+        os.write(1, keys.replace(b"\t", b"\r\n      "))
+"""
+
+
+def copy_a_very_large_record():
+    text = " ".join(f"word{number}" for number in range(2000))
+    rows = textwrap.wrap(text, 200)
+    pathlib.Path("record").write_text("REPAIR\nText: " + "\n      ".join(rows) + "\nCommand:")
+    size = {"columns": 250, "rows": 130}
+    office = {
+        "source": {"name": "A", "command": ["sh", "-c", "cat record; read line"], **size},
+        "destination": {"name": "B", "command": [sys.executable, "-c", FORM], **size},
+        "record": {"title": "REPAIR", "prompt": "Command:",
+                   "fields": [{"name": "text", "label": "Text:", "width": 200, "rows": len(rows)}]},
+        "form": {"title": "JOB", "submit_key": "enter",
+                 "fields": [{"label": "Work:", "width": 150, "rows": 125, "value": "{text}"}]},
+    }
+    with at_window(office, columns=250, rows=131):
+        wait_for("Command:")
+        press("F9")
+        wait_for("Copied and checked.", seconds=100)
+    assert pathlib.Path("typed").read_text().split("\t") == textwrap.wrap(text, 150)
+
+
+def work_beside_a_flood():
+    office = demo_office()
+    office["source"]["command"] = ["yes", "REPAIR REQUEST"]
+    office["timeout_ms"] = 1000
+    with at_window(office):
+        wait_for("REPAIR REQUEST")
+        press("F9")
+        wait_for("Nothing was typed. The record keeps changing.")
+        press("Escape")
+        wait_for("Tenancy | F8")
+        press("F8", "abc")
+        wait_for("Your ref: abc")
+
+
+def close_the_window():
+    office = demo_office()
+    for side in ("source", "destination"):
+        line = f"trap 'touch {side}.hung_up; exit' HUP; echo ready; while sleep 0.1; do :; done"
+        office[side]["command"] = ["sh", "-c", line]
+    with at_window(office):
+        wait_for("ready")
+        press("F8")
+        wait_for("ready Jobs | F8")
+
+    deadline = time.monotonic() + 20
+    while len(list(pathlib.Path().glob("*.hung_up"))) < 2:
+        assert time.monotonic() < deadline, "both programs should have had SIGHUP"
+        time.sleep(0.05)
+
+
+copy_a_very_large_record()
+work_beside_a_flood()
+close_the_window()
