@@ -34,6 +34,9 @@ pub type Problem =
   | too_narrow(caption: Text)
   | untypable(caption: Text, character: Char)
 
+// A longer quotation would push the other problems out of the window.
+const max_quoted_columns = 120
+
 // Every problem that the form has with a record.
 pub data Unfit { problems: List<Problem> }
 
@@ -41,7 +44,8 @@ pub Unfit is Shown {
   fn text(self) -> Text {
     @problems
       .map(problem => match problem {
-        :too_long(caption, left_over) => "{caption} has no room for \"{left_over}\"."
+        :too_long(caption, left_over) =>
+          "{caption} has no room for \"{unicode.truncate(left_over, max_quoted_columns)}\"."
         :too_narrow(caption) => "{caption} is too narrow for a wide character."
         :untypable(caption, character) => "{caption} can't take the character \"{character}\"."
       })

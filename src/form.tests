@@ -34,6 +34,11 @@ test "every field that won't fit is reported, with what's left over" {
   expect unfit.text() == `Who has no room for "OKAFOR". Work has no room for "front door too".`
 }
 
+test "a report only quotes the start of a long remainder" {
+  unfit = Unfit { problems: [:too_long("Work", "x".repeat(500))] }
+  expect unfit.text() == "Work has no room for \"{"x".repeat(119)}…\"."
+}
+
 test "text is measured after it has been reshaped" {
   expect plan_for(each("Renée", "Rene\u{301}e"), "")[0].text == "RENEE"
   expect plan_for("Ann ½", "") fails Unfit { problems: [:too_long("Who", "1/2")] }
