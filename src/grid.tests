@@ -1,0 +1,32 @@
+import ./helpers { screen_of }
+
+// Letters whose width is easy to get wrong, alone or beside each other.
+table Odd       | text: Str {
+  letter        | "a"
+  space         | " "
+  accent        | "\u{301}"
+  wide          | "王"
+  consonant     | "क"
+  spacing_vowel | "\u{93f}"
+  virama        | "\u{94d}"
+  leading_jamo  | "\u{1100}"
+  vowel_jamo    | "\u{1161}"
+  joiner        | "\u{200d}"
+  no_width      | "\u{200b}"
+  soft_hyphen   | "\u{ad}"
+  direction     | "\u{200f}"
+  heart         | "\u{2764}"
+  emoji_style   | "\u{fe0f}"
+  face          | "\u{1f469}"
+  skin_tone     | "\u{1f3fd}"
+  flag_letter   | "\u{1f1ec}"
+  prefix        | "\u{600}"
+}
+
+test "a label is in the column where the terminal put it, whatever comes before it" (
+  letters: [Odd; 4],
+) {
+  screen = screen_of(["x {letters.map(odd => odd.text).join("")}  Flat:"])
+  cursor = screen.cursor else panic("the cursor is shown")
+  expect screen.rows[0][cursor.column - 5..cursor.column].join("") == "Flat:"
+}
