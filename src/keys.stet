@@ -45,14 +45,19 @@ pub data FormKeys is Json { next_key: NextKey = :tab, submit_key: SubmitKey }
 
 fn are_distinct(a: [u8], b: [u8]) -> Bool { not a.starts_with(b) and not b.starts_with(a) }
 
-pub fn FormKeys.encode(self, stroke: Stroke, has_application_arrows: Bool) -> List<u8> {
-  // The submit key doesn't begin at any of these bytes, whatever is sent after them.
-  claim every at in 0..result.size {
-    not result[at..].starts_with(@submit_key.bytes)
-      and not @submit_key.bytes.starts_with(result[at..])
+// The submit key doesn't begin at any of these bytes, whatever is sent after them. Nor is there a
+// line feed, which a program may take for Enter.
+pub spec fn FormKeys.cannot_submit(self, bytes: [u8]) -> Bool {
+  submit = @submit_key.bytes
+  every at in 0..bytes.size {
+    bytes[at] != '\n'
+      and not bytes[at..].starts_with(submit)
+      and not submit.starts_with(bytes[at..])
   }
+}
 
-  claim not result.has('\n')
+pub fn FormKeys.encode(self, stroke: Stroke, has_application_arrows: Bool) -> List<u8> {
+  claim @cannot_submit(result)
   claim if stroke is :text(text) { result == text.bytes }
 
   match stroke {

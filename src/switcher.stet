@@ -108,6 +108,12 @@ fn Switcher.begin_copy(edit self, now: MonotonicTime) {
 // Moves a copy along, if one is under way. Everything that the programs wrote before `now` has to
 // have been handled, or a screen that's still being drawn would look settled.
 pub fn Switcher.advance(edit self, now: MonotonicTime) {
+  // A copy sends nothing to the source, and never sends the submit key to the form.
+  claim every request in @requests {
+    (old @requests).has(request)
+      or (request is :send(:destination, bytes) and @office.form.keys.value.cannot_submit(bytes))
+  }
+
   for side in Side.all {
     if @terminal(side).ending is some(ending) {
       @abandon_copy("{@office.program(side).name} {ending}.")
