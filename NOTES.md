@@ -17,3 +17,23 @@
 5. A block, floor or apartment that the office has no rule for is never guessed.
 6. I'm told that a request was copied only if the form shows exactly what was meant for it.
 7. Text is only typed into the field that it's meant for.
+
+## Other rules
+- A copy only begins with the cursor at the start of the form's first listed field. It never clears a
+  form, so after a copy that stopped partway, the clerk corrects or clears what was typed.
+- A field that's stepped over isn't checked. To have one be empty, give it `"value": ""`.
+- Labels are matched exactly, from the title on, and never inside a field. A label or a title that
+  shows twice stops the copy.
+- A value whose first or last word runs past its field's edge stops the copy.
+- Runs of spaces become one, and a word is only split if it's wider than a whole line.
+- Filler characters at the end of a field count as padding. So if the filler is `.`, a final full stop
+  isn't copied from a record, and a form that loses one isn't caught.
+- The first code that has no rule is reported alone. Otherwise every field that won't fit is
+  reported, with the first 120 columns of what's left over.
+- Any output, even a clock's, restarts the wait for silence. A screen that never pauses for
+  `settle_ms` can't be copied.
+- Each program's terminal keeps its size when the window is resized. In a window with no spare row,
+  the bar covers the last rows only while it has something to say.
+- The mouse and the bell aren't passed on.
+- When the window closes or carry is signaled, both programs get SIGHUP, and 2 seconds to exit.
+- Nothing is saved or logged, so nothing stops a clerk from copying the same request twice.
