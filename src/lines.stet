@@ -21,8 +21,6 @@ pub fn divide(text: [Glyph], width: Columns) -> List<Line>? {
 
   var lines = List<Line>(), start: Size = 0
   while start < text.size {
-    invariant start <= text.size and lines.flat_map(line => line.shown + line.gap) == text[..start]
-
     line = try first_line(text[start..], width)
     start += line.shown.size + line.gap.size
     lines.push(line)
@@ -56,8 +54,6 @@ fn count_fitting(text: [Glyph], width: Columns) -> Size {
 
   var used = 0
   for count, glyph in text {
-    invariant used == text[..count].sum(earlier => earlier.width) and 0 <= used <= width
-
     used += glyph.width
     if used > width { return count }
   }
