@@ -78,10 +78,9 @@ cursor. If it submits itself when its last field is full, give that field a `wid
 **Only tested:** those proofs take the following as given.
 - Measuring the silence, checking the prompt, and finding the labels, the fields and the cursor.
 - Comparing a row with its text, which also decides whether it's empty.
-- Matching a rule, reshaping text, measuring characters, keeping words whole, and refusing text that
-  needs more lines than its field has.
-- Which bytes the submit key's name stands for, and the event loop that passes bytes to and from the
-  terminals.
+- Matching a rule, reshaping text, measuring characters, keeping words whole, giving each line its
+  row, and refusing text that needs more lines than its field has.
+- Which bytes the submit key's name stands for, and passing keys and output to and from the terminals.
 
 The tests include generated programs that pause while drawing, lag, and lose or double keys. The
 scripts in test/ drive the built program through tmux, with real curses programs.

@@ -114,6 +114,10 @@ pub fn Switcher.advance(edit self, now: MonotonicTime) {
       or (request is :send(:destination, bytes) and @office.form.keys.value.cannot_submit(bytes))
   }
 
+  claim if @mode is :idle(_) and old @mode is not :idle(_) {
+    last Transfer.advance returned :copied
+  }
+
   for side in Side.all {
     if @terminal(side).ending is some(ending) {
       @abandon_copy("{@office.program(side).name} {ending}.")

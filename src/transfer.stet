@@ -49,6 +49,11 @@ pub fn Transfer.advance(
       and identical(job.record, earlier.record)
   }
 
+  // Every key and every success is the Filling's, which starts from its check for an empty form.
+  claim if old @job is none and @job is some(job) { not job.filling.has_begun() }
+  claim if result is :press(stroke) { last Filling.step returned step and step == :press(stroke) }
+  claim if result is :copied { last Filling.step returned :verified }
+
   // It's only reported as copied if the source has settled on the same record again.
   claim if result is :copied {
     source.quiet_for >= office.settle_time()
