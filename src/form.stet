@@ -53,8 +53,13 @@ pub Unfit is Shown {
   }
 }
 
+// Returns the names of all the values that it uses.
+pub fn Form.inputs(self) -> List<Text> { @fields.flat_map(field => field.value?.names() else []) }
+
 // Returns an entry for each row of each field, in order.
 pub fn Form.plan(self, values: Record) -> List<Entry> {
+  require @inputs().all(name => values.has(name))
+
   var entries = List<Entry>(), problems = List<Problem>()
   for field in @fields {
     place = field.place.value

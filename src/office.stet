@@ -78,9 +78,7 @@ pub fn Office.check_names(self) {
     if not known.add(code.name) { fail NameError.repeated(code.name) }
   }
 
-  for field in @form.fields {
-    if field.value is some(template) { check_known(template.names(), known) }
-  }
+  check_known(@form.inputs(), known)
 }
 
 fn check_known(names: [Text], known: Set<Text>) {
