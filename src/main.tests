@@ -133,6 +133,21 @@ test "after a failed check, Enter does nothing until the report has been dismiss
   })
 }
 
+test "a field that the program changes a moment after the last key is reported" {
+  echoes = echoing(["ALD", "Ann", "The tap"])
+  jobs = echoes[..echoes.size - 1] + [
+    :read_until("drips"),
+    :stdout("drips"),
+    :sleep(each(10ms, 100ms, 280ms)),
+    :stdout("\u{1b}[3;7HBob"),
+    :read_to_end,
+  ]
+
+  with_programs(showing("Ann"), jobs, carry => {
+    press(carry, copy_key, `Don't submit this form as it is. Name shows "Bob" instead of "Ann".`)
+  })
+}
+
 test "Esc stops a copy" {
   with_programs(showing("Ann"), echoing([]), carry => {
     carry.type_text(copy_key)

@@ -54,6 +54,13 @@ pub fn Transfer.advance(
   claim if result is :press(stroke) { last Filling.step returned step and step == :press(stroke) }
   claim if result is :copied { last Filling.step returned :verified }
 
+  // The form is only taken to be empty, or to be right, after a full silence.
+  claim before Filling.step(_, sight) {
+    sight.is_settled == (destination.quiet_for >= office.settle_time())
+  }
+
+  claim if result is :copied { destination.quiet_for >= office.settle_time() }
+
   // It's only reported as copied if the source has settled on the same record again.
   claim if result is :copied {
     source.quiet_for >= office.settle_time()

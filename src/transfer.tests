@@ -48,6 +48,31 @@ test "a record that can't be copied is refused at once" {
   expect not transfer.has_typed
 }
 
+fn Observation.after(self, quiet_for: Duration) -> Observation { Observation { ..self, quiet_for } }
+
+// Returns a Transfer that has just typed the last of Ann's request.
+fn typed() -> Transfer {
+  var transfer = new_transfer()
+  expect transfer.next(request("Ann"), job_form()) == :press(:text("ALD"))
+  expect transfer.next(request("Ann"), job_form("ALD", cursor: "3;7")) == :press(:text("Ann"))
+  expect transfer.next(request("Ann"), job_form("ALD", "Ann", cursor: "4;7"))
+    == :press(:text("Tap"))
+  transfer
+}
+
+test "the form has to be silent for all of settle_ms before the first key" {
+  var transfer = new_transfer()
+  expect transfer.next(request("Ann"), job_form().after(299ms)) is :pending(_)
+  expect transfer.next(request("Ann"), job_form().after(300ms)) == :press(:text("ALD"))
+}
+
+test "the form has to be silent for all of settle_ms before it's reported as copied" {
+  var transfer = typed()
+  filled = job_form("ALD", "Ann", "Tap", "4;10")
+  expect transfer.next(request("Ann"), filled.after(299ms)) is :pending(_)
+  expect transfer.next(request("Ann"), filled.after(300ms)) == :copied
+}
+
 test "what's typed is the record that was read, and a change since then is reported" {
   var transfer = new_transfer()
   expect transfer.next(request("Ann"), job_form()) == :press(:text("ALD"))
