@@ -1,5 +1,6 @@
 // These tests run the real main on a simulated machine, where both programs play scripts.
 import exec { Script, ScriptStep }
+import sim
 import extra/tui
 import server/scenarios { CommandResult, HostProcess, becomes_true, run_command, start_command }
 import ./helpers { office_file }
@@ -146,6 +147,42 @@ test "a field that the program changes a moment after the last key is reported" 
   with_programs(showing("Ann"), jobs, carry => {
     press(carry, copy_key, `Don't submit this form as it is. Name shows "Bob" instead of "Ann".`)
   })
+}
+
+// A clock on a busy machine, which holds the program up for a second at one of its readings.
+shared type StallingClock { readings_before_stall: Int }
+
+StallingClock is Clock {
+  forward now, monotonic_micros
+
+  fn monotonic(edit self) -> MonotonicTime {
+    if @readings_before_stall == 0 { sim.block_core(1s) }
+    @readings_before_stall -= 1
+    Clock.monotonic()
+  }
+}
+
+fn stalling_main(readings_before_stall: Int) -> u8 {
+  with Clock = StallingClock { readings_before_stall } { main() }
+}
+
+test "time when carry was held up doesn't count as a program's silence" {
+  // This is well into the copy, at each place where the event loop reads the clock.
+  readings_before_stall = each(100..108)
+  var tenancy = copy showing("Ann")[..1]
+  for _ in 0..40 { tenancy += [:sleep(200ms), :stdout("\u{1b}[m")] }
+
+  scenarios.run(
+    () => stalling_main(readings_before_stall),
+    autostart: false,
+    files: [("office.json", office_file)],
+    () => {
+      Exec.register("tenancy", Script { steps: tenancy + [:read_to_end] })
+      Exec.register("jobs", Script { steps: echoing([]) })
+      carry = start_command("office.json", has_terminal: true)
+      press(carry, copy_key, "Nothing was typed. The record keeps changing.")
+    },
+  )
 }
 
 test "Esc stops a copy" {

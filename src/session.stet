@@ -114,6 +114,16 @@ fn Session.draw(edit self, screen: terminal.Screen) -> Bool {
 
 // Waits for something to happen, and passes it on. Returns false if the terminal has gone.
 fn Session.handle_next_events(edit self, screen: terminal.Screen) -> Bool {
+  // A silence is only measured up to a time that was read before the programs were last polled.
+  claim before Switcher.advance(_, until) {
+    Clock.monotonic.calls.size > 0 and Clock.monotonic.calls[0].result == until
+  }
+
+  claim before Children.wait(_) { Clock.monotonic called }
+  claim before Switcher.advance(_, _) {
+    Children.wait called and last Children<Side>.next returned none
+  }
+
   started = Clock.monotonic()
   is_copying = @switcher.mode is :copying(_)
   time_left = min(@keyboard_deadline - started, if is_copying { copy_interval } else { forever })
