@@ -114,6 +114,15 @@ pub fn Switcher.advance(edit self, now: MonotonicTime) {
       or (request is :send(:destination, bytes) and @office.form.keys.value.cannot_submit(bytes))
   }
 
+  // All that it sends is the Transfer's one stroke, as the form's own terminal would send it.
+  claim @requests == old @requests or last Transfer.advance returned :press(_)
+  claim every Transfer.advance(_, _, _, _, _) returned outcome {
+    if outcome is :press(stroke) {
+      bytes = @office.form.keys.value.encode(stroke, keys.has_application_arrows(@destination.pane))
+      bytes.is_empty() or @requests == old @requests + [:send(:destination, bytes)]
+    }
+  }
+
   claim if @mode is :idle(_) and old @mode is not :idle(_) {
     last Transfer.advance returned :copied
   }

@@ -25,6 +25,8 @@ type Fault = none_at_all | loses_key(Lag) | doubles_key(Lag) | starts_with_old_t
 
 data Jobs { lag: Lag, moves_on_when_full: Bool, fault: Fault }
 
+const prompt_jobs = Jobs { lag: 0, moves_on_when_full: false, fault: :none_at_all }
+
 // `due` has the output that's on its way, with the tick when it arrives.
 type World {
   switcher: Switcher,
@@ -36,8 +38,8 @@ type World {
   received: List<u8> = [],
 }
 
-fn World.new(jobs: Jobs) -> World {
-  var world = World { switcher: Switcher.new(json.decode_strict<Office>(office_file)), jobs }
+fn World.new(jobs: Jobs, file: Str = office_file) -> World {
+  var world = World { switcher: Switcher.new(json.decode_strict<Office>(file)), jobs }
   if jobs.fault is :starts_with_old_text { world.rows[4] = "old" }
   world.draw_form()
   world
@@ -149,9 +151,21 @@ test "with programs that are only slow, the new record is copied" (
 }
 
 test "a screen isn't settled in the middle of a synchronized update" {
-  var world = World.new(Jobs { lag: 0, moves_on_when_full: false, fault: :none_at_all })
+  var world = World.new(prompt_jobs)
   world.draw_record(0, 0, 0)
   world.due.push((0, :source, "\u{1b}[?2026h"))
   world.copy_record()
   expect world.switcher.mode is :failed("The record keeps changing.", false)
+}
+
+test "the down arrow is sent in the form's mode, whichever the source is in" {
+  (source_mode, form_mode, arrow) =
+    each(("\u{1b}[?1h", "\u{1b}[?1l", "\u{1b}[B"), ("\u{1b}[?1l", "\u{1b}[?1h", "\u{1b}OB"))
+
+  file = office_file.replace(`"submit_key"`, `"next_key": "down", "submit_key"`)
+  var world = World.new(prompt_jobs, file)
+  world.due += [(0, :source, source_mode), (0, :destination, form_mode)]
+  world.draw_record(0, 0, 0)
+  world.copy_record()
+  expect world.received.starts_with("ALD{arrow}")
 }
