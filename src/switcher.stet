@@ -24,6 +24,13 @@ fn Terminal.observe(self, now: MonotonicTime) -> Observation {
   Observation { screen: Grid.of(@pane), quiet_for }
 }
 
+// It's this terminal's screen, and any silence is counted from its last activity.
+spec fn Terminal.is_observed_as(self, seen: Observation, now: MonotonicTime) -> Bool {
+  seen.screen == Grid.of(@pane)
+    and (seen.quiet_for == 0s
+      or (seen.quiet_for == now - @last_activity and not @pane.is_updating()))
+}
+
 // A message that goes away at the next key.
 pub type Hint = key_help | wrong_program | copied
 
@@ -61,6 +68,12 @@ pub fn Switcher.is_finished(self) -> Bool {
 }
 
 pub fn Switcher.handle_output(edit self, side: Side, bytes: [u8], now: MonotonicTime) {
+  // Any output ends that program's silence, and only that program is sent its terminal's replies.
+  claim @terminal(side).last_activity == now and identical(@mode, old @mode)
+  claim every request in @requests {
+    (old @requests).has(request) or (request is :send(to, _) and to == side)
+  }
+
   edit terminal = @terminal(side)
   terminal.last_activity = now
   replies = terminal.pane.push(bytes)
@@ -71,6 +84,17 @@ pub fn Switcher.handle_exit(edit self, side: Side, ending: Str) { @terminal(side
 
 pub fn Switcher.handle_input(edit self, event: tui.Event, now: MonotonicTime) {
   claim if old @mode is not :idle(_) { @requests == old @requests }
+
+  // No key makes a copy count as done, or starts one that skips reading the record.
+  claim @mode is not :idle(some(:copied))
+  claim if @mode is :copying(transfer) and old @mode is not :copying(_) {
+    not transfer.has_read_record() and not transfer.has_typed
+  }
+
+  // Only Esc takes a failure's report away.
+  claim if old @mode is :failed(..) and event is not :key(:escape, _) {
+    identical(@mode, old @mode)
+  }
 
   keystroke = tui.Keystroke.from_event(event)
   is_escape = event is :key(:escape, _)
@@ -127,6 +151,15 @@ pub fn Switcher.advance(edit self, now: MonotonicTime) {
     last Transfer.advance returned :copied
   }
 
+  // A copy sees each program's own screen, and the clerk is told if it fails.
+  claim before Transfer.advance(_, office, source, destination, _) {
+    identical(office, old @office)
+      and (old @source).is_observed_as(source, now)
+      and (old @destination).is_observed_as(destination, now)
+  }
+
+  claim if last Transfer.advance returned :failed(_) { @mode is :failed(..) }
+
   for side in Side.all {
     if @terminal(side).ending is some(ending) {
       @abandon_copy("{@office.program(side).name} {ending}.")
@@ -160,6 +193,9 @@ fn Switcher.restart(edit self, side: Side) {
 }
 
 fn Switcher.send(edit self, side: Side, bytes: [u8], now: MonotonicTime) {
+  // A key ends a silence too, since the program is about to answer it.
+  claim bytes.is_empty() or @terminal(side).last_activity == now
+
   if bytes.is_empty() { return }
   @terminal(side).last_activity = now
   @requests.push(:send(side, copy bytes))

@@ -169,3 +169,23 @@ test "the down arrow is sent in the form's mode, whichever the source is in" {
   world.copy_record()
   expect world.received.starts_with("ALD{arrow}")
 }
+
+test "the clerk's key restarts the wait, so the record that it calls up is the one that's copied" {
+  var world = World.new(prompt_jobs)
+  world.draw_record(0, 0, 0)
+  for _ in 0..100 { world.run_one_tick() }
+
+  world.switcher.handle_input(:key(:char('n'), :plain), world.now())
+  expect world.switcher.take_requests() == [:send(:source, ['n'])]
+  world.draw_record(1, 25, 0)
+  world.copy_record()
+  expect world.switcher.mode is :idle(some(:copied)) and world.rows == forms[1]
+}
+
+test "a program's question to its terminal is answered, and the other program doesn't hear it" {
+  side = each(Side.all)
+  var world = World.new(prompt_jobs)
+  _ = world.switcher.take_requests()
+  world.switcher.handle_output(side, "ab\u{1b}[6n", world.now())
+  expect world.switcher.take_requests() == [:send(side, copy "\u{1b}[1;3R".bytes)]
+}

@@ -23,7 +23,7 @@ pub type Transfer {
 }
 
 pub fn Transfer.new(office: Office, now: MonotonicTime) -> Transfer {
-  claim result.job is none
+  claim result.job is none and not result.has_typed
 
   Transfer { deadline: now + office.timeout() }
 }
@@ -53,6 +53,9 @@ pub fn Transfer.advance(
   claim if old @job is none and @job is some(job) { not job.filling.has_begun() }
   claim if result is :press(stroke) { last Filling.step returned step and step == :press(stroke) }
   claim if result is :copied { last Filling.step returned :verified }
+
+  // The report only says that nothing was typed if that's so.
+  claim @has_typed == (old @has_typed or result is :press(_))
 
   // The form is only taken to be empty, or to be right, after a full silence.
   claim before Filling.step(_, sight) {
