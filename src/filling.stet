@@ -25,8 +25,24 @@ pub fn look(form: Form, screen: Grid, is_settled: Bool) -> Sight {
   Sight { rows: slots.map(slot => screen.text_in(slot)), filler: form.filler, cursor, is_settled }
 }
 
-// Whether the row shows this text and nothing else. A program may align it to the right.
+// Before the text there are only spaces, since a program may align it to the right, and after it
+// there's only padding.
+pub spec fn is_exactly(shown: [u8], text: [u8], filler: [u8]) -> Bool {
+  any start in 0..=shown.size {
+    shown[..start].all(byte => byte.is_space())
+      and shown[start..].starts_with(text)
+      and layout.is_padding(shown[start + text.size..], filler)
+  }
+}
+
+spec fn Sight.shows(self, row: Int, text: [u8]) -> Bool {
+  @rows.get(row) is some(shown) and is_exactly(shown, text, @filler)
+}
+
+// Whether the row shows this text and nothing else.
 fn Sight.holds(self, row: Size, text: Str) -> Bool {
+  claim if result { @shows(row, text) }
+
   rest = @rows[row].trim_start().strip_prefix(text) else return false
   layout.without_padding(rest, @filler).is_empty()
 }
@@ -75,7 +91,7 @@ pub fn Filling.step(edit self, sight: Sight) -> Step {
   // No key is pressed until the form has been seen to be settled and empty.
   claim if old @stage is :starting { result is not :press(_) }
   claim if old @stage is :starting and @stage is not :starting {
-    sight.is_settled and every row, entry in @entries { entry.text is none or sight.holds(row, "") }
+    sight.is_settled and every row, entry in @entries { entry.text is none or sight.shows(row, "") }
   }
 
   // Text is only typed at the start of the row that it's meant for, while that's empty.
@@ -84,7 +100,7 @@ pub fn Filling.step(edit self, sight: Sight) -> Step {
       and cursor.offset == 0
       and cursor.row < @entries.size
       and @entries[cursor.row].text == text
-      and sight.holds(cursor.row, "")
+      and sight.shows(cursor.row, "")
   }
 
   // Some forms submit when the cursor leaves their last field, so it's never asked to.
@@ -95,7 +111,7 @@ pub fn Filling.step(edit self, sight: Sight) -> Step {
   // It's only verified when one settled screen shows every entry.
   claim if result is :verified {
     sight.is_settled and every row, entry in @entries {
-      if entry.text is some(text) { sight.holds(row, text) }
+      if entry.text is some(text) { sight.shows(row, text) }
     }
   }
 

@@ -59,9 +59,15 @@ test "a field that changes after it's typed is caught" {
 }
 
 test "it goes no further until exactly what it typed has arrived" {
-  shown = each("", "R", "R1", "r-1", "R-11")
+  shown = each("", "R", "R1", "r-1", "R-11", "RR-1", "R-1 x", "R-1_x", "_R-1", "R- 1")
   var filling = begun()
   expect filling.next(sight_of("{shown}_|3|____|____", 0)) == :wait(:differs("Ref", "R-1", shown))
+}
+
+test "nothing is typed into a row that has been filled in since the copy began" {
+  var filling = begun()
+  expect filling.next(sight_of("R-1|3|____|____", 1)) == :press(:next_field)
+  expect filling.next(sight_of("R-1|3|___x|____", 2)) == :stop(:not_empty("Work 1"))
 }
 
 test "a full row is given time to move the cursor by itself" {

@@ -79,9 +79,40 @@ fn find_labels(screen: Grid, title: Str, places: [Place]) -> Map<Text, Position>
 // The character that a program draws in the unused part of a field, such as _.
 pub type Filler = Text where it.char_count() == 1, "has to be one character"
 
+// There's nothing here but spaces and fillers.
+pub spec fn is_padding(bytes: [u8], filler: [u8]) -> Bool {
+  decreases bytes.size
+
+  first = bytes.first() else return true
+  (first.is_space() and is_padding(bytes[1..], filler))
+    or (filler.size > 0 and bytes.starts_with(filler) and is_padding(bytes[filler.size..], filler))
+}
+
+proof fn spaces_are_padding(bytes: [u8], count: Int, filler: [u8]) {
+  require 0 <= count <= bytes.size, is_padding(bytes[count..], filler)
+  require every at in 0..count { bytes[at].is_space() }
+  claim is_padding(bytes, filler)
+  decreases count
+
+  if count > 0 { spaces_are_padding(bytes[1..], count - 1, filler) }
+}
+
 // Removes the unused end of a field.
 pub fn without_padding(shown: Str, filler: Filler) -> Text {
+  // It removes only padding, and all of it.
+  claim shown.bytes.starts_with(result) and is_padding(shown.bytes[result.size..], filler)
+  claim not result.bytes.ends_with(filler) and not result.bytes.ends_with(" ")
+
   var text = shown.trim_end()
-  while text.strip_suffix(filler) is some(shorter) { text = shorter.trim_end() }
+  proof spaces_are_padding(shown.bytes[text.size..], shown.size - text.size, filler)
+  while text.strip_suffix(filler) is some(shorter) {
+    invariant shown.bytes.starts_with(text) and is_padding(shown.bytes[text.size..], filler)
+    invariant not text.bytes.ends_with(" ")
+
+    prove is_padding(shown.bytes[shorter.size..], filler)
+    text = shorter.trim_end()
+    proof spaces_are_padding(shown.bytes[text.size..], shorter.size - text.size, filler)
+  }
+
   text
 }

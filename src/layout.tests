@@ -58,3 +58,4 @@ test "any output makes a grid that can be searched" (output: Text) {
 
 expect without_padding("a_b__ _ ", "_") == "a_b"
 expect without_padding("  a  ", " ") == "  a"
+expect without_padding("a·b· ··", "·") == "a·b"
