@@ -33,32 +33,96 @@ pub Problem is Shown {
 pub fn Place.caption(self) -> Text { @label.trim().trim_suffix(":") }
 
 fn Place.slots(self, label_at: Position) -> List<Slot> {
+  claim @is_measured_from(label_at, result)
+
   column = label_at.column + (@right else tui.display_width(@label) + 1)
   List.filled_by(@rows, line => Slot { row: label_at.row + @down + line, column, width: @width })
 }
 
+spec fn is_written_at(screen: Grid, label: Str, at: Position) -> Bool {
+  cells = glyphs.cells(label)
+  screen.rows.get(at.row) is some(row)
+    and at.column + cells.size <= row.size
+    and row[at.column..at.column + cells.size] == cells
+}
+
+spec fn is_in_order(first: Position, second: Position) -> Bool {
+  first.row < second.row or (first.row == second.row and first.column <= second.column)
+}
+
+// These are the place's rows, counted from its label, which the screen shows from the title on.
+pub spec fn Place.is_at(self, screen: Grid, title: Str, slots: [Slot]) -> Bool {
+  any title_at: Position {
+    any label_at: Position {
+      is_written_at(screen, title, title_at)
+        and is_written_at(screen, @label, label_at)
+        and is_in_order(title_at, label_at)
+        and @is_measured_from(label_at, slots)
+    }
+  }
+}
+
+spec fn Place.is_measured_from(self, label_at: Position, slots: [Slot]) -> Bool {
+  slots.size == @rows and every line, slot in slots {
+    slot.row == label_at.row + @down + line
+      and slot.column == label_at.column + (@right else tui.display_width(@label) + 1)
+      and slot.width == @width
+  }
+}
+
 // Returns the slots of each place, one for each of its rows.
 pub fn locate(screen: Grid, title: Str, places: [Place]) -> List<List<Slot>> {
+  claim if succeeds {
+    result.size == places.size
+      and every index, place in places { place.is_at(screen, title, result[index]) }
+  }
+
   found = find_labels(screen, title, places)
   if not found.has(title) { fail Problem.missing(title) }
 
-  places.map(place => {
+  var located = List<List<Slot>>()
+  for done, place in places {
+    invariant located.size == done
+    invariant every index in 0..done { places[index].is_at(screen, title, located[index]) }
+
     slots = place.slots(found.get(place.label) else fail Problem.missing(place.label))
     if not slots.all(slot => screen.has_room_for(slot)) { fail Problem.off_screen(place.label) }
-    slots
-  })
+    prove place.is_at(screen, title, slots)
+    located.push(slots)
+  }
+
+  located
+}
+
+spec fn are_found(found: Map<Text, Position>, screen: Grid, title: Str) -> Bool {
+  every label, at in found {
+    is_written_at(screen, label, at)
+      and found.get(title) is some(title_at)
+      and is_in_order(title_at, at)
+  }
 }
 
 // Reads the screen in order, from the title on, since what's above that may be left from an earlier
 // record. It steps over the fields that it has found, so a tenant's words can't pass for a label.
 fn find_labels(screen: Grid, title: Str, places: [Place]) -> Map<Text, Position> {
+  claim if succeeds { are_found(result, screen, title) }
+
   var labels = places.map(place => (Text(place.label), glyphs.cells(place.label)))
   labels.push((title, glyphs.cells(title)))
   labels.sort_by(((_, cells)) => -cells.size)
 
   var found = Map<Text, Position>(), taken = List<Slot>()
+  prove every pair in labels { pair.1 == glyphs.cells(pair.0) }
   for row, cells in screen.rows {
+    invariant are_found(found, screen, title)
+    invariant every _, earlier in found { earlier.row < row }
+
     for column in 0..cells.size {
+      invariant are_found(found, screen, title)
+      invariant every _, earlier in found {
+        earlier.row < row or (earlier.row == row and earlier.column < column)
+      }
+
       at = Position { row, column }
       (label, label_cells) =
         labels.first_where(((_, wanted)) => screen.shows(wanted, at)) else continue
