@@ -1,7 +1,7 @@
 // Types a plan into the form and reads it back. It looks at the form before every key, so it never
 // types ahead of the program.
-import ./form { Entry, Form }
-import ./grid { Grid }
+import ./form { Entry, Form, flattening_keeps_rows, row_count, rows_of }
+import ./grid { Grid, Slot }
 import ./keys { Stroke }
 import ./layout { Filler }
 
@@ -11,9 +11,48 @@ pub data Cursor { row: Size, offset: Size }
 // The form as it's shown now, with a row for each entry. `cursor` is none if it isn't in any.
 pub data Sight { rows: List<Text>, filler: Filler, cursor: Cursor?, is_settled: Bool }
 
-pub fn look(form: Form, screen: Grid, is_settled: Bool) -> Sight {
+// Each field's rows are where its label puts them, and the cursor is the screen's.
+pub spec fn Sight.is_of(self, form: Form, screen: Grid) -> Bool {
+  @filler == form.filler and any slots: List<Slot> {
+    are_slots_of(form, screen, slots) and @is_read_from(screen, slots)
+  }
+}
+
+spec fn are_slots_of(form: Form, screen: Grid, slots: [Slot]) -> Bool {
+  slots.size == row_count(form.fields) and every index, field in form.fields {
+    field.place.value.is_at(screen, form.title, rows_of(form.fields, index, slots))
+  }
+}
+
+spec fn Sight.is_read_from(self, screen: Grid, slots: [Slot]) -> Bool {
+  @rows.size == slots.size
+    and (every row, slot in slots { screen.has_text_in(slot, @rows[row]) })
+    and if @cursor is some(cursor) {
+      slots.get(cursor.row) is some(slot)
+        and screen.cursor is some(at)
+        and at.row == slot.row
+        and at.column == slot.column + cursor.offset
+        and cursor.offset <= slot.width
+    } else {
+      true
+    }
+}
+
+fn find_slots(form: Form, screen: Grid) -> List<Slot> {
+  claim if succeeds { are_slots_of(form, screen, result) }
+
   places = form.fields.map(field => copy field.place.value)
-  slots = layout.locate(screen, form.title, places).flat_map(rows => copy rows)
+  located = layout.locate(screen, form.title, places)
+  proof flattening_keeps_rows(form.fields, located)
+  located.flat_map(rows => copy rows)
+}
+
+pub fn look(form: Form, screen: Grid, is_settled: Bool) -> Sight {
+  claim if succeeds {
+    result.is_of(form, screen) and result.is_settled == is_settled
+  }
+
+  slots = find_slots(form, screen)
   var cursor: Cursor? = none
   if screen.cursor is some(at) {
     // In a row that's full, the cursor rests just past the end.
@@ -37,6 +76,25 @@ pub spec fn is_exactly(shown: [u8], text: [u8], filler: [u8]) -> Bool {
 
 spec fn Sight.shows(self, row: Int, text: [u8]) -> Bool {
   @rows.get(row) is some(shown) and is_exactly(shown, text, @filler)
+}
+
+pub spec fn Sight.is_empty_for(self, entries: [Entry]) -> Bool {
+  every row, entry in entries { entry.text is none or @shows(row, "") }
+}
+
+pub spec fn Sight.is_ready_for(self, text: [u8], entries: [Entry]) -> Bool {
+  @cursor is some(cursor)
+    and cursor.offset == 0
+    and cursor.row < entries.size
+    and entries[cursor.row].text is some(meant)
+    and meant == text
+    and @shows(cursor.row, "")
+}
+
+pub spec fn Sight.shows_all(self, entries: [Entry]) -> Bool {
+  every row, entry in entries {
+    if entry.text is some(text) { @shows(row, text) }
+  }
 }
 
 // Whether the row shows this text and nothing else.
@@ -89,19 +147,13 @@ pub fn Filling.step(edit self, sight: Sight) -> Step {
   claim @entries == old @entries
 
   // No key is pressed until the form has been seen to be settled and empty.
-  claim if old @stage is :starting { result is not :press(_) }
+  claim if old @stage is :starting { result is not :press(_) | :verified }
   claim if old @stage is :starting and @stage is not :starting {
-    sight.is_settled and every row, entry in @entries { entry.text is none or sight.shows(row, "") }
+    sight.is_settled and sight.is_empty_for(@entries)
   }
 
   // Text is only typed at the start of the row that it's meant for, while that's empty.
-  claim if result is :press(:text(text)) {
-    sight.cursor is some(cursor)
-      and cursor.offset == 0
-      and cursor.row < @entries.size
-      and @entries[cursor.row].text == text
-      and sight.shows(cursor.row, "")
-  }
+  claim if result is :press(:text(text)) { sight.is_ready_for(text, @entries) }
 
   // Some forms submit when the cursor leaves their last field, so it's never asked to.
   claim if result is :press(:next_field) {
@@ -109,11 +161,7 @@ pub fn Filling.step(edit self, sight: Sight) -> Step {
   }
 
   // It's only verified when one settled screen shows every entry.
-  claim if result is :verified {
-    sight.is_settled and every row, entry in @entries {
-      if entry.text is some(text) { sight.shows(row, text) }
-    }
-  }
+  claim if result is :verified { sight.is_settled and sight.shows_all(@entries) }
 
   match @stage {
     :starting => @start(sight)

@@ -53,6 +53,31 @@ pub Unfit is Shown {
   }
 }
 
+pub spec fn row_count(fields: [Field]) -> Int { fields.sum(field => Int(field.place.value.rows)) }
+
+// The plan and the screen both list a form row by row. This is one field's part of such a list.
+pub spec fn rows_of<T: Exact>(fields: [Field], index: Int, rows: [T]) -> [T] {
+  if index < 0 or index >= fields.size { return [] }
+  start = row_count(fields[..index])
+  end = start + fields[index].place.value.rows
+  if end <= rows.size { rows[start..end] } else { [] }
+}
+
+pub proof fn flattening_keeps_rows<T: Exact>(fields: [Field], parts: [List<T>]) {
+  require parts.size == fields.size
+  require every index, field in fields { parts[index].size == field.place.value.rows }
+  claim parts.flat_map(part => part).size == row_count(fields)
+  claim every index, part in parts {
+    identical(rows_of(fields, index, parts.flat_map(each => each)), part)
+  }
+
+  decreases fields.size
+
+  if fields.size > 0 {
+    flattening_keeps_rows(fields[..fields.size - 1], parts[..parts.size - 1])
+  }
+}
+
 // Returns the names of all the values that it uses.
 pub fn Form.inputs(self) -> List<Text> { @fields.flat_map(field => field.value?.names() else []) }
 

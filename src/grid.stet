@@ -30,8 +30,15 @@ pub fn Grid.has_room_for(self, slot: Slot) -> Bool {
   @rows.get(slot.row) is some(row) and slot.end() <= row.size
 }
 
+pub spec fn Grid.has_text_in(self, slot: Slot, text: [u8]) -> Bool {
+  @rows.get(slot.row) is some(cells)
+    and slot.column + slot.width <= cells.size
+    and text == cells[slot.column..slot.column + slot.width].flat_map(cell => cell.bytes)
+}
+
 pub fn Grid.text_in(self, slot: Slot) -> Text {
   require @has_room_for(slot)
+  claim @has_text_in(slot, result)
 
   @rows[slot.row][slot.column..slot.end()].join("")
 }

@@ -64,6 +64,27 @@ pub fn Transfer.advance(
 
   claim if result is :copied { destination.quiet_for >= office.settle_time() }
 
+  // The form is judged by the destination's own screen, against this copy's own plan.
+  claim before Filling.step(_, sight) { sight.is_of(office.form, destination.screen) }
+  claim if old @job is some(earlier) and not earlier.filling.has_begun() {
+    result is not :press(_) | :copied
+      and @job is some(job)
+      and (not job.filling.has_begun()
+        or any Filling.step(_, sight) returned _ {
+          sight.is_settled and sight.is_empty_for(job.filling.entries)
+        })
+  }
+
+  claim if result is :press(:text(text)) {
+    @job is some(job)
+      and any Filling.step(_, sight) returned _ { sight.is_ready_for(text, job.filling.entries) }
+  }
+
+  claim if result is :copied {
+    @job is some(job)
+      and any Filling.step(_, sight) returned _ { sight.shows_all(job.filling.entries) }
+  }
+
   // It's only reported as copied if the source has settled on the same record again.
   claim if result is :copied {
     source.quiet_for >= office.settle_time()
