@@ -117,7 +117,7 @@ fn Form.reshape(self, text: Str, upper: Bool) -> Text {
   replaced = unicode.graphemes(unicode.nfc(text))
     .map(letter => Text(@replace.get(letter) else letter))
     .join("")
-  spaced = unicode.words(replaced).list().join(" ")
+  spaced = glyphs.single_spaced(replaced)
   if upper { unicode.upper(spaced) } else { spaced }
 }
 

@@ -24,6 +24,9 @@ pub fn of(text: Str) -> List<Glyph> {
 
 pub fn to_text(glyphs: [Glyph]) -> Text { glyphs.map(glyph => copy glyph.text).join("") }
 
+// Each run of spaces becomes one, and those at the ends go.
+pub fn single_spaced(text: Str) -> Text { unicode.words(text).join(" ") }
+
 // Returns the text in each column. The second column of a wide character is empty.
 pub fn cells(text: Str) -> List<Text> {
   var result = List<Text>()
@@ -35,5 +38,6 @@ pub fn cells(text: Str) -> List<Text> {
   result
 }
 
+expect single_spaced(" the  tap\u{a0}\tdrips ") == "the tap drips"
 expect cells("e\u{301}王x") == ["e\u{301}", "王", "", "x"]
 expect cells("a\u{200b}b") == ["a\u{200b}", "b"]

@@ -1,7 +1,7 @@
 // Reads the record that the source program is showing.
 import format
 import json { Json }
-import unicode
+import ./glyphs
 import ./grid { Grid, Slot }
 import ./layout { Filler, Label, Place }
 
@@ -41,12 +41,69 @@ pub Problem is Shown {
   }
 }
 
+// The cursor is at the prompt, and the record has a value for each field, all from this one screen.
+pub spec fn RecordScreen.is_shown(self, screen: Grid, record: Record) -> Bool {
+  @rests_at_prompt(screen)
+    and (every field in @fields { record.has(field.name) })
+    and every name, value in record {
+      any field in @fields { field.name == name and @shows_value(screen, field, value) }
+    }
+}
+
+spec fn RecordScreen.rests_at_prompt(self, screen: Grid) -> Bool {
+  if @prompt.is_empty() { return true }
+  screen.cursor is some(cursor)
+    and screen.rows.get(cursor.row) is some(cells)
+    and cursor.column <= cells.size
+    and any left: Text {
+      left == cells[..cursor.column].flat_map(cell => cell.bytes)
+        and left.trim_end().ends_with(@prompt.trim_end())
+    }
+}
+
+spec fn RecordScreen.shows_value(self, screen: Grid, field: Field, value: Text) -> Bool {
+  any slots: List<Slot> {
+    field.place.value.is_at(screen, @title, slots)
+      and field.has_value(screen, slots, @filler, value)
+  }
+}
+
+spec fn Field.has_value(self, screen: Grid, slots: [Slot], filler: Filler, value: Text) -> Bool {
+  (@optional or not value.is_empty()) and any joined: Text {
+    @joins(screen, slots, filler, joined) and value == glyphs.single_spaced(joined)
+  }
+}
+
+// The text is each row in turn, less only its padding. A space follows each, unless it's full and
+// its last word may go on in the next.
+spec fn Field.joins(self, screen: Grid, slots: [Slot], filler: Filler, text: [u8]) -> Bool {
+  slot = slots.last() else return text.is_empty()
+  any used: List<u8> {
+    any padding: List<u8> {
+      part = if @breaks_words and padding.is_empty() { used } else { used + " " }
+      screen.has_text_in(slot, used + padding)
+        and layout.is_padding(padding, filler)
+        and text.ends_with(part)
+        and @joins(screen, slots[..slots.size - 1], filler, text[..text.size - part.size])
+    }
+  }
+}
+
 pub fn RecordScreen.read(self, screen: Grid) -> Record {
+  claim if succeeds { @is_shown(screen, result) }
+
   located = layout.locate(screen, @title, @fields.map(field => copy field.place.value))
   if not @is_at_prompt(screen) { fail Problem.not_at_prompt(@prompt) }
 
   var record = Map<Text, Text>()
   for index, field in @fields {
+    invariant every earlier in @fields[..index] { record.has(earlier.name) }
+    invariant every name, value in record {
+      any earlier in @fields {
+        earlier.name == name and @shows_value(screen, earlier, value)
+      }
+    }
+
     record[field.name] = field.read(screen, located[index], @filler)
   }
 
@@ -55,12 +112,16 @@ pub fn RecordScreen.read(self, screen: Grid) -> Record {
 
 // A program that pauses halfway through a record leaves its cursor where it was drawing.
 pub fn RecordScreen.is_at_prompt(self, screen: Grid) -> Bool {
+  claim if result { @rests_at_prompt(screen) }
+
   if @prompt.is_empty() { return true }
   cursor = screen.cursor else return false
   screen.rows[cursor.row][..cursor.column].join("").trim_end().ends_with(@prompt.trim_end())
 }
 
 fn Field.read(self, screen: Grid, slots: [Slot], filler: Filler) -> Text {
+  claim if succeeds { @has_value(screen, slots, filler, result) }
+
   caption = @place.value.caption()
   if slots.any(
     slot => screen.cuts_word(slot.row, slot.column) or screen.cuts_word(slot.row, slot.end())
@@ -69,14 +130,45 @@ fn Field.read(self, screen: Grid, slots: [Slot], filler: Filler) -> Text {
   }
 
   var joined = ""
-  for slot in slots {
+  for done, slot in slots {
+    invariant @joins(screen, slots[..done], filler, joined)
+
+    spec earlier = joined
     shown = screen.text_in(slot)
     used = layout.without_padding(shown, filler)
     joined.add(used)
     if not @breaks_words or used.size < shown.size { joined.add(" ") }
+    proof add_row(
+      self,
+      screen,
+      slots[..done + 1],
+      filler,
+      earlier,
+      used,
+      shown.bytes[used.size..],
+      joined,
+    )
   }
 
-  value = unicode.words(joined).list().join(" ")
+  value = glyphs.single_spaced(joined)
   if value.is_empty() and not @optional { fail Problem.blank(caption) }
   value
+}
+
+proof fn add_row(
+  field: Field,
+  screen: Grid,
+  slots: [Slot],
+  filler: Filler,
+  earlier: [u8],
+  used: List<u8>,
+  padding: List<u8>,
+  text: [u8],
+) {
+  require slots.size > 0, field.joins(screen, slots[..slots.size - 1], filler, earlier)
+  require screen.has_text_in(slots[slots.size - 1], used + padding),
+    layout.is_padding(padding, filler)
+  require text
+    == earlier + if field.breaks_words and padding.is_empty() { used } else { used + " " }
+  claim field.joins(screen, slots, filler, text)
 }

@@ -89,6 +89,7 @@ pub fn Transfer.advance(
   claim if result is :copied {
     source.quiet_for >= office.settle_time()
       and @job is some(job)
+      and office.record.is_shown(source.screen, job.record)
       and read_record(office, source.screen) is :read(record)
       and record == job.record
   }
@@ -109,7 +110,8 @@ pub fn Transfer.advance(
 }
 
 spec fn is_planned_from(job: Job, office: Office, screen: Grid) -> Bool {
-  read_record(office, screen) is :read(record)
+  office.record.is_shown(screen, job.record)
+    and read_record(office, screen) is :read(record)
     and identical(job.record, record)
     and plan(office, record) is :planned(entries)
     and job.filling.entries == entries
@@ -118,6 +120,8 @@ spec fn is_planned_from(job: Job, office: Office, screen: Grid) -> Bool {
 type Reading = read(Record) | still_drawing(Text) | unreadable(Text)
 
 fn read_record(office: Office, screen: Grid) -> Reading {
+  claim if result is :read(record) { office.record.is_shown(screen, record) }
+
   :read(office.record.read(screen) catch e {
     return if office.record.is_at_prompt(screen) {
       :unreadable("{e}")
