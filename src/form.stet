@@ -1,11 +1,13 @@
 // Works out everything that's to be typed into the destination's form, before any of it is.
+part proofs/form
+
 import format
 import json { Json }
 import unicode
-import ./glyphs
+import ./glyphs { Glyph }
 import ./keys { FormKeys, Printable }
 import ./layout { Filler, Place }
-import ./lines
+import ./lines { Line }
 import ./record { Record }
 import ./template { Template }
 
@@ -63,21 +65,6 @@ pub spec fn rows_of<T: Exact>(fields: [Field], index: Int, rows: [T]) -> [T] {
   if end <= rows.size { rows[start..end] } else { [] }
 }
 
-pub proof fn flattening_keeps_rows<T: Exact>(fields: [Field], parts: [List<T>]) {
-  require parts.size == fields.size
-  require every index, field in fields { parts[index].size == field.place.value.rows }
-  claim parts.flat_map(part => part).size == row_count(fields)
-  claim every index, part in parts {
-    identical(rows_of(fields, index, parts.flat_map(each => each)), part)
-  }
-
-  decreases fields.size
-
-  if fields.size > 0 {
-    flattening_keeps_rows(fields[..fields.size - 1], parts[..parts.size - 1])
-  }
-}
-
 // Returns the names of all the values that it uses.
 pub fn Form.inputs(self) -> List<Text> { @fields.flat_map(field => field.value?.names() else []) }
 
@@ -125,9 +112,40 @@ fn Form.accepts(self, character: Char) -> Bool {
   character is ' '..='~' or (@accepts_unicode and unicode.category(character).label != "Cc")
 }
 
+// The text is these rows in order, with nothing else but spaces after each.
+pub spec fn is_divided_into(text: [u8], rows: [Printable]) -> Bool {
+  row = rows.last() else return text.is_empty()
+  any start in 0..=text.size {
+    is_divided_into(text[..start], rows[..rows.size - 1])
+      and text[start..].starts_with(row)
+      and text[start + row.size..].all(byte => byte == ' ')
+  }
+}
+
+// The row is a stretch of these glyphs that takes no more than this many columns.
+spec fn is_within(row: [u8], letters: [Glyph], width: Int) -> Bool {
+  any end in 0..=letters.size {
+    any start in 0..=end {
+      row == glyphs.spelling(letters[start..end])
+        and letters[start..end].sum(glyph => glyph.width) <= width
+    }
+  }
+}
+
+// The rows fill the place, hold all of the text, and are each narrow enough.
+spec fn is_fitted(text: Str, place: Place, rows: [Printable]) -> Bool {
+  rows.size == place.rows
+    and is_divided_into(text, rows)
+    and every row in rows { is_within(row, glyphs.of(text), place.width) }
+}
+
 // Returns the text for each of the place's rows. Unused rows are empty.
 fn fit(text: Str, place: Place) -> List<Printable> {
-  divided = lines.divide(glyphs.of(text), place.width) else fail Problem.too_narrow(place.caption())
+  claim if succeeds { is_fitted(text, place, result) }
+  claim if glyphs.of(text).sum(glyph => glyph.width) <= place.width { succeeds }
+
+  letters = glyphs.of(text)
+  divided = lines.divide(letters, place.width) else fail Problem.too_narrow(place.caption())
   if divided.size > place.rows {
     left_over = divided[place.rows..].flat_map(line => line.shown + line.gap)
     fail Problem.too_long(place.caption(), glyphs.to_text(left_over))
@@ -138,5 +156,6 @@ fn fit(text: Str, place: Place) -> List<Printable> {
   })
 
   rows.grow_to(place.rows, "")
+  proof rows_hold_lines(divided, rows, place.width)
   rows
 }

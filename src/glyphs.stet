@@ -8,9 +8,16 @@ pub data Glyph { text: Text, width: Columns }
 
 pub fn Glyph.is_space(self) -> Bool { @text == " " }
 
+pub spec fn spelling(glyphs: [Glyph]) -> [u8] { glyphs.flat_map(glyph => glyph.text.bytes) }
+
 pub fn of(text: Str) -> List<Glyph> {
-  var glyphs = List<Glyph>()
-  for grapheme in unicode.graphemes(text) {
+  claim spelling(result) == text
+
+  var glyphs = List<Glyph>(), graphemes = unicode.graphemes(text)
+  while not graphemes.rest.is_empty() {
+    invariant spelling(glyphs) + graphemes.rest == text
+
+    grapheme = graphemes.next() else panic("any text begins with a grapheme")
     width = tui.display_width(grapheme)
     if width == 0 and edit glyphs.last() is some(previous) {
       previous.text.add(grapheme)
@@ -22,7 +29,11 @@ pub fn of(text: Str) -> List<Glyph> {
   glyphs
 }
 
-pub fn to_text(glyphs: [Glyph]) -> Text { glyphs.map(glyph => copy glyph.text).join("") }
+pub fn to_text(glyphs: [Glyph]) -> Text {
+  claim result == spelling(glyphs)
+
+  glyphs.map(glyph => copy glyph.text).join("")
+}
 
 // Each run of spaces becomes one, and those at the ends go.
 pub fn single_spaced(text: Str) -> Text { unicode.words(text).join(" ") }

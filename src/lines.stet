@@ -11,6 +11,9 @@ pub fn divide(text: [Glyph], width: Columns) -> List<Line>? {
     any glyph in text { glyph.width > width }
   }
 
+  // Text that fits on one line isn't divided.
+  claim if text.sum(glyph => glyph.width) <= width { result is some(lines) and lines.size <= 1 }
+
   // Nothing is lost, repeated or reordered, and only spaces are left out of the lines.
   claim if result is some(lines) { lines.flat_map(line => line.shown + line.gap) == text }
   claim if result is some(lines) {
@@ -32,6 +35,7 @@ pub fn divide(text: [Glyph], width: Columns) -> List<Line>? {
 fn first_line(text: [Glyph], width: Columns) -> Line? {
   require not text.is_empty()
   claim if result is none { text[0].width > width }
+  claim if text.sum(glyph => glyph.width) <= width { result is some(line) and line.shown == text }
   claim if result is some(line) {
     0 < line.shown.size + line.gap.size <= text.size
       and line.shown + line.gap == text[..line.shown.size + line.gap.size]

@@ -1,0 +1,83 @@
+// The lemmas for form.stet.
+part of form
+
+pub proof fn flattening_keeps_rows<T: Exact>(fields: [Field], parts: [List<T>]) {
+  require parts.size == fields.size
+  require every index, field in fields { parts[index].size == field.place.value.rows }
+  claim parts.flat_map(part => part).size == row_count(fields)
+  claim every index, part in parts {
+    identical(rows_of(fields, index, parts.flat_map(each => each)), part)
+  }
+
+  decreases fields.size
+
+  if fields.size > 0 {
+    flattening_keeps_rows(fields[..fields.size - 1], parts[..parts.size - 1])
+  }
+}
+
+proof fn rows_hold_lines(divided: [Line], rows: [Printable], width: Int) {
+  require divided.size <= rows.size, width >= 0
+  require every index, line in divided {
+    rows[index] == glyphs.spelling(line.shown)
+      and line.gap.all(glyph => glyph.text == " ")
+      and line.shown.sum(glyph => glyph.width) <= width
+  }
+
+  require every index in divided.size..rows.size { rows[index] == "" }
+
+  spec letters = divided.flat_map(line => line.shown + line.gap)
+  claim is_divided_into(glyphs.spelling(letters), rows)
+  claim every row in rows { is_within(row, letters, width) }
+
+  decreases rows.size
+
+  if rows.size > 0 {
+    last = rows.size - 1
+    earlier_lines = divided[..min(divided.size, last)]
+    earlier = earlier_lines.flat_map(line => line.shown + line.gap)
+    rows_hold_lines(earlier_lines, rows[..last], width)
+    if last < divided.size {
+      line = divided[last]
+      prove letters == earlier + line.shown + line.gap
+      add_line(earlier, line.shown, line.gap, rows, width)
+    } else {
+      prove letters == earlier
+      add_line(earlier, [], [], rows, width)
+    }
+  }
+}
+
+proof fn add_line(earlier: [Glyph], shown: [Glyph], gap: [Glyph], rows: [Printable], width: Int) {
+  require rows.size > 0, rows[rows.size - 1] == glyphs.spelling(shown)
+  require gap.all(glyph => glyph.text == " "), shown.sum(glyph => glyph.width) <= width
+  require is_divided_into(glyphs.spelling(earlier), rows[..rows.size - 1])
+  require every row in rows[..rows.size - 1] { is_within(row, earlier, width) }
+
+  spec letters = earlier + shown + gap
+  claim is_divided_into(glyphs.spelling(letters), rows)
+  claim every row in rows { is_within(row, letters, width) }
+
+  start = glyphs.spelling(earlier).size
+  prove glyphs.spelling(letters)
+    == glyphs.spelling(earlier) + glyphs.spelling(shown) + glyphs.spelling(gap)
+  prove glyphs.spelling(gap).all(byte => byte == ' ')
+  prove glyphs.spelling(letters)[..start] == glyphs.spelling(earlier)
+  prove glyphs.spelling(letters)[start..].starts_with(rows[rows.size - 1])
+  prove glyphs.spelling(letters)[start + rows[rows.size - 1].size..] == glyphs.spelling(gap)
+  prove is_divided_into(glyphs.spelling(letters), rows)
+  prove letters[earlier.size..earlier.size + shown.size] == shown
+  prove is_within(rows[rows.size - 1], letters, width)
+  prove every row in rows[..rows.size - 1] { is_within(row, letters, width) } by {
+    stays_within(row, earlier, letters, width)
+  }
+}
+
+proof fn stays_within(row: [u8], earlier: [Glyph], letters: [Glyph], width: Int) {
+  require is_within(row, earlier, width), earlier.is_prefix_of(letters)
+  claim is_within(row, letters, width)
+
+  prove every end in 0..=earlier.size {
+    every start in 0..=end { letters[start..end] == earlier[start..end] }
+  }
+}
