@@ -9,7 +9,7 @@ import ./keys { FormKeys, Printable }
 import ./layout { Filler, Place }
 import ./lines { Line }
 import ./record { Record }
-import ./template { Template }
+import ./template { Piece, Template }
 
 // A field with no `value` is stepped over, and keeps whatever it has.
 pub data Field is Json { place: format.Flat<Place>, value: Template? = none, upper: Bool = false }
@@ -68,36 +68,99 @@ pub spec fn rows_of<T: Exact>(fields: [Field], index: Int, rows: [T]) -> [T] {
 // Returns the names of all the values that it uses.
 pub fn Form.inputs(self) -> List<Text> { @fields.flat_map(field => field.value?.names() else []) }
 
+// Every field has its own rows, and they hold all of that field's text.
+pub spec fn Form.is_planned(self, values: Record, entries: [Entry]) -> Bool {
+  entries.size == row_count(@fields) and every index, field in @fields {
+    @is_entered(field, values, rows_of(@fields, index, entries))
+  }
+}
+
+spec fn Form.is_entered(self, field: Field, values: Record, entries: [Entry]) -> Bool {
+  if entries.size != field.place.value.rows { return false }
+  if field.value is none {
+    return every entry in entries { entry.text is none }
+  }
+
+  any rows: List<Printable> {
+    @are_rows_for(field, values, rows)
+      and every index, entry in entries { entry.text == rows.get(index) }
+  }
+}
+
+spec fn Form.are_rows_for(self, field: Field, values: Record, rows: [Printable]) -> Bool {
+  template = field.value else return false
+  text = @reshape(fill(template, values), field.upper)
+  is_fitted(text, field.place.value, rows)
+    and (@accepts_unicode or every character in text.char_list() { character is ' '..='~' })
+}
+
+spec fn text_of(piece: Piece, values: Record) -> [u8] {
+  match piece {
+    :literal(text) => text.bytes
+    :hole(name) => (values.get(name) else "").bytes
+  }
+}
+
 // Returns an entry for each row of each field, in order.
 pub fn Form.plan(self, values: Record) -> List<Entry> {
   require @inputs().all(name => values.has(name))
+  claim if succeeds { @is_planned(values, result) }
 
-  var entries = List<Entry>(), problems = List<Problem>()
-  for field in @fields {
-    place = field.place.value
-    texts = @texts_for(field, values) catch problem {
+  // It's only refused for a field that won't fit, and the report has a problem for each one.
+  claim if fails Unfit(unfit) {
+    0 < unfit.problems.size == @fields.count(field => @entries_for(field, values) fails _)
+  }
+
+  var parts = List<List<Entry>>(), problems = List<Problem>()
+  for done, field in @fields {
+    invariant parts.size + problems.size == done
+    invariant if problems.is_empty() {
+      every index, part in parts { @is_entered(@fields[index], values, part) }
+    }
+
+    parts.push(@entries_for(field, values) catch problem {
       problems.push(problem)
       continue
-    }
-
-    for row in 0..place.rows {
-      caption = if place.rows == 1 { place.caption() } else { "{place.caption()} line {row + 1}" }
-      entries.push(Entry { caption, text: texts.map(rows => copy rows[row]) })
-    }
+    })
   }
 
   if not problems.is_empty() { fail Unfit { problems } }
+  proof flattening_keeps_rows(@fields, parts)
+  parts.flat_map(part => copy part)
+}
+
+fn Form.entries_for(self, field: Field, values: Record) -> List<Entry> {
+  claim if succeeds { @is_entered(field, values, result) }
+
+  place = field.place.value
+  texts = @texts_for(field, values)
+  var entries = List<Entry>()
+  for row in 0..place.rows {
+    caption = if place.rows == 1 { place.caption() } else { "{place.caption()} line {row + 1}" }
+    entries.push(Entry { caption, text: texts.map(rows => copy rows[row]) })
+  }
+
   entries
 }
 
 fn Form.texts_for(self, field: Field, values: Record) -> List<Printable>? {
+  claim if succeeds {
+    if result is some(rows) { @are_rows_for(field, values, rows) } else { field.value is none }
+  }
+
   template = try field.value
-  text = @reshape(template.fill(name => record.value_in(values, name)), field.upper)
-  if text.chars.first_where(character => not @accepts(character)) is some(character) {
+  text = @reshape(fill(template, values), field.upper)
+  if text.char_list().first_where(character => not @accepts(character)) is some(character) {
     fail Problem.untypable(field.place.value.caption(), character)
   }
 
   fit(text, field.place.value)
+}
+
+fn fill(template: Template, values: Record) -> Text {
+  claim result == template.pieces.flat_map(piece => text_of(piece, values))
+
+  template.fill(name => record.value_in(values, name))
 }
 
 fn Form.reshape(self, text: Str, upper: Bool) -> Text {
@@ -134,6 +197,7 @@ spec fn is_within(row: [u8], letters: [Glyph], width: Int) -> Bool {
 
 // The rows fill the place, hold all of the text, and are each narrow enough.
 spec fn is_fitted(text: Str, place: Place, rows: [Printable]) -> Bool {
+  opaque
   rows.size == place.rows
     and is_divided_into(text, rows)
     and every row in rows { is_within(row, glyphs.of(text), place.width) }
