@@ -4,7 +4,7 @@ import json { Json }
 import unicode
 import ./layout { Label }
 import ./record { Record, value_in }
-import ./template { Template }
+import ./template { Piece, Template }
 
 // In `from`, {n} stands for a number from `min` to `max`. In `to`, it's that number plus `add`, and
 // {nn} or {nnn} pads it with zeros. `when` has other fields' values, which have to match as well.
@@ -27,11 +27,51 @@ pub data Rule is Json {
 // A new value called `name`, which is worked out from the record's `field`.
 pub data Code is Json { name: Label, field: Label, rules: List<Rule> }
 
+// One of the office's rules turns the field's value into this code.
+pub spec fn Code.allows(self, record: Record, code: [u8]) -> Bool {
+  any rule in @rules { rule.gives(@field, record, code) }
+}
+
+spec fn Rule.gives(self, field: Str, record: Record, code: [u8]) -> Bool {
+  record.get(field) is some(value) and @turns(value, code) and every name, wanted in @when {
+    record.get(name) is some(other) and unicode.folded(other) == unicode.folded(wanted)
+  }
+}
+
+// The whole value is `from`, in any case, and the code is `to`.
+spec fn Rule.turns(self, value: [u8], code: [u8]) -> Bool {
+  (unicode.folded(value) == unicode.folded(@from.text()) and code == @to.text())
+    or any digits: Str {
+      number = value_of_digits(digits, 10)
+      stands_for_number(digits, unicode.folded(value), unicode.folded(@from.text()))
+        and @min <= number <= @max
+        and code == @to.pieces.flat_map(piece => with_number(piece, number + @add))
+    }
+}
+
+// The value is the pattern, with these digits in place of its {n}.
+spec fn stands_for_number(digits: [u8], value: [u8], pattern: [u8]) -> Bool {
+  digits.size > 0 and digits.all(byte => byte.is_digit()) and any at in 0..=pattern.size {
+    pattern[at..].starts_with("\{n}") and value == pattern[..at] + digits + pattern[at + 3..]
+  }
+}
+
+spec fn with_number(piece: Piece, number: Int) -> [u8] {
+  match piece {
+    :literal(text) => text.bytes
+    :hole(name) => zero_padded(number, name.size)
+  }
+}
+
 // Returns what the first rule that applies gives, or none if no rule does.
 pub fn Code.convert(self, record: Record) -> Text? {
   // Nothing is guessed: a result is always some rule's, and there is one whenever a rule applies.
+  claim if result is some(code) { @allows(record, code) }
   claim if result is some(code) {
-    any rule in @rules { rule.apply(@field, record) == code }
+    any index, rule in @rules {
+      rule.apply(@field, record) == code
+        and every earlier in @rules[..index] { earlier.apply(@field, record) is none }
+    }
   }
 
   claim if result is none {
@@ -51,6 +91,8 @@ pub fn Code.inputs(self) -> List<Text> {
 }
 
 fn Rule.apply(self, field: Str, record: Record) -> Text? {
+  claim if result is some(code) { @gives(field, record, code) }
+
   if not @when.all((name, wanted) => unicode.equals_no_case(value_in(record, name), wanted)) {
     return none
   }
@@ -61,5 +103,16 @@ fn Rule.apply(self, field: Str, record: Record) -> Text? {
   digits = try (try value.strip_prefix(before)).strip_suffix(suffix)
   number = try u32.of(try digits.parse_digits(10))
   if number < @min or number > @max { return none }
-  @to.fill(name => (Int(number) + Int(@add)).zero_pad(name.size))
+  spec pattern = unicode.folded(@from.text())
+  prove pattern[before.size..].starts_with("\{n}")
+    and value == pattern[..before.size] + digits + pattern[before.size + 3..]
+  prove stands_for_number(digits, value, pattern)
+  prove number == value_of_digits(digits, 10)
+  numbered(@to, Int(number) + Int(@add))
+}
+
+fn numbered(template: Template, number: Int) -> Text {
+  claim result == template.pieces.flat_map(piece => with_number(piece, number))
+
+  template.fill(name => number.zero_pad(name.size))
 }
