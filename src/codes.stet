@@ -3,7 +3,7 @@
 import json { Json }
 import unicode
 import ./layout { Label }
-import ./record { Record, value_in }
+import ./record { Record, is_part_of, value_in }
 import ./template { Piece, Template }
 
 // In `from`, {n} stands for a number from `min` to `max`. In `to`, it's that number plus `add`, and
@@ -61,6 +61,12 @@ spec fn with_number(piece: Piece, number: Int) -> [u8] {
     :literal(text) => text.bytes
     :hole(name) => zero_padded(number, name.size)
   }
+}
+
+// Later codes can't change what an earlier one should be.
+pub proof fn still_allows(code: Code, record: Record, larger: Record, value: [u8]) {
+  require code.allows(record, value), is_part_of(record, larger)
+  claim code.allows(larger, value)
 }
 
 // Returns what the first rule that applies gives, or none if no rule does.

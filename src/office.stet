@@ -4,7 +4,7 @@ import extra/tui
 import ./codes { Code }
 import ./form { Entry, Form }
 import ./keys
-import ./record { Record, RecordScreen, value_in }
+import ./record { Record, RecordScreen, is_part_of, value_in }
 
 pub type Name = Text where not it.is_blank(), "can't be blank"
 pub type CommandLine = List<Text> where not it.is_empty(), "has to name a program"
@@ -91,12 +91,46 @@ pub NoRule is Shown {
   fn text(self) -> Text { "No rule gives the {@code} for {@field} \"{@value}\"." }
 }
 
+// The form is filled in from this record and its codes alone.
+pub spec fn Office.is_planned(self, record: Record, entries: [Entry]) -> Bool {
+  any values: Record {
+    adds_codes(values, record, @codes) and @form.is_planned(values, entries)
+  }
+}
+
+// The values are the record's, and a value for each code that one of its rules gives.
+spec fn adds_codes(values: Record, record: Record, codes: [Code]) -> Bool {
+  is_part_of(record, values)
+    and (every code in codes {
+      values.get(code.name) is some(value) and code.allows(values, value)
+    })
+    and every name, _ in values {
+      record.has(name) or any code in codes { code.name == name }
+    }
+}
+
 // Converts the record's codes, and returns what belongs in each row of the form.
 pub fn Office.plan(self, record: Record) -> List<Entry> {
+  // So there's no plan if any code has no rule, or any field's text doesn't fit.
+  claim if succeeds { @is_planned(record, result) }
+  claim if fails NoRule(_) { last Code.convert returned none }
+
   var values = copy record
-  for code in @codes {
-    values[code.name] = code.convert(values)
+  for done, code in @codes {
+    invariant adds_codes(values, record, @codes[..done])
+
+    value = code.convert(values)
       else fail NoRule { code: code.name, field: code.field, value: value_in(values, code.field) }
+    spec earlier = values
+    if values.put(code.name, value) is not none {
+      panic("the office file's names were checked when it was read")
+    }
+
+    prove every each in @codes[..done + 1] {
+      values.get(each.name) is some(given) and each.allows(values, given)
+    } by {
+      codes.still_allows(each, earlier, values, values.get(each.name) else "")
+    }
   }
 
   @form.plan(values)

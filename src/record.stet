@@ -12,6 +12,10 @@ pub fn value_in(record: Record, name: Str) -> Text {
   record.get(name) else panic("the office file's names were checked when it was read")
 }
 
+pub spec fn is_part_of(record: Record, larger: Record) -> Bool {
+  every name, value in record { larger.get(name) == value }
+}
+
 // `breaks_words` is for a program that fills each row to its edge, even in the middle of a word.
 pub data Field is Json {
   name: Label,

@@ -43,6 +43,11 @@ pub fn Transfer.advance(
     source.quiet_for >= office.settle_time() and is_planned_from(job, office, source.screen)
   }
 
+  // A record that can't be planned is refused at once, with the reason.
+  claim every plan(_, _) returned planning {
+    if planning is :refused(reason) { result == :failed(reason) and @job is none }
+  }
+
   claim if old @job is some(earlier) {
     @job is some(job)
       and job.filling.entries == earlier.filling.entries
@@ -111,6 +116,7 @@ pub fn Transfer.advance(
 
 spec fn is_planned_from(job: Job, office: Office, screen: Grid) -> Bool {
   office.record.is_shown(screen, job.record)
+    and office.is_planned(job.record, job.filling.entries)
     and read_record(office, screen) is :read(record)
     and identical(job.record, record)
     and plan(office, record) is :planned(entries)
@@ -134,6 +140,8 @@ fn read_record(office: Office, screen: Grid) -> Reading {
 type Planning = planned(List<Entry>) | refused(Text)
 
 fn plan(office: Office, record: Record) -> Planning {
+  claim if result is :planned(entries) { office.is_planned(record, entries) }
+
   :planned(office.plan(record) catch e { return :refused("{e}") })
 }
 
