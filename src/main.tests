@@ -1,6 +1,7 @@
 // These tests run the real main on a simulated machine, where both programs play scripts.
 import exec { Script, ScriptStep }
 import sim
+import tasks
 import extra/tui
 import server/scenarios { CommandResult, HostProcess, becomes_true, run_command, start_command }
 import ./helpers { office_file }
@@ -87,6 +88,14 @@ test "mistakes are reported before the window opens" {
   })
 }
 
+test "a name that stands for nothing is reported before the window opens" {
+  file = office_file.replace(`{tenant}`, `{who}`)
+  scenarios.run(main, autostart: false, files: [("office.json", file)], () => {
+    expect run_command("office.json")
+      == CommandResult { exit_code: 2, stderr: "carry: no field or earlier code is named who\n" }
+  })
+}
+
 fn showing(tenant: Str) -> List<ScriptStep> {
   record = "REPAIR\r\nTenant: {tenant}\r\nBlock: Alder\r\nDetails: The tap drips\r\nCommand: "
   [:stdout(record), :read_to_end]
@@ -149,6 +158,23 @@ test "a field that the program changes a moment after the last key is reported" 
   })
 }
 
+test "a record that's called up after a long rest isn't read until it has settled" {
+  ann = copy showing("Ann")[..1]
+  bob: List<ScriptStep> = [:sleep(200ms), :stdout("\u{1b}[2;9HBob\u{1b}[5;10H"), :read_to_end]
+
+  // The rest ends with the clerk's key, or with output from the program itself.
+  (wakening, keys) = each(
+    (List<ScriptStep>() + [:read_until("n")], "n"),
+    (List<ScriptStep>() + [:sleep(1950ms), :stdout("\u{1b}[m")], ""),
+  )
+
+  with_programs(ann + wakening + bob, echoing(["ALD", "Bob", "The tap", "drips"]), carry => {
+    _ = tasks.sleep(2s)
+    press(carry, "{keys}{copy_key}", "Copied and checked.")
+    expect Exec.stdin_of(1) == "ALD\tBob\tThe tap\tdrips"
+  })
+}
+
 // A clock on a busy machine, which holds the program up for a second at one of its readings.
 shared type StallingClock { readings_before_stall: Int }
 
@@ -196,6 +222,12 @@ test "Esc stops a copy" {
 test "a copy stops if a program ends" {
   with_programs(showing("Ann"), [empty_form, :read_until("ALD")], carry => {
     press(carry, copy_key, "Don't submit this form as it is. Jobs has ended.")
+  })
+}
+
+test "a copy stops if the source ends, though its record is still on the screen" {
+  with_programs(showing("Ann")[..1] + [:sleep(100ms)], echoing([]), carry => {
+    press(carry, copy_key, "Nothing was typed. Tenancy has ended.")
   })
 }
 

@@ -31,6 +31,8 @@ type Session {
 
 // Runs until both programs have ended, the terminal closes or the task is canceled.
 pub fn run(office: Office, screen: terminal.Screen) {
+  claim never uses Children.send except [Session.carry_out_requests]
+
   var session = Session {
     switcher: Switcher.new(office),
     programs: Children<Side>.new(max_pending_bytes),
@@ -89,6 +91,15 @@ fn describe(status: exec.ExitStatus) -> Text {
 }
 
 fn Session.carry_out_requests(edit self) {
+  // A program is sent just what the Switcher asked for.
+  claim before Children<Side>.send(_, side, bytes) {
+    any Switcher.take_requests(_) returned requests {
+      any request in requests {
+        request is :send(to, asked) and to == side and asked == bytes
+      }
+    }
+  }
+
   for request in @switcher.take_requests() {
     match request {
       // As on a real terminal, keys are lost if a program lets its queue fill up.
@@ -123,6 +134,14 @@ fn Session.handle_next_events(edit self, screen: terminal.Screen) -> Bool {
   claim before Switcher.advance(_, _) {
     Children.wait called and last Children<Side>.next returned none
   }
+
+  // Output and keys get the latest time, since an earlier one would make a silence look longer.
+  claim after Children.wait(_) returned _ { Clock.monotonic called }
+  claim before Switcher.handle_output(_, _, _, at) {
+    last Clock.monotonic returned time and time == at
+  }
+
+  claim before Switcher.handle_input(_, _, at) { last Clock.monotonic returned time and time == at }
 
   started = Clock.monotonic()
   is_copying = @switcher.mode is :copying(_)
