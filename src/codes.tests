@@ -28,6 +28,14 @@ test "a rule can depend on another field" {
   expect level("Cedar", "4") == "03"
 }
 
+test "a rule covers its min and its max, and needs all of its when" {
+  only = rule(`{"when": {"a": "x", "b": "y"}, "from": "{n}", "to": "{n}", "min": 5, "max": 7}`)
+  (floor, a, b) = (each(3..10), each("x", "xx"), each("y", ""))
+  record: Record = Map.of_pairs([("floor", "{floor}"), ("a", a), ("b", b)])
+  code = Code { name: "level", field: "floor", rules: [only] }.convert(record)
+  expect code == if 5 <= floor <= 7 and a == "x" and b == "y" { "{floor}" } else { none }
+}
+
 test "padding never drops a digit" { expect level("Alder", "120") == "120" }
 
 test "a value with no rule isn't guessed" {

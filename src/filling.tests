@@ -70,6 +70,11 @@ test "nothing is typed into a row that has been filled in since the copy began" 
   expect filling.next(sight_of("R-1|3|___x|____", 2)) == :stop(:not_empty("Work 1"))
 }
 
+test "a later row has to have arrived too before it's left" {
+  var filling = typed()
+  expect filling.next(sight_of("R-1|3|ta__|____", 2, 2)) == :wait(:differs("Work 1", "tap", "ta"))
+}
+
 test "a full row is given time to move the cursor by itself" {
   var filling = begun()
   expect filling.next(sight_of("R-1|3|____|____", 0, 3, false)) == :wait(:unsettled)
@@ -96,4 +101,16 @@ test "the cursor is found in a row, or just past its end" {
   expect sight.rows == ["ab ", "cde"] and sight.cursor == Cursor { row: 1, offset: 3 }
   expect look(form, screen_of(["JOB", "Work: "]), true).cursor == Cursor { row: 0, offset: 0 }
   expect look(form, screen_of(["JOB", "Work:"]), true).cursor is none
+}
+
+test "between two fields that touch, the cursor is in the second" {
+  description = """
+    \{ "title": "JOB", "submit_key": "enter", "fields": [
+      \{ "label": "Flat:", "width": 2, "value": "x" },
+      \{ "label": "Flat:", "right": 8, "width": 2, "value": "x" }
+    ] }
+    """
+
+  sight = look(json.decode_strict<Form>(description), screen_of(["JOB", "Flat: 03"]), true)
+  expect sight.cursor == Cursor { row: 1, offset: 0 }
 }

@@ -10,6 +10,8 @@ test "the next-field key can't be the submit key, under any of its names" {
     ("tab", "ctrl+i"),
     ("down", "down"),
     ("down", "escape"),
+    ("down", "alt+["),
+    ("down", "alt+shift+o"),
   )
 
   expect form_keys(next, submit) fails json.Error { .. }

@@ -19,6 +19,7 @@ test "a plan has the converted codes" {
 
 test "there's no plan for a block that has no rule" {
   expect office_with().plan(request("Birches")) fails NoRule { code: "site", value: "Birches", .. }
+  expect office_with().plan(request("")) fails NoRule { code: "site", value: "", .. }
 }
 
 test "a name has to stand for exactly one value" {
@@ -33,4 +34,18 @@ test "a hotkey has to be a key of its own" {
   expect office_with(`"codes"`, `"copy_key": "ctrl+t", "codes"`).copy_key.text() == "ctrl+t"
   key = each("f8", "c", "ctrl+m", "escape")
   expect office_with(`"codes"`, "\"copy_key\": \"{key}\", \"codes\"") fails json.Error { .. }
+}
+
+test "the waits are the office's own, and a step has time to settle" {
+  office = office_with(`"codes"`, `"settle_ms": 2000, "timeout_ms": 2001, "codes"`)
+  expect office.settle_time() == 2s and office.timeout() == 2001ms
+  expect office_with(`"codes"`, `"settle_ms": 5000, "codes"`) fails json.Error { .. }
+}
+
+test "a later code can use an earlier one, and stops the plan if it has no rule" {
+  later = `{"name": "depot", "field": "site", "rules": [{"from": "ALD", "to": "N"}]}`
+  file = office_file.replace("}\n  ],", "}, {later}],").replace(`{site}`, `{depot}`)
+  office = json.decode_strict<Office>(file)
+  expect office.plan(request("Alder"))[0].text == "N"
+  expect office.plan(request("Birch")) fails NoRule { code: "depot", field: "site", value: "BIR" }
 }

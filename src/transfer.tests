@@ -73,6 +73,34 @@ test "the form has to be silent for all of settle_ms before it's reported as cop
   expect transfer.next(request("Ann"), filled.after(300ms)) == :copied
 }
 
+test "the next key waits for a short silence" {
+  var transfer = new_transfer()
+  expect transfer.next(request("Ann"), job_form()) == :press(:text("ALD"))
+  moved_on = job_form("ALD", cursor: "3;7")
+  expect transfer.next(request("Ann"), moved_on.after(59ms)) is :pending(_)
+  expect transfer.next(request("Ann"), moved_on.after(60ms)) == :press(:text("Ann"))
+}
+
+test "each step has all of timeout_ms" {
+  var transfer = new_transfer()
+  expect transfer.next(request("Ann"), job_form(), 4s) == :press(:text("ALD"))
+  expect transfer.next(request("Ann"), job_form(), 8999ms) is :pending(_)
+  expect transfer.next(request("Ann"), job_form(), 9s) == :failed(`Site shows "" instead of "ALD".`)
+}
+
+test "a form that's in use is refused at once" {
+  var transfer = new_transfer()
+  expect transfer.next(request("Ann"), job_form(work: "Old")) == :failed("Work line 1 isn't empty.")
+}
+
+test "a screen that may be half drawn is waited for" {
+  blank = Observation { screen: screen_of([]), quiet_for: 1s }
+  var starting = new_transfer(), ending = typed()
+  expect starting.next(request("Ann"), blank.after(299ms)) is :pending(_)
+  expect ending.next(request("Ann"), blank) is :pending(_)
+  expect ending.next(request("Ann", ""), job_form("ALD", "Ann", "Tap", "4;10")) is :pending(_)
+}
+
 test "what's typed is the record that was read, and a change since then is reported" {
   var transfer = new_transfer()
   expect transfer.next(request("Ann"), job_form()) == :press(:text("ALD"))
