@@ -67,3 +67,36 @@ test "any text is either refused or planned in full" (what: Text) {
   expect planned.join("").replace(" ", "")
     == unicode.words(unicode.nfc("Fix {what}")).list().join("")
 }
+
+test "every printable ASCII character can be typed, and no control character" {
+  character = Char(u8(each(0x21..=0x9f)))
+  what = "a{character}b"
+  if character is '!'..='~' {
+    expect plan_for("Ann", what)[2].text == "Fix {what}"
+  } else if not character.is_space() {
+    expect plan_for("Ann", what, each(job, unicode_job)) fails Unfit {
+      problems: [:untypable("Work", _)],
+    }
+  }
+}
+
+// Each is reshaped by hand.
+table Sample | given: Str    | typed: Str {
+  letter     | "a"           | "A"
+  digit      | "7"           | "7"
+  hyphen     | "-"           | "-"
+  brace      | "\{"          | "\{"
+  accent     | "e\u{301}"    | "E"
+  half       | "½"           | "1/2"
+  sharp_s    | "ß"           | "SS"
+  spaces     | "x \u{a0}\ty" | "X Y"
+}
+
+test "reshaping changes each character as the office asked, and nothing else" (
+  samples: List<Sample>,
+) {
+  times = each(1, 300)
+  form = json.decode_strict<Form>(job)
+  expect form.reshape(samples.map(sample => sample.given).join("").repeat(times), true)
+    == samples.map(sample => sample.typed).join("").repeat(times)
+}

@@ -30,3 +30,21 @@ test "a label is in the column where the terminal put it, whatever comes before 
   cursor = screen.cursor else panic("the cursor is shown")
   expect screen.rows[0][cursor.column - 5..cursor.column].join("") == "Flat:"
 }
+
+type Row = Int where 0 <= it < 12
+type Column = Int where 0 <= it < 79
+
+test "text and the cursor are where the program put them" (row: Row, column: Column) {
+  screen = screen_of(["\u{1b}[{row + 1};{column + 1}Hx"])
+  var expected = List.filled(12, List.filled(80, Text(" ")))
+  expected[row][column] = "x"
+  expect screen.rows == expected and screen.cursor == Position { row, column: column + 1 }
+}
+
+test "a hidden cursor isn't anywhere" { expect screen_of(["x\u{1b}[?25l"]).cursor is none }
+
+test "an edge cuts a word between letters or digits, or inside a wide character" {
+  screen = screen_of(["ab 12 c3|王d"])
+  expect List.filled_by(81, column => column).filter(column => screen.cuts_word(0, column))
+    == [1, 4, 7, 10, 11]
+}

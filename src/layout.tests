@@ -34,6 +34,17 @@ test "a label isn't found inside a longer label or word" {
     == ["9  ", "7"]
 }
 
+test "a label isn't found at the start of a longer label or word" {
+  (tel, work_tel) = (Place { label: "Tel", width: 1 }, Place { label: "Tel work", width: 1 })
+  expect read_places(["REPAIR", "Tel work 7", "Telex 8", "Tel 9"], [tel, work_tel]) == ["9", "7"]
+}
+
+test "a tenant's words aren't taken for a label in any of the fields that share one" {
+  second = Place { ..notes, rows: 1, down: 3 }
+  lines = ["REPAIR", "Notes:", "", "", " Flat: 9", "Flat: 12"]
+  expect read_places(lines, [flat, notes, second])[0] == "12 "
+}
+
 test "what's left of an earlier record isn't read" {
   expect read_places(["Flat: 1", "REPAIR", "Flat: 2"], [flat]) == ["2  "]
   expect read_places(["Flat: 1", "REPAIR"], [flat]) fails Problem.missing("Flat:")
@@ -41,6 +52,7 @@ test "what's left of an earlier record isn't read" {
 
 test "a screen with two records, or none, is refused" {
   expect read_places(["REPAIR", "Flat: 1", "Flat: 2"], [flat]) fails Problem.repeated("Flat:")
+  expect read_places(["REPAIR", "Flat: 1   Flat: 2"], [flat]) fails Problem.repeated("Flat:")
   expect read_places(["REPAIR", "Flat: 1", "REPAIR"], [flat]) fails Problem.repeated("REPAIR")
   expect read_places(["RENT", "Flat: 1"], [flat]) fails Problem.missing("REPAIR")
 }

@@ -50,6 +50,18 @@ test "a value that's wider than its field isn't cut short" {
   expect read_notes("", "1234567王") fails Problem.cut_off("Notes")
 }
 
+test "a number that runs past either edge isn't cut short" {
+  lines = [
+    "REPAIR",
+    "Tenant: Ann",
+    "Notes: tap",
+    "",
+    each("Phone: 123456", "Phone:12345"),
+    "Command:",
+  ]
+  expect read_lines(lines.map(line => line[..])) fails Problem.cut_off("Phone")
+}
+
 test "nothing is read until the cursor is back at the prompt" {
   last = each("", "Command: n", "Command: \r\n", "Command: \u{1b}[2;9H", "Command: \u{1b}[?25l")
   expect read_notes("tap", "", last) fails Problem.not_at_prompt("Command:")
