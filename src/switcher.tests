@@ -27,7 +27,8 @@ data Jobs { lag: Lag, moves_on_when_full: Bool, fault: Fault }
 
 const prompt_jobs = Jobs { lag: 0, moves_on_when_full: false, fault: :none_at_all }
 
-// `due` has the output that's on its way, with the tick when it arrives.
+// `due` has the output that's on its way, with the tick when it arrives. `landed` has the text that
+// came while the cursor was in each row.
 type World {
   switcher: Switcher,
   jobs: Jobs,
@@ -36,6 +37,7 @@ type World {
   rows: List<Text> = ["", "", "", "", ""],
   row: Size = 0,
   received: List<u8> = [],
+  landed: Map<Size, List<u8>> = Map(),
 }
 
 fn World.new(jobs: Jobs, file: Str = office_file) -> World {
@@ -73,6 +75,7 @@ fn World.receive(edit self, byte: u8) {
   }
 
   @received.push(byte)
+  if byte != '\t' { @landed.get_or_insert(@row, []).push(byte) }
   for _ in 0..times {
     if byte != '\t' and @rows[@row].size < widths[@row] { @rows[@row].push_char(Char(byte)) }
     is_full = @rows[@row].size == widths[@row]
@@ -133,6 +136,12 @@ test "however the programs behave, a copy is right or is reported" (
   // Even a copy that fails only ever sends the start of one tenant's details.
   sent = world.received.filter(byte => byte != '\t')
   expect forms.any(form => form.join("").bytes.starts_with(sent))
+
+  // Nor does any of it land in another row, unless a doubled key fills a row that then moves on.
+  if not (jobs.fault is :doubles_key(_) and jobs.moves_on_when_full) {
+    expect forms.any(form => world.landed.all((row, bytes) => form[row].bytes.starts_with(bytes)))
+  }
+
   if jobs.fault is :starts_with_old_text or (first == 2 and second == 2) { expect sent.is_empty() }
 }
 

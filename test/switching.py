@@ -17,3 +17,12 @@ with at_window(demo_office()):
     wait_for("Your ref: abc_______")
     press("C-x")
     wait_for("exit code 0")
+
+# Each program is told its own size from the office file, or it would draw its fields elsewhere.
+office = demo_office()
+for side, rows, columns in (("source", 10, 50), ("destination", 20, 70)):
+    office[side].update(command=["sh", "-c", "stty size; read line"], rows=rows, columns=columns)
+with at_window(office):
+    wait_for("10 50")
+    press("F8")
+    wait_for("20 70")
