@@ -40,7 +40,13 @@ pub fn Grid.text_in(self, slot: Slot) -> Text {
   require @has_room_for(slot)
   claim @has_text_in(slot, result)
 
-  @rows[slot.row][slot.column..slot.end()].join("")
+  text_of(@rows[slot.row][slot.column..slot.end()])
+}
+
+pub fn text_of(cells: [Text]) -> Text {
+  claim result == cells.flat_map(cell => cell.bytes)
+
+  cells.join("")
 }
 
 // Returns whether an edge just before this column would cut a word or a wide character in two.

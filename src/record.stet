@@ -120,7 +120,7 @@ pub fn RecordScreen.is_at_prompt(self, screen: Grid) -> Bool {
 
   if @prompt.is_empty() { return true }
   cursor = screen.cursor else return false
-  screen.rows[cursor.row][..cursor.column].join("").trim_end().ends_with(@prompt.trim_end())
+  grid.text_of(screen.rows[cursor.row][..cursor.column]).trim_end().ends_with(@prompt.trim_end())
 }
 
 fn Field.read(self, screen: Grid, slots: [Slot], filler: Filler) -> Text {
