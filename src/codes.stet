@@ -3,7 +3,7 @@
 import json { Json }
 import unicode
 import ./layout { Label }
-import ./record { Record, is_part_of, value_in }
+import ./record { Record, value_in }
 import ./template { Piece, Template }
 
 // In `from`, {n} stands for a number from `min` to `max`. In `to`, it's that number plus `add`, and
@@ -63,12 +63,6 @@ spec fn with_number(piece: Piece, number: Int) -> [u8] {
   }
 }
 
-// Later codes can't change what an earlier one should be.
-pub proof fn still_allows(code: Code, record: Record, larger: Record, value: [u8]) {
-  require code.allows(record, value), is_part_of(record, larger)
-  claim code.allows(larger, value)
-}
-
 // Returns what the first rule that applies gives, or none if no rule does.
 pub fn Code.convert(self, record: Record) -> Text? {
   // Nothing is guessed: a result is always some rule's, and there is one whenever a rule applies.
@@ -113,7 +107,6 @@ fn Rule.apply(self, field: Str, record: Record) -> Text? {
   prove pattern[before.size..].starts_with("\{n}")
     and value == pattern[..before.size] + digits + pattern[before.size + 3..]
   prove stands_for_number(digits, value, pattern)
-  prove number == value_of_digits(digits, 10)
   numbered(@to, Int(number) + Int(@add))
 }
 

@@ -171,9 +171,7 @@ pub fn without_padding(shown: Str, filler: Filler) -> Text {
   proof spaces_are_padding(shown.bytes[text.size..], shown.size - text.size, filler)
   while text.strip_suffix(filler) is some(shorter) {
     invariant shown.bytes.starts_with(text) and is_padding(shown.bytes[text.size..], filler)
-    invariant not text.bytes.ends_with(" ")
 
-    prove is_padding(shown.bytes[shorter.size..], filler)
     text = shorter.trim_end()
     proof spaces_are_padding(shown.bytes[text.size..], shorter.size - text.size, filler)
   }

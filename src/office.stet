@@ -4,7 +4,7 @@ import extra/tui
 import ./codes { Code }
 import ./form { Entry, Form }
 import ./keys
-import ./record { Record, RecordScreen, is_part_of, value_in }
+import ./record { Record, RecordScreen, value_in }
 
 pub type Name = Text where not it.is_blank(), "can't be blank"
 pub type CommandLine = List<Text> where not it.is_empty(), "has to name a program"
@@ -100,7 +100,7 @@ pub spec fn Office.is_planned(self, record: Record, entries: [Entry]) -> Bool {
 
 // The values are the record's, and a value for each code that one of its rules gives.
 spec fn adds_codes(values: Record, record: Record, codes: [Code]) -> Bool {
-  is_part_of(record, values)
+  (every name, value in record { values.get(name) == value })
     and (every code in codes {
       values.get(code.name) is some(value) and code.allows(values, value)
     })
@@ -121,15 +121,12 @@ pub fn Office.plan(self, record: Record) -> List<Entry> {
 
     value = code.convert(values)
       else fail NoRule { code: code.name, field: code.field, value: value_in(values, code.field) }
-    spec earlier = values
     if values.put(code.name, value) is not none {
       panic("the office file's names were checked when it was read")
     }
 
     prove every each in @codes[..done + 1] {
       values.get(each.name) is some(given) and each.allows(values, given)
-    } by {
-      codes.still_allows(each, earlier, values, values.get(each.name) else "")
     }
   }
 

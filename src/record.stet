@@ -12,10 +12,6 @@ pub fn value_in(record: Record, name: Str) -> Text {
   record.get(name) else panic("the office file's names were checked when it was read")
 }
 
-pub spec fn is_part_of(record: Record, larger: Record) -> Bool {
-  every name, value in record { larger.get(name) == value }
-}
-
 // `breaks_words` is for a program that fills each row to its edge, even in the middle of a word.
 pub data Field is Json {
   name: Label,
@@ -101,7 +97,6 @@ pub fn RecordScreen.read(self, screen: Grid) -> Record {
 
   var record = Map<Text, Text>()
   for index, field in @fields {
-    invariant every earlier in @fields[..index] { record.has(earlier.name) }
     invariant every name, value in record {
       any earlier in @fields {
         earlier.name == name and @shows_value(screen, earlier, value)
@@ -137,42 +132,13 @@ fn Field.read(self, screen: Grid, slots: [Slot], filler: Filler) -> Text {
   for done, slot in slots {
     invariant @joins(screen, slots[..done], filler, joined)
 
-    spec earlier = joined
     shown = screen.text_in(slot)
     used = layout.without_padding(shown, filler)
     joined.add(used)
     if not @breaks_words or used.size < shown.size { joined.add(" ") }
-    proof add_row(
-      self,
-      screen,
-      slots[..done + 1],
-      filler,
-      earlier,
-      used,
-      shown.bytes[used.size..],
-      joined,
-    )
   }
 
   value = glyphs.single_spaced(joined)
   if value.is_empty() and not @optional { fail Problem.blank(caption) }
   value
-}
-
-proof fn add_row(
-  field: Field,
-  screen: Grid,
-  slots: [Slot],
-  filler: Filler,
-  earlier: [u8],
-  used: List<u8>,
-  padding: List<u8>,
-  text: [u8],
-) {
-  require slots.size > 0, field.joins(screen, slots[..slots.size - 1], filler, earlier)
-  require screen.has_text_in(slots[slots.size - 1], used + padding),
-    layout.is_padding(padding, filler)
-  require text
-    == earlier + if field.breaks_words and padding.is_empty() { used } else { used + " " }
-  claim field.joins(screen, slots, filler, text)
 }

@@ -39,11 +39,7 @@ proof fn rows_hold_lines(divided: [Line], rows: [Printable], width: Int) {
     rows_hold_lines(earlier_lines, rows[..last], width)
     if last < divided.size {
       line = divided[last]
-      prove letters == earlier + line.shown + line.gap
       add_line(earlier, line.shown, line.gap, rows, width)
-    } else {
-      prove letters == earlier
-      add_line(earlier, [], [], rows, width)
     }
   }
 }
@@ -59,15 +55,9 @@ proof fn add_line(earlier: [Glyph], shown: [Glyph], gap: [Glyph], rows: [Printab
   claim every row in rows { is_within(row, letters, width) }
 
   start = glyphs.spelling(earlier).size
-  prove glyphs.spelling(letters)
-    == glyphs.spelling(earlier) + glyphs.spelling(shown) + glyphs.spelling(gap)
   prove glyphs.spelling(gap).all(byte => byte == ' ')
   prove glyphs.spelling(letters)[..start] == glyphs.spelling(earlier)
-  prove glyphs.spelling(letters)[start..].starts_with(rows[rows.size - 1])
-  prove glyphs.spelling(letters)[start + rows[rows.size - 1].size..] == glyphs.spelling(gap)
-  prove is_divided_into(glyphs.spelling(letters), rows)
   prove letters[earlier.size..earlier.size + shown.size] == shown
-  prove is_within(rows[rows.size - 1], letters, width)
   prove every row in rows[..rows.size - 1] { is_within(row, letters, width) } by {
     stays_within(row, earlier, letters, width)
   }
@@ -76,8 +66,4 @@ proof fn add_line(earlier: [Glyph], shown: [Glyph], gap: [Glyph], rows: [Printab
 proof fn stays_within(row: [u8], earlier: [Glyph], letters: [Glyph], width: Int) {
   require is_within(row, earlier, width), earlier.is_prefix_of(letters)
   claim is_within(row, letters, width)
-
-  prove every end in 0..=earlier.size {
-    every start in 0..=end { letters[start..end] == earlier[start..end] }
-  }
 }
