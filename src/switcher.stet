@@ -85,6 +85,15 @@ pub fn Switcher.handle_exit(edit self, side: Side, ending: Str) { @terminal(side
 pub fn Switcher.handle_input(edit self, event: tui.Event, now: MonotonicTime) {
   claim if old @mode is not :idle(_) { @requests == old @requests }
 
+  // Otherwise, all that's sent is the clerk's own key, to the program that the clerk could see.
+  claim every request in @requests {
+    (old @requests).has(request)
+      or request is :start(_)
+      or (request is :send(side, bytes)
+        and side == old @visible
+        and bytes == (old self).terminal(side).pane.encode_event(event, 0, 0))
+  }
+
   // No key makes a copy count as done, or starts one that skips reading the record.
   claim @mode is not :idle(some(:copied))
   claim if @mode is :copying(transfer) and old @mode is not :copying(_) {
