@@ -7,6 +7,11 @@
 - A terminal can't say that a program has finished drawing. A screen counts as settled once the
   program has been silent for a while, with its cursor back at its prompt. Does the real tenancy
   program have such a prompt?
+- A row is typed whole, and then read back. If the job program doubles or adds a character, and moves
+  on by itself from a full row, the rest lands in the next field, against rule 7. That's reported,
+  unless only the last character was doubled and the next field is stepped over. From a last field,
+  it could submit a form that submits itself. Does the real program do that? Typing a character at a
+  time would stop most of it, but would take about 60 ms for each.
 
 ## Rules that must always hold
 1. Two tenants' details are never mixed. Every field comes from one settled screen, and goes into an

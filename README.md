@@ -61,29 +61,33 @@ Anything else outside ASCII is refused, unless you set `accepts_unicode`. The fo
 cursor. If it submits itself when its last field is full, give that field a `width` of one less.
 
 ## How far it's checked
-**Proved:**
-- Nothing that a copy sends is the submit key or the start of it, and it sends nothing to the source.
-  It only presses the next-field key while the cursor is in a listed row that isn't the last.
-- While a copy or a failure's report is showing, none of the clerk's keys is passed on.
-- All that will be typed is worked out from one snapshot of the source, which had been quiet for
-  `settle_ms`, before any key is pressed. It doesn't change afterward.
-- Dividing text among lines drops nothing but spaces at the breaks, keeps its order, and makes no line
-  too wide.
-- A converted code is always what one of the office's rules gives.
-- No key is pressed until the fields to be filled have been seen empty, and text is only typed with
-  the cursor at the start of its own empty row.
-- A copy is only verified when one settled screen shows every entry, and only reported as copied when
-  the source still shows the same record.
+The numbers are those of the rules in [NOTES.md](NOTES.md).
 
-**Only tested:** those proofs take the following as given.
-- Measuring the silence, checking the prompt, and finding the labels, the fields and the cursor.
-- Comparing a row with its text, which also decides whether it's empty.
-- Matching a rule, reshaping text, measuring characters, keeping words whole, giving each line its
-  row, and refusing text that needs more lines than its field has.
-- Which bytes the submit key's name stands for, and passing keys and output to and from the terminals.
+| Rule | Proved | Where the proof stops, and only tests go on |
+|-|-|-|
+| 1. Tenants aren't mixed | All that will be typed is worked out before any key is pressed, from one settled screen of the source with its cursor at the prompt, and doesn't change afterward. Each value is made from the rows at its field's label, leaving out nothing but padding. No key is pressed until the fields to be filled have been seen empty on a settled form. | Refusing a value that runs past its field's edge, and making runs of spaces one. |
+| 2. It never submits | Nothing that a copy types is the submit key or the start of it, and it types nothing into the source. It only presses the next-field key while the cursor is in a listed row that isn't the last. While a copy or a failure's report is showing, none of the clerk's keys is passed on. At other times a key sends only itself. | Which bytes the submit key's name stands for, which mode the arrow keys are in, and what a terminal answers when its program asks it something. |
+| 3. What won't fit is reported first | There's only a plan if every field's text is in that field's rows, and no row is too wide. Without a plan no key is pressed, and the copy fails at once. The report has a problem for each field that was refused. Text that fits on one row is never refused for its size. | Measuring characters, accepting all longer text that fits, and wording and drawing the report. |
+| 4. No text is lost | A field's `value` is filled in from the record and its codes, and then reshaped. Its planned rows are exactly that text, in order, less only spaces at the breaks. Unless `accepts_unicode` is set, it's all printable ASCII. | Reshaping (`replace`, `upper`, accents and spaces), and keeping words whole. |
+| 5. No code is guessed | There's only a plan if every code has a value that one of its rules gives: the rule's `from` is the whole value, its `when` holds, the number is from `min` to `max`, and the code is its `to`. | That a rule which matches is never passed over, and reading the braces in `from`, `to` and `value`. |
+| 6. "Copied" is true | A copy only succeeds when each row to be filled shows its planned text, with only spaces before it and padding after it, on one settled screen, and the source has settled on the same record. The clerk's keys can't make it succeed, and a failure stays until Esc. | That a right form is accepted, and what the bar says. |
+| 7. Text goes in its own field | Text is only sent while the screen shows the cursor at the start of that text's own row, and the row empty. | What the program does with it. A row is sent whole, so see the last open question in NOTES.md. |
 
-The tests include generated programs that pause while drawing, lag, and lose or double keys. The
-scripts in test/ drive the built program through tmux, with real curses programs.
+A screen is *settled* after `settle_ms` with no output and no key. It's proved that each program's
+silence is counted from its own last output or key, and only up to a time before the programs were
+last polled, so a pause of carry's own doesn't count. Turning `settle_ms` into a time is only tested.
 
-**Checked at run time:** the office file as it's read, and indexes and arithmetic. A bug there would
-end carry and both programs.
+Rules 1, 6 and 7 are about fields that are found by their labels. It's proved that a field's rows are
+measured from a place where its label is shown, from the title on. Choosing the right place is only
+tested: refusing a label that shows twice, and ignoring one that's inside a field or a longer word.
+So is turning a program's output into rows and columns. Nothing checks the parts of the form that
+are stepped over, or that lie outside the widths in the office file.
+
+Few of the proofs would object to a carry that refused every copy. Tests show that good ones go
+through. They include generated programs that pause while drawing, lag, and lose or double keys, a
+form that changes after the last key, and a machine that holds carry up. The scripts in test/ drive
+the built program through tmux, with real curses programs.
+
+**Checked at run time:** the office file as it's read, that a code never replaces another value, and
+indexes and arithmetic. The proofs are about calls that don't panic, and a panic would end carry and
+both programs.
