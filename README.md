@@ -75,7 +75,8 @@ The numbers are those of the rules in [NOTES.md](NOTES.md).
 
 A screen is *settled* after `settle_ms` with no output and no key. It's proved that each program's
 silence is counted from its own last output or key, and only up to a time before the programs were
-last polled, so a pause of carry's own doesn't count. Turning `settle_ms` into a time is only tested.
+last polled, so a pause of carry's own doesn't count. Turning `settle_ms` into a time, and passing keys
+and output between the terminals and the switcher, are only tested.
 
 Rules 1, 6 and 7 are about fields that are found by their labels. It's proved that a field's rows are
 measured from a place where its label is shown, from the title on. Choosing the right place is only

@@ -91,6 +91,7 @@ pub fn Switcher.handle_input(edit self, event: tui.Event, now: MonotonicTime) {
       or request is :start(_)
       or (request is :send(side, bytes)
         and side == old @visible
+        and @terminal(side).last_activity == now
         and bytes == (old self).terminal(side).pane.encode_event(event, 0, 0))
   }
 
@@ -158,6 +159,11 @@ pub fn Switcher.advance(edit self, now: MonotonicTime) {
 
   claim if @mode is :idle(_) and old @mode is not :idle(_) {
     last Transfer.advance returned :copied
+  }
+
+  claim @requests == old @requests or @destination.last_activity == now
+  claim if old @mode is not :copying(_) {
+    identical(@mode, old @mode) and @requests == old @requests
   }
 
   // A copy sees each program's own screen, and the clerk is told if it fails.
