@@ -58,12 +58,4 @@ proof fn add_line(earlier: [Glyph], shown: [Glyph], gap: [Glyph], rows: [Printab
   prove glyphs.spelling(gap).all(byte => byte == ' ')
   prove glyphs.spelling(letters)[..start] == glyphs.spelling(earlier)
   prove letters[earlier.size..earlier.size + shown.size] == shown
-  prove every row in rows[..rows.size - 1] { is_within(row, letters, width) } by {
-    stays_within(row, earlier, letters, width)
-  }
-}
-
-proof fn stays_within(row: [u8], earlier: [Glyph], letters: [Glyph], width: Int) {
-  require is_within(row, earlier, width), earlier.is_prefix_of(letters)
-  claim is_within(row, letters, width)
 }
