@@ -125,6 +125,16 @@ test "the hotkey fills in the form, and leaves the clerk to submit it" {
   })
 }
 
+test "a form that's slow to move on from a full row isn't sent the next-field key too" {
+  // It shows the site's code, and looks that up before it moves to Name.
+  looking_up: List<ScriptStep> = [empty_form, :read_until("ALD"), :stdout("ALD"), :sleep(500ms)]
+  jobs = looking_up + echoing(["ALD", "Ann", "The tap", "drips"])[4..]
+  with_programs(showing("Ann"), jobs, carry => {
+    press(carry, copy_key, "Copied and checked.")
+    expect Exec.stdin_of(1) == "ALDAnn\tThe tap\tdrips"
+  })
+}
+
 test "text that won't fit is reported, and nothing is typed" {
   with_programs(showing("Ann Okafor"), echoing([]), carry => {
     press(carry, copy_key, `Nothing was typed. Name has no room for "Okafor". Press Esc to go on.`)
