@@ -23,12 +23,13 @@ type Lag = Int where 0 <= it <= 20
 // The key that the job program loses or doubles is counted from its first.
 type Fault = none_at_all | loses_key(Lag) | doubles_key(Lag) | starts_with_old_text
 
-data Jobs { lag: Lag, moves_on_when_full: Bool, fault: Fault }
+// The program spends `lookup` on each row that it leaves, and only then moves its cursor.
+data Jobs { lag: Lag, lookup: Ticks, moves_on_when_full: Bool, fault: Fault }
 
-const prompt_jobs = Jobs { lag: 0, moves_on_when_full: false, fault: :none_at_all }
+const prompt_jobs = Jobs { lag: 0, lookup: 0, moves_on_when_full: false, fault: :none_at_all }
 
 // `due` has the output that's on its way, with the tick when it arrives. `landed` has the text that
-// came while the cursor was in each row.
+// came while the cursor was in each row. The job program draws nothing until `busy_until`.
 type World {
   switcher: Switcher,
   jobs: Jobs,
@@ -36,6 +37,7 @@ type World {
   due: List<(Int, Side, Text)> = [],
   rows: List<Text> = ["", "", "", "", ""],
   row: Size = 0,
+  busy_until: Int = 0,
   received: List<u8> = [],
   landed: Map<Size, List<u8>> = Map(),
 }
@@ -64,7 +66,7 @@ fn World.draw_form(edit self) {
   }
 
   screen.add("\u{1b}[{@row + 2};{@rows[@row].size + 7}H")
-  @due.push((@tick + @jobs.lag, :destination, screen))
+  @due.push((max(@tick, @busy_until) + @jobs.lag, :destination, screen))
 }
 
 fn World.receive(edit self, byte: u8) {
@@ -74,13 +76,27 @@ fn World.receive(edit self, byte: u8) {
     else => 1
   }
 
+  // Some forms would submit themselves at this.
+  if byte == '\t' and not @has_doubled_slow_tab() { expect @row < 4 }
+
   @received.push(byte)
   if byte != '\t' { @landed.get_or_insert(@row, []).push(byte) }
   for _ in 0..times {
     if byte != '\t' and @rows[@row].size < widths[@row] { @rows[@row].push_char(Char(byte)) }
     is_full = @rows[@row].size == widths[@row]
-    if byte == '\t' or (is_full and @jobs.moves_on_when_full) { @row = min(@row + 1, 4) }
+    if byte == '\t' or (is_full and @jobs.moves_on_when_full) { @leave_row() }
   }
+}
+
+// Then the cursor rests in the right row, and nothing shows that it's about to leave.
+fn World.has_doubled_slow_tab(self) -> Bool {
+  @jobs.fault is :doubles_key(number) and @received.get(number) == '\t' and @jobs.lookup > 0
+}
+
+fn World.leave_row(edit self) {
+  @draw_form()
+  @busy_until = max(@tick, @busy_until) + @jobs.lookup
+  @row = min(@row + 1, 4)
 }
 
 fn World.run_one_tick(edit self) {
@@ -137,8 +153,9 @@ test "however the programs behave, a copy is right or is reported" (
   sent = world.received.filter(byte => byte != '\t')
   expect forms.any(form => form.join("").bytes.starts_with(sent))
 
-  // Nor does any of it land in another row, unless a doubled key fills a row that then moves on.
-  if not (jobs.fault is :doubles_key(_) and jobs.moves_on_when_full) {
+  // Nor does any of it land in another row, unless a doubled key moves the cursor on.
+  may_overflow = jobs.fault is :doubles_key(_) and jobs.moves_on_when_full
+  if not may_overflow and not world.has_doubled_slow_tab() {
     expect forms.any(form => world.landed.all((row, bytes) => form[row].bytes.starts_with(bytes)))
   }
 
@@ -148,10 +165,11 @@ test "however the programs behave, a copy is right or is reported" (
 test "with programs that are only slow, the new record is copied" (
   pause: Ticks,
   lag: Lag,
+  lookup: Ticks,
   moves_on_when_full: Bool,
 ) {
   number: RecordNumber = each(0, 1)
-  var world = World.new(Jobs { lag, moves_on_when_full, fault: :none_at_all })
+  var world = World.new(Jobs { lag, lookup, moves_on_when_full, fault: :none_at_all })
   world.draw_record(1 - number, 0, 0)
   world.run_one_tick()
   world.draw_record(number, 0, pause)
