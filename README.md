@@ -58,7 +58,12 @@ has to be a different key. List the fields in the order that `next_key` visits t
 has the names of fields and codes in braces, as in `"{site}-{level}"`, and `upper` puts it in
 capitals. A field with no `value` is stepped over. `replace` gives stand-ins for single characters.
 Anything else outside ASCII is refused, unless you set `accepts_unicode`. The form has to show its
-cursor. If it submits itself when its last field is full, give that field a `width` of one less.
+cursor.
+
+The form also needs `moves_on_when_full`: whether its cursor leaves a full row by itself. If so, carry
+waits for that, and presses no key. A field that differs from the rest can have its own. If the form
+submits itself when its last field is full, give that field a `width` of one less, and
+`"moves_on_when_full": false`.
 
 ## How far it's checked
 The numbers are those of the rules in [NOTES.md](NOTES.md).

@@ -49,6 +49,7 @@
     "title": "NEW JOB",
     "next_key": "tab",
     "submit_key": "enter",
+    "moves_on_when_full": true,
     "filler": "_",
     "replace": { "é": "e", "’": "'" },
     "fields": [

@@ -91,6 +91,15 @@ pub spec fn Sight.is_ready_for(self, text: [u8], entries: [Entry]) -> Bool {
     and @shows(cursor.row, "")
 }
 
+spec fn Sight.is_about_to_move_on(self, entries: [Entry]) -> Bool {
+  @cursor is some(cursor)
+    and entries.get(cursor.row) is some(entry)
+    and entry.moves_on_when_full
+    and entry.text is some(text)
+    and @rows.get(cursor.row) is some(shown)
+    and shown == text
+}
+
 pub spec fn Sight.shows_all(self, entries: [Entry]) -> Bool {
   every row, entry in entries {
     if entry.text is some(text) { @shows(row, text) }
@@ -111,6 +120,7 @@ pub type Obstacle =
   | unsettled
   | not_empty(caption: Text)
   | no_cursor(caption: Text)
+  | moved_on(caption: Text)
   | differs(caption: Text, expected: Text, shown: Text)
 
 pub Obstacle is Shown {
@@ -119,6 +129,7 @@ pub Obstacle is Shown {
       :unsettled => "The form keeps changing."
       :not_empty(caption) => "{caption} isn't empty."
       :no_cursor(caption) => "The cursor isn't at the start of {caption}."
+      :moved_on(caption) => "The cursor left {caption} by itself, which the office file rules out."
       :differs(caption, expected, shown) => "{caption} shows \"{shown}\" instead of \"{expected}\"."
     }
   }
@@ -159,6 +170,9 @@ pub fn Filling.step(edit self, sight: Sight) -> Step {
   claim if result is :press(:next_field) {
     sight.cursor is some(cursor) and cursor.row + 1 < @entries.size
   }
+
+  // Nor is it asked to leave a row that it's going to leave by itself, however long that takes.
+  claim if result is :press(:next_field) { not sight.is_about_to_move_on(@entries) }
 
   // It's only verified when one settled screen shows every entry.
   claim if result is :verified { sight.is_settled and sight.shows_all(@entries) }
@@ -205,12 +219,19 @@ fn Filling.leave_row(edit self, sight: Sight) -> Step {
     return :proceed
   }
 
-  // Some programs move on by themselves from a full row, and then a key would skip the next one.
+  entry = @entries[@at]
+  is_full = sight.rows[@at] == entry.text
   has_moved_on = sight.has_cursor_in(@at + 1)
-  if not has_moved_on {
-    if sight.rows[@at] == @entries[@at].text and not sight.is_settled { return :wait(:unsettled) }
-    if not sight.has_cursor_in(@at) { return :wait(:no_cursor(@entries[@at + 1].caption)) }
+
+  // If the office file is wrong about this, it should show now, and not on a day that's slow.
+  if is_full and not entry.moves_on_when_full {
+    if not sight.is_settled { return :wait(:unsettled) }
+    if has_moved_on { return :stop(:moved_on(entry.caption)) }
   }
+
+  // If the program moves on by itself, a key would skip the next row.
+  needs_key = sight.has_cursor_in(@at) and not (is_full and entry.moves_on_when_full)
+  if not has_moved_on and not needs_key { return :wait(:no_cursor(@entries[@at + 1].caption)) }
 
   @at += 1
   @stage = :entering

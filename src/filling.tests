@@ -27,8 +27,8 @@ fn Filling.next(edit self, sight: Sight) -> Step {
 }
 
 // Returns a Filling that has just typed its first entry.
-fn begun() -> Filling {
-  var filling = Filling.new(entries)
+fn begun(moves_on_when_full: Bool = false) -> Filling {
+  var filling = Filling.new(entries.map(entry => Entry { ..entry, moves_on_when_full }))
   expect filling.next(sight_of("___|3|____|____", 0)) == :press(:text("R-1"))
   filling
 }
@@ -65,7 +65,7 @@ test "it goes no further until exactly what it typed has arrived" {
 }
 
 test "nothing is typed into a row that has been filled in since the copy began" {
-  var filling = begun()
+  var filling = begun(moves_on_when_full: true)
   expect filling.next(sight_of("R-1|3|____|____", 1)) == :press(:next_field)
   expect filling.next(sight_of("R-1|3|___x|____", 2)) == :stop(:not_empty("Work 1"))
 }
@@ -75,9 +75,16 @@ test "a later row has to have arrived too before it's left" {
   expect filling.next(sight_of("R-1|3|ta__|____", 2, 2)) == :wait(:differs("Work 1", "tap", "ta"))
 }
 
-test "a full row is given time to move the cursor by itself" {
+test "a full row that shouldn't move the cursor by itself is given time to" {
   var filling = begun()
   expect filling.next(sight_of("R-1|3|____|____", 0, 3, false)) == :wait(:unsettled)
+  expect filling.next(sight_of("R-1|3|____|____", 1)) == :stop(:moved_on("Ref"))
+}
+
+test "a full row that moves the cursor by itself is waited for" {
+  var filling = begun(moves_on_when_full: true)
+  expect filling.next(sight_of("R-1|3|____|____", 0, 3, each(false, true)))
+    == :wait(:no_cursor("Priority"))
   expect filling.next(sight_of("R-1|3|____|____", 1)) == :press(:next_field)
   expect filling.next(sight_of("R-1|3|____|____", 2)) == :press(:text("tap"))
 }
@@ -95,7 +102,7 @@ test "it doesn't begin on a form that's in use" {
 }
 
 test "the cursor is found in a row, or just past its end" {
-  description = `{"title": "JOB", "submit_key": "enter", "fields": [{"label": "Work:", "width": 3, "rows": 2, "value": "x"}]}`
+  description = `{"title": "JOB", "submit_key": "enter", "moves_on_when_full": false, "fields": [{"label": "Work:", "width": 3, "rows": 2, "value": "x"}]}`
   form = json.decode_strict<Form>(description)
   sight = look(form, screen_of(["JOB", "Work: ab", "      cde"]), true)
   expect sight.rows == ["ab ", "cde"] and sight.cursor == Cursor { row: 1, offset: 3 }
@@ -105,7 +112,7 @@ test "the cursor is found in a row, or just past its end" {
 
 test "between two fields that touch, the cursor is in the second" {
   description = """
-    \{ "title": "JOB", "submit_key": "enter", "fields": [
+    \{ "title": "JOB", "submit_key": "enter", "moves_on_when_full": false, "fields": [
       \{ "label": "Flat:", "width": 2, "value": "x" },
       \{ "label": "Flat:", "right": 8, "width": 2, "value": "x" }
     ] }

@@ -11,14 +11,23 @@ import ./lines { Line }
 import ./record { Record }
 import ./template { Piece, Template }
 
-// A field with no `value` is stepped over, and keeps whatever it has.
-pub data Field is Json { place: format.Flat<Place>, value: Template? = none, upper: Bool = false }
+// A field with no `value` is stepped over, and keeps whatever it has. `moves_on_when_full` is for a
+// field that differs from the rest of its form.
+pub data Field is Json {
+  place: format.Flat<Place>,
+  value: Template? = none,
+  upper: Bool = false,
+  moves_on_when_full: Bool? = none,
+}
 
 // `fields` are in the order that the next-field key visits them. Only ASCII is typed by default,
 // since a program that drops the eighth bit would read the second byte of č as Enter.
+// `moves_on_when_full` says whether the cursor leaves a full row by itself. It has no default,
+// since no screen tells a program that's slow to move from one that's waiting for a key.
 pub data Form is Json {
   title: layout.Label,
   keys: format.Flat<FormKeys>,
+  moves_on_when_full: Bool,
   filler: Filler = " ",
   accepts_unicode: Bool = false,
   replace: Map<Text, Text> = Map(),
@@ -29,7 +38,7 @@ pub data Form is Json {
     "\"replace\" takes single characters"
 
 // What belongs in one row of a field. `text` is none for a row that's stepped over.
-pub data Entry { caption: Text, text: Printable? }
+pub data Entry { caption: Text, text: Printable?, moves_on_when_full: Bool = false }
 
 pub type Problem =
   | too_long(caption: Text, left_over: Text)
@@ -77,6 +86,8 @@ pub spec fn Form.is_planned(self, values: Record, entries: [Entry]) -> Bool {
 
 spec fn Form.is_entered(self, field: Field, values: Record, entries: [Entry]) -> Bool {
   if entries.size != field.place.value.rows { return false }
+  moves_on = field.moves_on_when_full else @moves_on_when_full
+  if any entry in entries { entry.moves_on_when_full != moves_on } { return false }
   if field.value is none {
     return every entry in entries { entry.text is none }
   }
@@ -134,10 +145,11 @@ fn Form.entries_for(self, field: Field, values: Record) -> List<Entry> {
 
   place = field.place.value
   texts = @texts_for(field, values)
+  moves_on_when_full = field.moves_on_when_full else @moves_on_when_full
   var entries = List<Entry>()
   for row in 0..place.rows {
     caption = if place.rows == 1 { place.caption() } else { "{place.caption()} line {row + 1}" }
-    entries.push(Entry { caption, text: texts.map(rows => copy rows[row]) })
+    entries.push(Entry { caption, text: texts.map(rows => copy rows[row]), moves_on_when_full })
   }
 
   entries

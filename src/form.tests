@@ -1,6 +1,7 @@
 const job = """
   \{
     "title": "JOB", "submit_key": "enter", "replace": \{ "é": "e", "½": "1/2" },
+    "moves_on_when_full": false,
     "fields": [
       \{ "label": "Who:", "width": 6, "value": "\{who}", "upper": true },
       \{ "label": "Priority:", "width": 1 },
@@ -23,6 +24,17 @@ test "there's an entry for each row, even one that's unused or stepped over" {
     Entry { caption: "Work line 2", text: "back door" },
     Entry { caption: "Work line 3", text: "" },
   ]
+}
+
+test "a form has to say whether it moves on from a full row, and a field can differ" {
+  description = job
+    .replace(`_when_full": false`, `_when_full": true`)
+    .replace(`"rows": 3`, `"rows": 3, "moves_on_when_full": false`)
+  expect plan_for("Ann", "it", description).map(entry => entry.moves_on_when_full)
+    == [true, true, false, false, false]
+  expect plan_for("Ann", "it", job.replace(`"moves_on_when_full": false,`, "")) fails json.Error {
+    ..,
+  }
 }
 
 test "every field that won't fit is reported, with what's left over" {

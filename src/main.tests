@@ -4,15 +4,20 @@ import sim
 import tasks
 import extra/tui
 import server/scenarios { CommandResult, HostProcess, becomes_true, run_command, start_command }
-import ./helpers { office_file }
+import ./helpers { moving_office_file, office_file }
 
 with scenarios
 
 const switch_key = "\u{1b}[19~"
 const copy_key = "\u{1b}[20~"
 
-fn with_programs(tenancy: [ScriptStep], jobs: [ScriptStep], scene: fn(HostProcess)) {
-  scenarios.run(main, autostart: false, files: [("office.json", office_file)], () => {
+fn with_programs(
+  tenancy: [ScriptStep],
+  jobs: [ScriptStep],
+  scene: fn(HostProcess),
+  file: Str = office_file,
+) {
+  scenarios.run(main, autostart: false, files: [("office.json", file)], () => {
     Exec.register("tenancy", Script { steps: copy tenancy })
     Exec.register("jobs", Script { steps: copy jobs })
     scene(start_command("office.json", has_terminal: true))
@@ -132,7 +137,7 @@ test "a form that's slow to move on from a full row isn't sent the next-field ke
   with_programs(showing("Ann"), jobs, carry => {
     press(carry, copy_key, "Copied and checked.")
     expect Exec.stdin_of(1) == "ALDAnn\tThe tap\tdrips"
-  })
+  }, moving_office_file)
 }
 
 test "text that won't fit is reported, and nothing is typed" {

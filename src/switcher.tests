@@ -1,6 +1,6 @@
 // These tests run the Switcher against models of two programs that are slow and unreliable.
 import json
-import ./helpers { office_file }
+import ./helpers { moving_office_file, office_file }
 
 const records: List<(Text, Text, Text)> = [
   ("Ann", "Alder", "The tap drips all night"),
@@ -42,7 +42,8 @@ type World {
   landed: Map<Size, List<u8>> = Map(),
 }
 
-fn World.new(jobs: Jobs, file: Str = office_file) -> World {
+fn World.new(jobs: Jobs, other_file: Str? = none) -> World {
+  file = other_file else if jobs.moves_on_when_full { moving_office_file[..] } else { office_file }
   var world = World { switcher: Switcher.new(json.decode_strict<Office>(file)), jobs }
   if jobs.fault is :starts_with_old_text { world.rows[4] = "old" }
   world.draw_form()
@@ -175,6 +176,19 @@ test "with programs that are only slow, the new record is copied" (
   world.draw_record(number, 0, pause)
   world.copy_record()
   expect world.switcher.mode is :idle(some(:copied)) and world.rows == forms[number]
+}
+
+test "an office file that's wrong about full rows stops the copy at the first one" {
+  (moves_on_when_full, file, expected) = each(
+    (true, office_file, "The cursor left Site by itself, which the office file rules out."),
+    (false, moving_office_file[..], "The cursor isn't at the start of Name."),
+  )
+
+  var world = World.new(Jobs { ..prompt_jobs, moves_on_when_full }, file)
+  world.draw_record(0, 0, 0)
+  world.copy_record()
+  expect world.switcher.mode is :failed(reason, true) and reason == expected
+  expect world.received == "ALD".bytes
 }
 
 test "a screen isn't settled in the middle of a synchronized update" {

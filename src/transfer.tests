@@ -1,9 +1,9 @@
 import json
-import ./helpers { office_file, screen_of }
+import ./helpers { moving_office_file, screen_of }
 
 const start = MonotonicTime.distant_past()
 
-fn test_office() -> Office { json.decode_strict<Office>(office_file) }
+fn test_office() -> Office { json.decode_strict<Office>(moving_office_file) }
 
 fn request(tenant: Str, last_line: Str = "Command: ", quiet_for: Duration = 1s) -> Observation {
   lines: List<Str> = ["REPAIR", "Block: Alder", "Details: Tap", "Tenant: "]

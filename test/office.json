@@ -20,6 +20,7 @@
   "form": {
     "title": "NEW JOB",
     "submit_key": "enter",
+    "moves_on_when_full": false,
     "fields": [
       { "label": "Site:", "width": 3, "value": "{site}" },
       { "label": "Name:", "width": 8, "value": "{tenant}" },

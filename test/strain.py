@@ -29,7 +29,7 @@ def copy_a_very_large_record():
         "destination": {"name": "B", "command": [sys.executable, "-c", FORM], **size},
         "record": {"title": "REPAIR", "prompt": "Command:",
                    "fields": [{"name": "text", "label": "Text:", "width": 200, "rows": len(rows)}]},
-        "form": {"title": "JOB", "submit_key": "enter",
+        "form": {"title": "JOB", "submit_key": "enter", "moves_on_when_full": False,
                  "fields": [{"label": "Work:", "width": 150, "rows": 125, "value": "{text}"}]},
     }
     with at_window(office, columns=250, rows=131):
