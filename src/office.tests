@@ -36,6 +36,10 @@ test "a hotkey has to be a key of its own" {
   expect office_with(`"codes"`, "\"copy_key\": \"{key}\", \"codes\"") fails json.Error { .. }
 }
 
+test "the submit key can't be a hotkey, even one that's left at its default" {
+  expect office_with(`"enter"`, each(`"f8"`, `"f9"`)) fails json.Error { .. }
+}
+
 test "the waits are the office's own, and a step has time to settle" {
   office = office_with(`"codes"`, `"settle_ms": 2000, "timeout_ms": 2001, "codes"`)
   expect office.settle_time() == 2s and office.timeout() == 2001ms
