@@ -40,6 +40,24 @@ test "the submit key can't be a hotkey, even one that's left at its default" {
   expect office_with(`"enter"`, each(`"f8"`, `"f9"`)) fails json.Error { .. }
 }
 
+test "an office is accepted just if pressing its submit key doesn't press a hotkey" {
+  (setting, hotkey) = (each("switch_key", "copy_key"), each("f2", "enter", "ctrl+j", "ctrl+s"))
+  submit = each("f2", "f8", "f9", "shift+f8", "enter", "ctrl+m", "ctrl+j", "ctrl+s", "alt+s")
+  file = office_file
+    .replace(`"enter"`, "\"{submit}\"")
+    .replace(`"codes"`, "\"{setting}\": \"{hotkey}\", \"codes\"")
+
+  var keyboard = tui.InputParser.new(64)
+  keyboard.push(keys.bytes_sent_for(tui.Keystroke.read(submit) else panic("it's a key")))
+  pressed = tui.Keystroke.from_event(keyboard.next() else panic("it's a whole key"))?.text()
+  other_hotkey = if setting == "copy_key" { "f8" } else { "f9" }
+  if pressed == hotkey or pressed == other_hotkey {
+    expect json.decode_strict<Office>(file) fails json.Error { .. }
+  } else {
+    _ = json.decode_strict<Office>(file)
+  }
+}
+
 test "the waits are the office's own, and a step has time to settle" {
   office = office_with(`"codes"`, `"settle_ms": 2000, "timeout_ms": 2001, "codes"`)
   expect office.settle_time() == 2s and office.timeout() == 2001ms
