@@ -31,7 +31,7 @@ program, and Ctrl-X the job program.
 | `record` | What to read from the source |
 | `codes` | How to convert values |
 | `form` | What to type into the destination |
-| `switch_key` [f8], `copy_key` [f9] | The hotkeys, such as `f2` or `ctrl+t` |
+| `switch_key` [f8], `copy_key` [f9] | The hotkeys, such as `f2` or `ctrl+t`. Neither can be the form's `submit_key` |
 | `settle_ms` [300] | How long a program has to be silent before its screen is trusted |
 | `timeout_ms` [5000] | How long a copy waits for any one step |
 

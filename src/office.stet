@@ -42,7 +42,14 @@ pub data Office is Json {
   timeout_ms: Milliseconds = 5000,
 }
   where switch_key != copy_key, "\"switch_key\" and \"copy_key\" are the same",
+    not is_submit_key(switch_key, form) and not is_submit_key(copy_key, form),
+    "\"submit_key\" is also a hotkey, so choose another \"switch_key\" or \"copy_key\"",
     settle_ms < timeout_ms, "\"timeout_ms\" has to be above \"settle_ms\""
+
+// A hotkey never reaches a program, so the clerk couldn't submit with one.
+fn is_submit_key(hotkey: tui.Keystroke, form: Form) -> Bool {
+  keys.bytes_sent_for(hotkey) == keys.bytes_sent_for(form.keys.value.submit_key.key)
+}
 
 // A terminal sends some keys as others, such as Ctrl-M as Enter, so those would never be seen.
 fn is_recognizable(key: tui.Keystroke) -> Bool {
