@@ -226,6 +226,39 @@ test "time when carry was held up doesn't count as a program's silence" {
   )
 }
 
+// Has the clerk call up Bob's request, which takes a moment to come, and press the hotkey at once.
+fn expect_next_record_copied(program: fn() -> u8) {
+  bob: List<ScriptStep> = [:sleep(200ms), :stdout("\u{1b}[2;9HBob\u{1b}[5;10H"), :read_to_end]
+  scenarios.run(program, autostart: false, files: [("office.json", office_file)], () => {
+    Exec.register("tenancy", Script { steps: showing("Ann")[..1] + [:read_until("n")] + bob })
+    Exec.register("jobs", Script { steps: echoing(["ALD", "Bob", "The tap", "drips"]) })
+    carry = start_command("office.json", has_terminal: true)
+    _ = tasks.sleep(2s)
+    press(carry, "n{copy_key}", "Copied and checked.")
+    expect Exec.stdin_of(1) == "ALD\tBob\tThe tap\tdrips"
+  })
+}
+
+// A window at the end of a slow link, which takes a second to show that a copy has begun.
+type SlowWindow {}
+
+SlowWindow is Stdout {
+  forward write, flush
+
+  fn write_unbuffered(self, data: [u8], more_ms: Int) -> Stdout.write_unbuffered {
+    if data.contains("Reading the record") { _ = tasks.sleep(1s) }
+    Stdout.write_unbuffered(data, more_ms)
+  }
+}
+
+fn main_in_slow_window() -> u8 {
+  with Stdout = SlowWindow {} { main() }
+}
+
+test "a key that waits for a slow window hasn't begun its silence" {
+  expect_next_record_copied(main_in_slow_window)
+}
+
 test "Esc stops a copy" {
   with_programs(showing("Ann"), echoing([]), carry => {
     carry.type_text(copy_key)
