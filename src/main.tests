@@ -259,6 +259,12 @@ test "a key that waits for a slow window hasn't begun its silence" {
   expect_next_record_copied(main_in_slow_window)
 }
 
+test "wherever carry is held up, a program has all of settle_ms to answer a key" {
+  // This is each reading of the clock, from the start until well after the key.
+  readings_before_stall = each(0..30)
+  expect_next_record_copied(() => stalling_main(readings_before_stall))
+}
+
 test "Esc stops a copy" {
   with_programs(showing("Ann"), echoing([]), carry => {
     carry.type_text(copy_key)
