@@ -41,8 +41,8 @@ pub fn run(office: Office, screen: terminal.Screen) {
   }
 
   while not session.switcher.is_finished() and not tasks.is_canceled() {
-    session.carry_out_requests()
-    if not session.draw(screen) or not session.handle_next_events(screen) { break }
+    sent_to = session.carry_out_requests()
+    if not session.draw(screen) or not session.handle_next_events(screen, sent_to) { break }
   }
 
   session.programs.stop_all()
@@ -90,7 +90,10 @@ fn describe(status: exec.ExitStatus) -> Text {
   }
 }
 
-fn Session.carry_out_requests(edit self) {
+// Returns the programs that were sent something. It's only queued, and the next wait writes it.
+fn Session.carry_out_requests(edit self) -> List<Side> {
+  claim every Children<Side>.send(_, side, _) returned _ { result.has(side) }
+
   // A program is sent just what the Switcher asked for.
   claim before Children<Side>.send(_, side, bytes) {
     any Switcher.take_requests(_) returned requests {
@@ -100,10 +103,14 @@ fn Session.carry_out_requests(edit self) {
     }
   }
 
+  var sent_to = List<Side>()
   for request in @switcher.take_requests() {
     match request {
-      // As on a real terminal, keys are lost if a program lets its queue fill up.
-      :send(side, bytes) => _ = @programs.send(side, bytes)
+      :send(side, bytes) => {
+        // As on a real terminal, keys are lost if a program lets its queue fill up.
+        _ = @programs.send(side, bytes)
+        sent_to.push(side)
+      }
       :start(side) => if not @programs.add(
         side,
         start(@switcher.office.program(side)),
@@ -113,6 +120,8 @@ fn Session.carry_out_requests(edit self) {
       }
     }
   }
+
+  sent_to
 }
 
 // Returns false if the terminal has gone.
@@ -124,7 +133,7 @@ fn Session.draw(edit self, screen: terminal.Screen) -> Bool {
 }
 
 // Waits for something to happen, and passes it on. Returns false if the terminal has gone.
-fn Session.handle_next_events(edit self, screen: terminal.Screen) -> Bool {
+fn Session.handle_next_events(edit self, screen: terminal.Screen, sent_to: [Side]) -> Bool {
   // A silence is only measured up to a time that was read before the programs were last polled.
   claim before Switcher.advance(_, until) {
     Clock.monotonic.calls.size > 0 and Clock.monotonic.calls[0].result == until
@@ -143,6 +152,15 @@ fn Session.handle_next_events(edit self, screen: terminal.Screen) -> Bool {
 
   claim before Switcher.handle_input(_, _, at) { last Clock.monotonic returned time and time == at }
 
+  // The time that a key spent in carry's queue isn't part of a silence.
+  claim before Switcher.advance(_, _) {
+    every program in sent_to { Switcher.restart_silence(side: program) called }
+  }
+
+  claim before Switcher.restart_silence(_, _, at) {
+    Children.wait called and last Clock.monotonic returned time and time == at
+  }
+
   started = Clock.monotonic()
   is_copying = @switcher.mode is :copying(_)
   time_left = min(@keyboard_deadline - started, if is_copying { copy_interval } else { forever })
@@ -154,6 +172,7 @@ fn Session.handle_next_events(edit self, screen: terminal.Screen) -> Bool {
   )
 
   now = Clock.monotonic()
+  for side in sent_to { @switcher.restart_silence(side, now) }
   if was_resized { @display.invalidate() }
   while @programs.next() is some(event) {
     match event {

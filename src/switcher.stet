@@ -80,6 +80,13 @@ pub fn Switcher.handle_output(edit self, side: Side, bytes: [u8], now: Monotonic
   @send(side, replies.bytes, now)
 }
 
+// Call this once a request's bytes have been written, which may be long after it was made.
+pub fn Switcher.restart_silence(edit self, side: Side, now: MonotonicTime) {
+  claim @terminal(side).last_activity == now
+
+  @terminal(side).last_activity = now
+}
+
 pub fn Switcher.handle_exit(edit self, side: Side, ending: Str) { @terminal(side).ending = ending }
 
 pub fn Switcher.handle_input(edit self, event: tui.Event, now: MonotonicTime) {
