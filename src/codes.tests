@@ -36,6 +36,27 @@ test "a rule covers its min and its max, and needs all of its when" {
   expect code == if 5 <= floor <= 7 and a == "x" and b == "y" { "{floor}" } else { none }
 }
 
+// Converts floor 1 by a rule for one block, with a general rule after it.
+fn first_floor(block_in_rule: Str, block_in_record: Str) -> Text? {
+  special = Rule {
+    ..rule(`{"from": "1", "to": "00"}`),
+    when: Map.of_pairs([("block", block_in_rule)]),
+  }
+
+  code = Code {
+    name: "level",
+    field: "floor",
+    rules: [special, rule(`{"from": "{n}", "to": "{nn}"}`)],
+  }
+
+  code.convert(Map.of_pairs([("block", block_in_record), ("floor", "1")]))
+}
+
+test "a rule that's spaced as the screen is isn't passed over" {
+  // The screen shows two spaces, and the record has one.
+  expect first_floor("Block  7", "Block 7") == "00"
+}
+
 test "padding never drops a digit" { expect level("Alder", "120") == "120" }
 
 test "a value with no rule isn't guessed" {

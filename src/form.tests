@@ -57,6 +57,11 @@ test "text is measured after it has been reshaped" {
   expect plan_for("Strauß", "", unicode_job) fails Unfit { problems: [:too_long("Who", "S")] }
 }
 
+test "a stand-in is used for the character that would have been typed" {
+  description = job.replace(`"é": "e"`, each(`"É": "E"`, `"e\u0301": "e"`))
+  expect plan_for("José", "", description)[0].text == "JOSE"
+}
+
 test "only a form that accepts Unicode is sent any" {
   expect plan_for("Ann", "čaj") fails Unfit { problems: [:untypable("Work", 'č')] }
   expect plan_for("Ann", "čaj", unicode_job)[2].text == "Fix čaj"
