@@ -57,6 +57,31 @@ test "a rule that's spaced as the screen is isn't passed over" {
   expect first_floor("Block  7", "Block 7") == "00"
 }
 
+// Ways to write one block's name, on the screen or in the office file.
+table Spelling | text: Str {
+  plain        | "Château 7"
+  capitals     | "CHÂTEAU 7"
+  loose_accent | "Cha\u{302}teau 7"
+  padded       | " Château  7 "
+  no_break     | "Château\u{a0}7"
+}
+
+test "a rule matches a name however either side spells it, and no other name" {
+  (written, shown) = (each(Spelling.all).text, each(Spelling.all).text)
+  expect first_floor(written, shown) == "00"
+  expect first_floor(written, each("Chateau 7", "Château7", "Château 77")) == "01"
+
+  from =
+    Template.read(each(Text(written), written.replace("7", `{n}`))) else panic("it's a template")
+  code = Code {
+    name: "site",
+    field: "block",
+    rules: [Rule { ..rule(`{"from": "x", "to": "C"}`), from }],
+  }
+
+  expect code.convert(Map.of_pairs([("block", shown)])) == "C"
+}
+
 test "padding never drops a digit" { expect level("Alder", "120") == "120" }
 
 test "a value with no rule isn't guessed" {

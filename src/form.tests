@@ -62,6 +62,18 @@ test "a stand-in is used for the character that would have been typed" {
   expect plan_for("José", "", description)[0].text == "JOSE"
 }
 
+test "no character that has a stand-in is typed, however either side spells it" {
+  spellings: List<Str> = ["é", "e\u{301}", "É", "E\u{301}"]
+  (written, shown) = (each(spellings), each(spellings))
+  entries = plan_for(shown, shown, unicode_job.replace(`"é": "e"`, "\"{written}\": \"x\""))
+  typed = entries.filter_map(entry => copy entry.text).join("")
+  expect not typed.contains(unicode.nfc(written))
+
+  // Work isn't in capitals, so there a stand-in is only for its own case.
+  is_same = unicode.nfc(written) == unicode.nfc(shown)
+  expect entries[2].text == if is_same { "Fix x" } else { "Fix {unicode.nfc(shown)}" }
+}
+
 test "only a form that accepts Unicode is sent any" {
   expect plan_for("Ann", "čaj") fails Unfit { problems: [:untypable("Work", 'č')] }
   expect plan_for("Ann", "čaj", unicode_job)[2].text == "Fix čaj"
