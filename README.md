@@ -47,9 +47,10 @@ Each field has a `name`, and can't be blank unless it's `optional`. Set `breaks_
 end in the middle of a word.
 
 **A code** has a `name`, the `field` that it converts, and `rules`. The first rule whose `from` is the
-whole value, in any case, gives its `to`. In `from`, `{n}` is a number from `min` to `max`. In `to`,
-it's that number plus `add`, and `{nn}` or `{nnn}` pads it with zeros. `when` limits a rule to certain
-values of other fields or earlier codes. This makes Cedar Court's floor 1 the contractor's 00:
+whole value gives its `to`. In `from`, `{n}` is a number from `min` to `max`. In `to`, it's that
+number plus `add`, and `{nn}` or `{nnn}` pads it with zeros. `when` limits a rule to certain values of
+other fields or earlier codes. Both ignore case and extra spaces, but to `when`, 03 isn't 3. This
+makes Cedar Court's floor 1 the contractor's 00:
 
     { "when": { "site": "CED" }, "from": "{n}", "min": 1, "max": 22, "add": -1, "to": "{nn}" }
 

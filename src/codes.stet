@@ -2,6 +2,7 @@
 // rules.
 import json { Json }
 import unicode
+import ./glyphs
 import ./layout { Label }
 import ./record { Record, value_in }
 import ./template { Piece, Template }
@@ -34,19 +35,23 @@ pub spec fn Code.allows(self, record: Record, code: [u8]) -> Bool {
 
 spec fn Rule.gives(self, field: Str, record: Record, code: [u8]) -> Bool {
   record.get(field) is some(value) and @turns(value, code) and every name, wanted in @when {
-    record.get(name) is some(other) and unicode.folded(other) == unicode.folded(wanted)
+    record.get(name) is some(other) and normalized(other) == normalized(wanted)
   }
 }
 
-// The whole value is `from`, in any case, and the code is `to`.
-spec fn Rule.turns(self, value: [u8], code: [u8]) -> Bool {
-  (unicode.folded(value) == unicode.folded(@from.text()) and code == @to.text())
-    or any digits: Str {
-      number = value_of_digits(digits, 10)
-      stands_for_number(digits, unicode.folded(value), unicode.folded(@from.text()))
-        and @min <= number <= @max
-        and code == @to.pieces.flat_map(piece => with_number(piece, number + @add))
-    }
+// The whole value is `from`, however it's written, and the code is `to`.
+spec fn Rule.turns(self, value: Str, code: [u8]) -> Bool {
+  (normalized(value) == normalized(@from.text()) and code == @to.text()) or any digits: Str {
+    number = value_of_digits(digits, 10)
+    stands_for_number(digits, normalized(value), normalized(@from.text()))
+      and @min <= number <= @max
+      and code == @to.pieces.flat_map(piece => with_number(piece, number + @add))
+  }
+}
+
+spec fn normalized(text: Str) -> List<u8> {
+  opaque
+  unicode.folded(glyphs.single_spaced(unicode.nfc(text)))
 }
 
 // The value is the pattern, with these digits in place of its {n}.
@@ -90,20 +95,29 @@ pub fn Code.inputs(self) -> List<Text> {
   [Text(@field)] + @rules.flat_map(rule => rule.when.keys())
 }
 
+// Two texts have one key if they only differ in case, in runs of spaces or in how an accent is
+// stored.
+fn key_of(text: Str) -> Text {
+  claim result == normalized(text)
+
+  proof unfold normalized(text)
+  unicode.fold_simple(glyphs.single_spaced(unicode.nfc(text)))
+}
+
 fn Rule.apply(self, field: Str, record: Record) -> Text? {
   claim if result is some(code) { @gives(field, record, code) }
 
-  if not @when.all((name, wanted) => unicode.equals_no_case(value_in(record, name), wanted)) {
+  if not @when.all((name, wanted) => key_of(value_in(record, name)) == key_of(wanted)) {
     return none
   }
 
-  value = unicode.fold_simple(value_in(record, field))
-  (before, after) = unicode.fold_simple(@from.text()).cut_text("\{n}")
+  value = key_of(value_in(record, field))
+  pattern = key_of(@from.text())
+  (before, after) = pattern.cut_text("\{n}")
   suffix = after else return if value == before { @to.text() } else { none }
   digits = try (try value.strip_prefix(before)).strip_suffix(suffix)
   number = try u32.of(try digits.parse_digits(10))
   if number < @min or number > @max { return none }
-  spec pattern = unicode.folded(@from.text())
   prove pattern[before.size..].starts_with("\{n}")
     and value == pattern[..before.size] + digits + pattern[before.size + 3..]
   prove stands_for_number(digits, value, pattern)

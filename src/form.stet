@@ -176,8 +176,12 @@ fn fill(template: Template, values: Record) -> Text {
 }
 
 fn Form.reshape(self, text: Str, upper: Bool) -> Text {
+  stand_ins = Map.of_pairs(@replace.map((from, to) => (unicode.nfc(from), copy to)))
   replaced = unicode.graphemes(unicode.nfc(text))
-    .map(letter => Text(@replace.get(letter) else letter))
+    .map(letter => {
+      typed = if upper { unicode.nfc(unicode.upper(letter)) } else { Text(letter) }
+      Text(stand_ins.get(letter) else stand_ins.get(typed) else letter)
+    })
     .join("")
   spaced = glyphs.single_spaced(replaced)
   if upper { unicode.upper(spaced) } else { spaced }
