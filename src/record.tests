@@ -62,6 +62,10 @@ test "a number that runs past either edge isn't cut short" {
   expect read_lines(lines.map(line => line[..])) fails Problem.cut_off("Phone")
 }
 
+test "a name with a hyphen or an apostrophe at the edge isn't cut short" {
+  expect read_notes(each("Jo Smith-Jones", "Ms Jo O'Neill"), "") fails Problem.cut_off("Notes")
+}
+
 test "nothing is read until the cursor is back at the prompt" {
   last = each("", "Command: n", "Command: \r\n", "Command: \u{1b}[2;9H", "Command: \u{1b}[?25l")
   expect read_notes("tap", "", last) fails Problem.not_at_prompt("Command:")
