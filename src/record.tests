@@ -66,6 +66,30 @@ test "a name with a hyphen or an apostrophe at the edge isn't cut short" {
   expect read_notes(each("Jo Smith-Jones", "Ms Jo O'Neill"), "") fails Problem.cut_off("Notes")
 }
 
+test "wherever a word is, it's read whole, left out whole or refused" {
+  word =
+    each("Okafor", "Al-Amin", "O'Neill", "O’Neill", "12/3", "2.5", "1,000", "2:30", "a@b.uk", "B&Q")
+  column = each(0..20)
+  lines = [
+    "REPAIR",
+    "Tenant: Ann        Phone:",
+    "Notes: tap",
+    " ".repeat(column) + word,
+    "Command:",
+  ]
+  screen = lines.map(line => line[..])
+
+  // The field takes columns 7 to 14.
+  end = column + word.char_count()
+  if end <= 7 or column >= 15 {
+    expect read_lines(screen)[2] == "tap"
+  } else if column >= 7 and end <= 15 {
+    expect read_lines(screen)[2] == "tap {word}"
+  } else {
+    expect read_lines(screen) fails Problem.cut_off("Notes")
+  }
+}
+
 test "nothing is read until the cursor is back at the prompt" {
   last = each("", "Command: n", "Command: \r\n", "Command: \u{1b}[2;9H", "Command: \u{1b}[?25l")
   expect read_notes("tap", "", last) fails Problem.not_at_prompt("Command:")
