@@ -29,7 +29,8 @@
 - A field that's stepped over isn't checked. To have one be empty, give it `"value": ""`.
 - Labels are matched exactly, from the title on, and never inside a field. A label or a title that
   shows twice stops the copy.
-- A value whose first or last word runs past its field's edge stops the copy.
+- A value whose first or last word runs past its field's edge stops the copy. O'Neill and 12/3 are
+  each one word, so to read just one part of a code like that, list the part beside it as a field too.
 - Runs of spaces become one, and a word is only split if it's wider than a whole line.
 - Filler characters at the end of a field count as padding. So if the filler is `.`, a final full stop
   isn't copied from a record, and a form that loses one isn't caught.

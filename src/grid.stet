@@ -56,6 +56,17 @@ pub fn Grid.cuts_word(self, row: Size, column: Size) -> Bool {
   cells[column].is_empty() or (is_word_part(cells[column - 1]) and is_word_part(cells[column]))
 }
 
+const joining_marks: List<Text> = ["-", "'", "’", "/", ".", ",", ":", "@", "&"]
+
+// Returns whether this column has a mark that joins two parts of a word, as in O'Neill or 12/3.
+pub fn Grid.joins_word(self, row: Size, column: Int) -> Bool {
+  cells = @rows[row]
+  0 < column < cells.size - 1
+    and joining_marks.has(cells[column])
+    and is_word_part(cells[column - 1])
+    and is_word_part(cells[column + 1])
+}
+
 fn is_word_part(cell: Str) -> Bool {
   first = cell.chars.first() else return true
   unicode.is_letter(first) or unicode.is_digit(first)

@@ -35,8 +35,16 @@ pub fn Place.caption(self) -> Text { @label.trim().trim_suffix(":") }
 fn Place.slots(self, label_at: Position) -> List<Slot> {
   claim @is_measured_from(label_at, result)
 
-  column = label_at.column + (@right else tui.display_width(@label) + 1)
+  column = label_at.column + @columns_from_label()
   List.filled_by(@rows, line => Slot { row: label_at.row + @down + line, column, width: @width })
+}
+
+fn Place.columns_from_label(self) -> Int { @right else tui.display_width(@label) + 1 }
+
+// Returns where the label is, given the field's first row.
+pub fn Place.label_slot(self, first: Slot) -> Slot {
+  column = first.column - @columns_from_label()
+  Slot { row: first.row - @down, column, width: glyphs.cells(@label).size }
 }
 
 spec fn is_written_at(screen: Grid, label: Str, at: Position) -> Bool {

@@ -2,7 +2,7 @@
 import format
 import json { Json }
 import ./glyphs
-import ./grid { Grid, Slot }
+import ./grid { Grid, Position, Slot }
 import ./layout { Filler, Label, Place }
 
 // Each field's value, by the name that the office gave it.
@@ -95,6 +95,9 @@ pub fn RecordScreen.read(self, screen: Grid) -> Record {
   located = layout.locate(screen, @title, @fields.map(field => copy field.place.value))
   if not @is_at_prompt(screen) { fail Problem.not_at_prompt(@prompt) }
 
+  var listed = located.flat_map(slots => copy slots)
+  for index, field in @fields { listed.push(field.place.value.label_slot(located[index][0])) }
+
   var record = Map<Text, Text>()
   for index, field in @fields {
     invariant every name, value in record {
@@ -103,7 +106,7 @@ pub fn RecordScreen.read(self, screen: Grid) -> Record {
       }
     }
 
-    record[field.name] = field.read(screen, located[index], @filler)
+    record[field.name] = field.read(screen, located[index], @filler, listed)
   }
 
   record
@@ -118,15 +121,25 @@ pub fn RecordScreen.is_at_prompt(self, screen: Grid) -> Bool {
   grid.text_of(screen.rows[cursor.row][..cursor.column]).trim_end().ends_with(@prompt.trim_end())
 }
 
-fn Field.read(self, screen: Grid, slots: [Slot], filler: Filler) -> Text {
+// Returns whether a word runs past either edge. `listed` has every field and label, since a mark
+// between two of those only separates them, as in "Flat:12/07".
+fn is_cut_off(screen: Grid, slot: Slot, listed: [Slot]) -> Bool {
+  (row, start, end) = (slot.row, slot.column, slot.end())
+  if screen.cuts_word(row, start) or screen.cuts_word(row, end) { return true }
+
+  // The mark may be on either side of the edge, and the rest of the word is beyond it.
+  marks = [(start - 1, start - 2), (start, start - 1), (end - 1, end), (end, end + 1)]
+  marks.any(((mark, rest)) => {
+    screen.joins_word(row, mark)
+      and not listed.any(other => other.contains(Position { row, column: rest }))
+  })
+}
+
+fn Field.read(self, screen: Grid, slots: [Slot], filler: Filler, listed: [Slot]) -> Text {
   claim if succeeds { @has_value(screen, slots, filler, result) }
 
   caption = @place.value.caption()
-  if slots.any(
-    slot => screen.cuts_word(slot.row, slot.column) or screen.cuts_word(slot.row, slot.end())
-  ) {
-    fail Problem.cut_off(caption)
-  }
+  if slots.any(slot => is_cut_off(screen, slot, listed)) { fail Problem.cut_off(caption) }
 
   var joined = ""
   for done, slot in slots {

@@ -90,6 +90,23 @@ test "wherever a word is, it's read whole, left out whole or refused" {
   }
 }
 
+test "a mark only separates a field from a label or from another field" {
+  description = """
+    \{ "title": "REPAIR", "prompt": "", "fields": [
+      \{ "name": "floor", "label": "Flat:", "right": 5, "width": 2 },
+      \{ "name": "door", "label": "Flat:", "right": 8, "width": 2 },
+      \{ "name": "block", "label": "Block", "right": 0, "down": 1, "width": 1 }
+    ] }
+    """
+
+  expect read_lines(["REPAIR", "Flat:12/07,Block", "           A"], description)
+    == ["12", "07", "A"]
+  expect read_lines(
+    ["REPAIR", "Flat:12/07/3 Block", "             A"],
+    description,
+  ) fails Problem.cut_off("Flat")
+}
+
 test "nothing is read until the cursor is back at the prompt" {
   last = each("", "Command: n", "Command: \r\n", "Command: \u{1b}[2;9H", "Command: \u{1b}[?25l")
   expect read_notes("tap", "", last) fails Problem.not_at_prompt("Command:")
