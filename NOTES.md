@@ -6,12 +6,23 @@
 - When text won't fit, nothing at all is typed. Would clerks rather have the other fields filled in?
 - A terminal can't say that a program has finished drawing. A screen counts as settled once the
   program has been silent for a while, with its cursor back at its prompt. Does the real tenancy
-  program have such a prompt?
+  program have such a prompt, and stay away from it until the whole record is drawn? If it goes back
+  there halfway, and pauses for longer than the copy takes, two tenants are mixed and it's reported as
+  copied, against rule 1. Only a `settle_ms` above its longest pause stops that.
 - A row is typed whole, and then read back. If the job program doubles or adds a character, and moves
   on by itself from a full row, the rest lands in the next field, against rule 7. That's reported,
   unless only the last character was doubled and the next field is stepped over. From a last field,
-  it could submit a form that submits itself. Does the real program do that? Typing a character at a
-  time would stop most of it, but would take about 60 ms for each.
+  it could submit a form that submits itself. A doubled next-field key can misplace a row too, which
+  is reported. Does the real program do either? Typing a character at a time would take about 60 ms
+  for each, and wouldn't stop the case that isn't reported.
+- A field that's stepped over isn't checked, so the last tenant's text in it is still there when the
+  copy is reported as done. Should the office file say what such a field has to show?
+- Text outside a record's field is left behind with no warning, unless the edge cuts a word. So a
+  `width` that's too small can drop a surname, and too few `rows` the end of a description. Should the
+  office file say what surrounds each field, so that anything else there stops the copy?
+- A filler at the end of any row counts as padding. So if a record's filler is `.`, a full stop there
+  is lost, and with `breaks_words`, 12.5 across two rows is copied as "12 5". If a form's is, a lost
+  final full stop isn't caught. Does either real program pad with a character that its text has?
 
 ## Rules that must always hold
 1. Two tenants' details are never mixed. Every field comes from one settled screen, and goes into an
@@ -26,20 +37,22 @@
 ## Other rules
 - A copy only begins with the cursor at the start of the form's first listed field. It never clears a
   form, so after a copy that stopped partway, the clerk corrects or clears what was typed.
-- A field that's stepped over isn't checked. To have one be empty, give it `"value": ""`.
+- To require that a field is empty, give it `"value": ""`.
+- If `moves_on_when_full` is wrong, the copy stops at the first full row that has more text after it.
+  It stops there too if the form doesn't move on, and the next field begins in the very next column.
 - Labels are matched exactly, from the title on, and never inside a field. A label or a title that
   shows twice stops the copy.
 - A value whose first or last word runs past its field's edge stops the copy. O'Neill and 12/3 are
   each one word, so to read just one part of a code like that, list the part beside it as a field too.
 - Runs of spaces become one, and a word is only split if it's wider than a whole line.
-- Filler characters at the end of a field count as padding. So if the filler is `.`, a final full stop
-  isn't copied from a record, and a form that loses one isn't caught.
+- A field in capitals uses a letter's own stand-in, or else its capital's.
 - The first code that has no rule is reported alone. Otherwise every field that won't fit is
   reported, with the first 120 columns of what's left over.
 - Any output, even a clock's, restarts the wait for silence. A screen that never pauses for
   `settle_ms` can't be copied.
 - Each program's terminal keeps its size when the window is resized. In a window with no spare row,
   the bar covers the last rows only while it has something to say.
-- The mouse and the bell aren't passed on.
+- The mouse, the bell and keys that carry doesn't know, such as the keypad's middle key, aren't
+  passed on.
 - When the window closes or carry is signaled, both programs get SIGHUP, and 2 seconds to exit.
 - Nothing is saved or logged, so nothing stops a clerk from copying the same request twice.

@@ -42,9 +42,11 @@ from its label's first character.
 
 **`record`** also needs a `prompt`: the text that the cursor rests after once a record has been drawn.
 That's how a program that has paused halfway through a record is told from one that has finished.
-Write `""` only if there's no such place, and then set `settle_ms` above the program's longest pause.
+Write `""` only if there's no such place. Then, or if the cursor also rests there halfway through a
+record, set `settle_ms` above the program's longest pause.
 Each field has a `name`, and can't be blank unless it's `optional`. Set `breaks_words` if its rows may
-end in the middle of a word.
+end in the middle of a word. Give it the full `width` and `rows` that the program can use, since whole
+words beyond those are left behind with no warning.
 
 **A code** has a `name`, the `field` that it converts, and `rules`. The first rule whose `from` is the
 whole value gives its `to`. In `from`, `{n}` is a number from `min` to `max`. In `to`, it's that
@@ -72,17 +74,18 @@ The numbers are those of the rules in [NOTES.md](NOTES.md).
 | Rule | Proved | Where the proof stops, and only tests go on |
 |-|-|-|
 | 1. Tenants aren't mixed | All that will be typed is worked out before any key is pressed, from one settled screen of the source with its cursor at the prompt, and doesn't change afterward. Each value is made from the rows at its field's label, leaving out nothing but padding. No key is pressed until the fields to be filled have been seen empty on a settled form. | Refusing a value that runs past its field's edge, and making runs of spaces one. |
-| 2. It never submits | Nothing that a copy types is the submit key or the start of it, and it types nothing into the source. It only presses the next-field key while the cursor is in a listed row that isn't the last. While a copy or a failure's report is showing, none of the clerk's keys is passed on. At other times a key sends only itself. | Which bytes the submit key's name stands for, which mode the arrow keys are in, and what a terminal answers when its program asks it something. |
+| 2. It never submits | Nothing that a copy types is the submit key or the start of it, and it types nothing into the source. It only presses the next-field key while the screen shows the cursor in a listed row that isn't the last, and never in a full row that moves on by itself. While a copy or a failure's report is showing, none of the clerk's keys is passed on. At other times a key sends only itself. | Which bytes the submit key's name stands for, which mode the arrow keys are in, and what a terminal answers when its program asks it something. Which rows move on is taken from the office file. |
 | 3. What won't fit is reported first | There's only a plan if every field's text is in that field's rows, and no row is too wide. Without a plan no key is pressed, and the copy fails at once. The report has a problem for each field that was refused. Text that fits on one row is never refused for its size. | Measuring characters, accepting all longer text that fits, and wording and drawing the report. |
 | 4. No text is lost | A field's `value` is filled in from the record and its codes, and then reshaped. Its planned rows are exactly that text, in order, less only spaces at the breaks. Unless `accepts_unicode` is set, it's all printable ASCII. | Reshaping (`replace`, `upper`, accents and spaces), and keeping words whole. |
-| 5. No code is guessed | There's only a plan if every code has a value that one of its rules gives: the rule's `from` is the whole value, its `when` holds, the number is from `min` to `max`, and the code is its `to`. | That a rule which matches is never passed over, and reading the braces in `from`, `to` and `value`. |
+| 5. No code is guessed | There's only a plan if every code has a value that one of its rules gives: the rule's `from` is the whole value, its `when` holds, the number is from `min` to `max`, and the code is its `to`. | That a rule which matches is never passed over, ignoring extra spaces, and reading the braces in `from`, `to` and `value`. |
 | 6. "Copied" is true | A copy only succeeds when each row to be filled shows its planned text, with only spaces before it and padding after it, on one settled screen, and the source has settled on the same record. The clerk's keys can't make it succeed, and a failure stays until Esc. | That a right form is accepted, and what the bar says. |
-| 7. Text goes in its own field | Text is only sent while the screen shows the cursor at the start of that text's own row, and the row empty. | What the program does with it. A row is sent whole, so see the last open question in NOTES.md. |
+| 7. Text goes in its own field | Text is only sent while the screen shows the cursor at the start of that text's own row, and the row empty. | What the program does with it. A row is sent whole, so see the open question about that in NOTES.md. |
 
 A screen is *settled* after `settle_ms` with no output and no key. It's proved that each program's
-silence is counted from its own last output or key, and only up to a time before the programs were
-last polled, so a pause of carry's own doesn't count. Turning `settle_ms` into a time, and passing keys
-and output between the terminals and the switcher, are only tested.
+silence is counted from its own last output, or from when its last key was written, and only up to a
+time before the programs were last polled. So a pause of carry's own doesn't count. Turning `settle_ms`
+into a time, and passing keys and output between the terminals and the switcher, are only tested.
+Nothing sees a change that a program makes after a longer pause, once the copy is over.
 
 Rules 1, 6 and 7 are about fields that are found by their labels. It's proved that a field's rows are
 measured from a place where its label is shown, from the title on. Choosing the right place is only
@@ -91,9 +94,9 @@ So is turning a program's output into rows and columns. Nothing checks the parts
 are stepped over, or that lie outside the widths in the office file.
 
 Few of the proofs would object to a carry that refused every copy. Tests show that good ones go
-through. They include generated programs that pause while drawing, lag, and lose or double keys, a
-form that changes after the last key, and a machine that holds carry up. The scripts in test/ drive
-the built program through tmux, with real curses programs.
+through. They include generated programs that pause while drawing or before they leave a row, lag, and
+lose or double keys, a form that changes after the last key, and a machine or a window that holds carry
+up. The scripts in test/ drive the built program through tmux, with real curses programs.
 
 **Checked at run time:** the office file as it's read, that a code never replaces another value, and
 indexes and arithmetic. The proofs are about calls that don't panic, and a panic would end carry and
