@@ -100,7 +100,6 @@ pub fn Code.inputs(self) -> List<Text> {
 fn key_of(text: Str) -> Text {
   claim result == normalized(text)
 
-  proof unfold normalized(text)
   unicode.fold_simple(glyphs.single_spaced(unicode.nfc(text)))
 }
 
