@@ -38,8 +38,9 @@
 - A copy only begins with the cursor at the start of the form's first listed field. It never clears a
   form, so after a copy that stopped partway, the clerk corrects or clears what was typed.
 - To require that a field is empty, give it `"value": ""`.
-- If `moves_on_when_full` is wrong, the copy stops at the first full row that has more text after it.
-  It stops there too if the form doesn't move on, and the next field begins in the very next column.
+- If `moves_on_when_full` is wrong, the copy stops at the first full row that has more text after it,
+  unless it's `false` and the form takes longer than `settle_ms` to move. It stops there too if the form
+  doesn't move on, and the next field begins in the very next column.
 - Labels are matched exactly, from the title on, and never inside a field. A label or a title that
   shows twice stops the copy.
 - A value whose first or last word runs past its field's edge stops the copy. O'Neill and 12/3 are

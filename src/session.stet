@@ -32,6 +32,9 @@ type Session {
 // Runs until both programs have ended, the terminal closes or the task is canceled.
 pub fn run(office: Office, screen: terminal.Screen) {
   claim never uses Children.send except [Session.carry_out_requests]
+  claim before Session.handle_next_events(_, _, sides) {
+    last Session.carry_out_requests returned written and written == sides
+  }
 
   var session = Session {
     switcher: Switcher.new(office),
