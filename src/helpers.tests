@@ -6,6 +6,15 @@ pub const office_file: Str = embed "../test/office.json"
 // The same, for a job program that leaves a full row by itself.
 pub const moving_office_file = office_file.replace(`_when_full": false`, `_when_full": true`)
 
+pub const demo_file: Str = embed "../demo/office.json"
+
+// The demo's office file with other keys. An empty `stop_key` is left out.
+pub fn demo_with_keys(submit_key: Str, stop_key: Str = "") -> Text {
+  file = demo_file.replace(`"enter"`, "\"{submit_key}\"")
+  if stop_key.is_empty() { return file }
+  file.replace(`"codes"`, "\"stop_key\": \"{stop_key}\", \"codes\"")
+}
+
 // Returns the screen of a program that has printed these lines. Its cursor is after the last one.
 pub fn screen_of(lines: [Str]) -> Grid {
   var pane = tui.Pane.new(80, 12, 0)

@@ -4,7 +4,7 @@ import sim
 import tasks
 import extra/tui
 import server/scenarios { CommandResult, HostProcess, becomes_true, run_command, start_command }
-import ./helpers { moving_office_file, office_file }
+import ./helpers { demo_with_keys, moving_office_file, office_file }
 
 with scenarios
 
@@ -99,6 +99,28 @@ test "a name that stands for nothing is reported before the window opens" {
     expect run_command("office.json")
       == CommandResult { exit_code: 2, stderr: "carry: no field or earlier code is named who\n" }
   })
+}
+
+// Returns what carry says as it refuses to start.
+fn refusal_of(file: Str) -> Text {
+  var message = ""
+  scenarios.run(main, autostart: false, files: [("office.json", file)], () => {
+    outcome = run_command("office.json")
+    expect outcome.exit_code == 2 and outcome.stdout == ""
+    message = outcome.stderr
+  })
+
+  message
+}
+
+test "a stop key that's the submit key or a hotkey is refused before the window opens" {
+  (submit_key, stop_key, clash) = each(
+    ("escape", "", `"stop_key" could be taken for "submit_key"`),
+    ("ctrl+s", "ctrl+s", `"stop_key" could be taken for "submit_key"`),
+    ("enter", "f9", `"stop_key" is also a hotkey`),
+  )
+
+  expect refusal_of(demo_with_keys(submit_key, stop_key)).contains(clash)
 }
 
 fn showing(tenant: Str) -> List<ScriptStep> {
