@@ -2,6 +2,7 @@
 import json
 import extra/tui
 import ./helpers { demo_file, demo_with_keys }
+import ./keys
 import ./office { Office }
 import ./switcher { Switcher }
 import ./view
@@ -167,4 +168,69 @@ test "where Esc submits, only the office's stop key dismisses a report or stops 
   expect desk.bar()
     == "Don't submit this form as it is. You stopped the copy. Press Ctrl-G to go on."
   expect desk.jobs.received == "R-1\tALD-03-012{ctrl_u}R-1".bytes and desk.sent_to_source.is_empty()
+}
+
+const key_names: List<Text> = [
+  "escape", "ctrl+[", "alt+escape", "enter", "ctrl+m", "ctrl+j", "alt+enter", "ctrl+alt+j",
+  "ctrl+s", "ctrl+shift+s", "ctrl+alt+s", "alt+s", "f5", "shift+f5", "alt+f5", "home", "f8", "f9",
+]
+
+fn bytes_of(name: Str) -> List<u8> {
+  keys.bytes_sent_for(tui.Keystroke.read(name) else panic("it's a key"))
+}
+
+// Lists the keys that a curses program reads. To it, Alt-S is Esc and then S, and Ctrl-J is Enter.
+fn keys_read(bytes: [u8]) -> Text {
+  var parser = tui.InputParser.new(64), listed = ""
+  parser.push(bytes.replace("\n", "\r"))
+  parser.flush()
+  while parser.next_without_alt() is some(event) {
+    listed.add("<{tui.Keystroke.from_event(event) else panic("it's a key")}>")
+  }
+
+  listed
+}
+
+// Returns the bytes of the key that the bar says to press, to stop or to go on.
+fn Desk.advised_key(self) -> List<u8> {
+  bar = @bar()
+  advice = bar.strip_suffix(" stops.") else bar.strip_suffix(" to go on.") else panic("no advice")
+  bytes_of((advice.words().last() else panic("it names a key")).replace("-", "+"))
+}
+
+test "whenever and however often it's pressed, the key that the bar names submits nothing" {
+  submit_key = each(key_names)
+  for stop_key in key_names + [""] {
+    file = demo_with_keys(submit_key, stop_key)
+    if json.decode_strict<Office>(file) fails _ { continue }
+
+    // The clerk reads the bar, and presses its key three times, now or once the copy is over.
+    moments: List<(Fault, Bool)> = [
+      (:none_at_all, false),
+      (:none_at_all, true),
+      (:loses_key(0), true),
+    ]
+    for (fault, is_late) in moments {
+      var desk = Desk.new(file, jobs: Jobs { fault })
+      desk.press([copy_key])
+      desk.wait()
+      key = desk.advised_key()
+      while is_late and desk.switcher.mode is :copying(_) { desk.wait() }
+      if desk.switcher.mode is :failed(..) { expect desk.advised_key() == key }
+
+      desk.press([key, key, key])
+      expect desk.switcher.mode is :idle(none) and desk.jobs.received.ends_with(key)
+      expect not keys_read(desk.jobs.received).contains(keys_read(bytes_of(submit_key)))
+    }
+  }
+}
+
+test "a stop key is only refused if it could submit, is a hotkey or couldn't be one" {
+  (submit_key, stop_key) = (each(key_names), each(key_names))
+  if submit_key == "f8" or submit_key == "f9" { return }
+
+  twice = bytes_of(stop_key) + bytes_of(stop_key)
+  is_usable = not ["ctrl+[", "alt+escape", "ctrl+m", "ctrl+shift+s", "f8", "f9"].has(stop_key)
+    and not keys_read(twice).contains(keys_read(bytes_of(submit_key)))
+  expect (json.decode_strict<Office>(demo_with_keys(submit_key, stop_key)) fails _) == not is_usable
 }
