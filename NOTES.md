@@ -1,6 +1,10 @@
 # Notes
 
 ## Open questions
+- A stop key that's pressed just after a copy goes to the form, and carry only knows of one key that
+  submits there. A program whose submit key is Esc may read a function key that it doesn't know as
+  Esc, and some forms submit when `next_key` leaves their last field. Both are accepted as the stop
+  key, since both could be hotkeys. Should they be refused? A Ctrl key has neither risk.
 - The spec names neither program, and gives none of the office's codes. So the screens, the keys and
   the rules all come from an office file, and demo/ has made-up ones. Do the real programs fit it?
 - When text won't fit, nothing at all is typed. Would clerks rather have the other fields filled in?
@@ -33,8 +37,11 @@
 5. A block, floor or apartment that the office has no rule for is never guessed.
 6. I'm told that a request was copied only if the form shows exactly what was meant for it.
 7. Text is only typed into the field that it's meant for.
+8. A key that carry tells me to press to stop or to go on never submits a job.
 
 ## Other rules
+- A stop key could be taken for the submit key if it's that key under any name, or with Alt. Ctrl-J
+  counts as Enter, Alt with a letter or Enter as Esc too, and Esc twice as Alt-Esc.
 - A copy only begins with the cursor at the start of the form's first listed field. It never clears a
   form, so after a copy that stopped partway, the clerk corrects or clears what was typed.
 - To require that a field is empty, give it `"value": ""`.

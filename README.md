@@ -12,8 +12,9 @@ It needs Linux and a window of at least 80 by 24. The demo's two programs need P
 
 - **F9** copies the visible record. The bar at the bottom says how that went.
 - **F8** switches between the programs, which both keep running.
-- **Esc** stops a copy, or dismisses the report of a failed one. Until then, no key reaches either
-  program. At other times, every key but F8 and F9 goes to the visible program.
+- **Esc**, or the office's `stop_key`, stops a copy, or dismisses the report of a failed one. Until
+  then, no key reaches either program. At other times, every key but F8 and F9 goes to the visible
+  program.
 
 To leave, end both programs, or close the window. A program that has ended can be started again with
 Enter. If carry can't start, it says why and exits with 2.
@@ -32,6 +33,7 @@ program, and Ctrl-X the job program.
 | `codes` | How to convert values |
 | `form` | What to type into the destination |
 | `switch_key` [f8], `copy_key` [f9] | The hotkeys, such as `f2` or `ctrl+t`. Neither can be the form's `submit_key` |
+| `stop_key` [escape] | `escape`, or any key that could be a hotkey. It can't be either hotkey, or a key that the form could take for its `submit_key`. So if Esc submits, choose another, such as `ctrl+g` |
 | `settle_ms` [300] | How long a program has to be silent before its screen is trusted |
 | `timeout_ms` [5000] | How long a copy waits for any one step |
 
@@ -78,8 +80,9 @@ The numbers are those of the rules in [NOTES.md](NOTES.md).
 | 3. What won't fit is reported first | There's only a plan if every field's text is in that field's rows, and no row is too wide. Without a plan no key is pressed, and the copy fails at once. The report has a problem for each field that was refused. Text that fits on one row is never refused for its size. | Measuring characters, accepting all longer text that fits, and wording and drawing the report. |
 | 4. No text is lost | A field's `value` is filled in from the record and its codes, and then reshaped. Its planned rows are exactly that text, in order, less only spaces at the breaks. Unless `accepts_unicode` is set, it's all printable ASCII. | Reshaping (`replace`, `upper`, accents and spaces), and keeping words whole. |
 | 5. No code is guessed | There's only a plan if every code has a value that one of its rules gives: the rule's `from` is the whole value, its `when` holds, the number is from `min` to `max`, and the code is its `to`. | That a rule which matches is never passed over, ignoring extra spaces, and reading the braces in `from`, `to` and `value`. |
-| 6. "Copied" is true | A copy only succeeds when each row to be filled shows its planned text, with only spaces before it and padding after it, on one settled screen, and the source has settled on the same record. The clerk's keys can't make it succeed, and a failure stays until Esc. | That a right form is accepted, and what the bar says. |
+| 6. "Copied" is true | A copy only succeeds when each row to be filled shows its planned text, with only spaces before it and padding after it, on one settled screen, and the source has settled on the same record. The clerk's keys can't make it succeed, and a failure stays until the stop key. | That a right form is accepted, and what the bar says. |
 | 7. Text goes in its own field | Text is only sent while the screen shows the cursor at the start of that text's own row, and the row empty. | What the program does with it. A row is sent whole, so see the open question about that in NOTES.md. |
+| 8. Stopping never submits | The stop key, and no other, stops a copy or dismisses a report, and nothing is sent when it does. | That the bar names it. At other times it goes to the program, so an office file is refused if the form could take it for the submit key. That's checked as the file is read, and which keys could be is only tested. |
 
 A screen is *settled* after `settle_ms` with no output and no key. It's proved that each program's
 silence is counted from its own last output, or from when its last key was written, and only up to a

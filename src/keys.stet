@@ -26,13 +26,24 @@ pub SubmitKey is Shown, FromText {
 
   fn read(text: Str) -> SubmitKey? {
     key = try tui.Keystroke.read(text)
-    sent = bytes_sent_for(key)
-    if not is_control(try sent.first()) { return none }
-
-    // A terminal usually turns Enter into a line feed, so a program can't tell it from Ctrl-J.
-    SubmitKey { key, bytes: if sent == "\n".bytes { ['\r'] } else { sent } }
+    bytes = bytes_read_for(key)
+    if not is_control(try bytes.first()) { return none }
+    SubmitKey { key, bytes }
   }
 }
+
+// Whether a program could read the submit key when this one is pressed, once or repeatedly. Alt is
+// sent as Esc, so Alt-Enter is read as both Esc and Enter, and Esc twice as Alt-Esc.
+pub fn SubmitKey.is_pressed_by(self, key: tui.Keystroke) -> Bool {
+  bytes = bytes_read_for(key)
+
+  // A key such as F5 begins with Esc too, but it's read whole.
+  is_sequence = bytes.starts_with("\u{1b}[") or bytes.starts_with("\u{1b}O")
+  if is_sequence { bytes == @bytes } else { (bytes + bytes).contains(@bytes) }
+}
+
+// A terminal usually turns Enter into a line feed, so a program can't tell it from Ctrl-J.
+fn bytes_read_for(key: tui.Keystroke) -> List<u8> { bytes_sent_for(key).replace("\n", "\r") }
 
 pub fn bytes_sent_for(key: tui.Keystroke) -> List<u8> {
   tui.Pane.new(1, 1, 0).encode_event(:key(key.key, key.mods), 0, 0)

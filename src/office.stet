@@ -28,6 +28,12 @@ pub type Milliseconds = Int where it >= 1
 pub type Hotkey = tui.Keystroke
   where is_recognizable(it), "must be a key of its own, such as f8 or ctrl+t"
 
+const escape = tui.Keystroke { key: :escape }
+
+// It stops a copy or dismisses a report. Unlike a hotkey, it reaches a program at other times.
+pub type StopKey = tui.Keystroke
+  where it == escape or is_recognizable(it), "must be escape or a key of its own, such as ctrl+g"
+
 // A screen is settled once its program has been silent for `settle_ms`. A copy gives up when any
 // one step takes longer than `timeout_ms`.
 pub data Office is Json {
@@ -38,12 +44,16 @@ pub data Office is Json {
   form: Form,
   switch_key: Hotkey = tui.Keystroke { key: :function(8) },
   copy_key: Hotkey = tui.Keystroke { key: :function(9) },
+  stop_key: StopKey = escape,
   settle_ms: Milliseconds = 300,
   timeout_ms: Milliseconds = 5000,
 }
   where switch_key != copy_key, "\"switch_key\" and \"copy_key\" are the same",
     not is_submit_key(switch_key, form) and not is_submit_key(copy_key, form),
     "\"submit_key\" is also a hotkey, so choose another \"switch_key\" or \"copy_key\"",
+    stop_key != switch_key and stop_key != copy_key, "\"stop_key\" is also a hotkey",
+    not form.keys.value.submit_key.is_pressed_by(stop_key),
+    "\"stop_key\" could be taken for \"submit_key\", so choose another. By default, it's escape",
     settle_ms < timeout_ms, "\"timeout_ms\" has to be above \"settle_ms\""
 
 // A hotkey never reaches a program, so the clerk couldn't submit with one.

@@ -108,16 +108,22 @@ pub fn Switcher.handle_input(edit self, event: tui.Event, now: MonotonicTime) {
     not transfer.has_read_record() and not transfer.has_typed
   }
 
-  // Only Esc takes a failure's report away.
-  claim if old @mode is :failed(..) and event is not :key(:escape, _) {
-    identical(@mode, old @mode)
+  // The stop key ends a copy or takes a failure's report away, and no other key does.
+  claim if old @mode is not :idle(_) {
+    if tui.Keystroke.from_event(event) != @office.stop_key {
+      identical(@mode, old @mode)
+    } else if old @mode is :copying(_) {
+      @mode is :failed(..)
+    } else {
+      @mode is :idle(none)
+    }
   }
 
   keystroke = tui.Keystroke.from_event(event)
-  is_escape = event is :key(:escape, _)
+  is_stop_key = keystroke == @office.stop_key
   match @mode {
-    :copying(_) => if is_escape { @abandon_copy("You stopped the copy.") }
-    :failed(..) if is_escape => @mode = :idle(none)
+    :copying(_) => if is_stop_key { @abandon_copy("You stopped the copy.") }
+    :failed(..) if is_stop_key => @mode = :idle(none)
     :failed(..) => if keystroke == @office.switch_key { @visible = @visible.other }
     :idle(_) if keystroke == @office.copy_key => @begin_copy(now)
     :idle(_) if keystroke == @office.switch_key => {

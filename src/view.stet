@@ -26,15 +26,16 @@ pub fn draw(switcher: Switcher, size: (Int, Int)) -> tui.Frame {
 }
 
 fn news(switcher: Switcher, frame: tui.Frame) -> Bar? {
+  stop = stop_key_name(switcher.office.stop_key)
   match switcher.mode {
     :idle(hint) => warning(switcher, frame) else hint.map(which => hint_bar(switcher, which))
     :copying(transfer) => {
       doing = if transfer.has_read_record() { "Filling in the form" } else { "Reading the record" }
-      Bar { text: "{doing}. Esc stops.", style: warning_bar }
+      Bar { text: "{doing}. {stop} stops.", style: warning_bar }
     }
     :failed(reason, has_typed) => {
       result = if has_typed { "Don't submit this form as it is." } else { "Nothing was typed." }
-      Bar { text: "{result} {reason} Press Esc to go on.", style: failure_bar }
+      Bar { text: "{result} {reason} Press {stop} to go on.", style: failure_bar }
     }
   }
 }
@@ -86,6 +87,20 @@ fn key_help(switcher: Switcher) -> Text {
 }
 
 fn key_name(key: tui.Keystroke) -> Text { key.text().upper_ascii() }
+
+// Such as Esc or Ctrl-G.
+fn stop_key_name(key: tui.Keystroke) -> Text {
+  if key.key is :escape { return "Esc" }
+  var name = ""
+  for character in key.text().chars {
+    begins_word = name.is_empty() or name.ends_with("-")
+    name.push_char(
+      if begins_word { character.upper_ascii() } else if character == '+' { '-' } else { character }
+    )
+  }
+
+  name
+}
 
 // Covers as many of the last rows as the text needs.
 fn put_bar(edit frame: tui.Frame, bar: Bar) {

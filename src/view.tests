@@ -33,3 +33,15 @@ test "only a checked copy gets a green bar" {
   hint = each(Hint.all)
   expect (hint_bar(switcher, hint).style.background is :green) == (hint is :copied)
 }
+
+test "the stop key is named as it's printed on a keyboard" {
+  (written, name) = each(
+    ("escape", "Esc"),
+    ("f7", "F7"),
+    ("ctrl+g", "Ctrl-G"),
+    ("ctrl+alt+pageup", "Ctrl-Alt-Pageup"),
+    ("alt++", "Alt-+"),
+  )
+
+  expect tui.Keystroke.read(written).map(key => stop_key_name(key)) == name
+}
