@@ -1,7 +1,7 @@
 // These tests run the Switcher and its bar on the demo's office file, with a model of demo/jobs.py.
 import json
 import extra/tui
-import ./helpers { demo_file, demo_with_keys }
+import ./helpers { demo_file, demo_with_keys, demo_with_priority }
 import ./keys
 import ./office { Office }
 import ./switcher { Switcher }
@@ -12,6 +12,7 @@ const ctrl_g = "\u{7}"
 const ctrl_u = "\u{15}"
 const switch_key = "\u{1b}[19~"
 const copy_key = "\u{1b}[20~"
+const copied = "Copied and checked. Look it over, and press ENTER to submit it."
 
 data Request {
   tenant: Text = "Ann Lee",
@@ -233,4 +234,35 @@ test "a stop key is only refused if it could submit, is a hotkey or couldn't be 
   is_usable = not ["ctrl+[", "alt+escape", "ctrl+m", "ctrl+shift+s", "f8", "f9"].has(stop_key)
     and not keys_read(twice).contains(keys_read(bytes_of(submit_key)))
   expect (json.decode_strict<Office>(demo_with_keys(submit_key, stop_key)) fails _) == not is_usable
+}
+
+fn jobs_with_priority(text: Str, width: Size = 1) -> Jobs {
+  var jobs = Jobs {}
+  jobs.rows[2] = Row { label: "Priority:", width, text }
+  jobs
+}
+
+test "an earlier tenant's Priority stops the copy before anything is typed" {
+  var desk = Desk.new(jobs: jobs_with_priority("1"))
+  expect desk.copy_record()
+    == `Nothing was typed. Priority shows "1" instead of "3". Press Esc to go on.`
+  expect desk.jobs.received.is_empty()
+
+  desk.jobs.rows[2].text = "3"
+  desk.draw_form()
+  desk.press([escape, switch_key])
+  expect desk.copy_record() == copied
+  expect desk.jobs.received == "R-1\tALD-03-012\t\tANN LEE\t020 7946 0112\tTap drips.".bytes
+}
+
+test "a stepped-over field is left unchecked unless the office says what it shows" {
+  var desk = Desk.new(demo_with_priority(`"width": 1`), jobs: jobs_with_priority("1"))
+  expect desk.copy_record() == copied and desk.jobs.rows[2].text == "1"
+}
+
+test "a doubled character that lands in a stepped-over field fails the copy" {
+  file = demo_with_priority(`"width": 4, "shows": ""`).replace(`{unit}"`, `{unit}-1"`)
+  var desk = Desk.new(file, jobs: Jobs { ..jobs_with_priority("", 4), fault: :doubles_key(15) })
+  expect desk.copy_record()
+    == `Don't submit this form as it is. Priority shows "1" instead of "". Press Esc to go on.`
 }

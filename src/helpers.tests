@@ -15,6 +15,13 @@ pub fn demo_with_keys(submit_key: Str, stop_key: Str = "") -> Text {
   file.replace(`"codes"`, "\"stop_key\": \"{stop_key}\", \"codes\"")
 }
 
+// The demo's office file, with these settings for Priority after its label and position.
+pub fn demo_with_priority(settings: Str) -> Text {
+  (before, some(rest)) = demo_file.cut_text(`"Priority:", "right": 12, `) else panic("it's listed")
+  (_, some(after)) = rest.cut('}') else panic("it ends")
+  "{before}\"Priority:\", \"right\": 12, {settings} }{after}"
+}
+
 // Returns the screen of a program that has printed these lines. Its cursor is after the last one.
 pub fn screen_of(lines: [Str]) -> Grid {
   var pane = tui.Pane.new(80, 12, 0)

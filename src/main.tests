@@ -4,7 +4,7 @@ import sim
 import tasks
 import extra/tui
 import server/scenarios { CommandResult, HostProcess, becomes_true, run_command, start_command }
-import ./helpers { demo_with_keys, moving_office_file, office_file }
+import ./helpers { demo_with_keys, demo_with_priority, moving_office_file, office_file }
 
 with scenarios
 
@@ -121,6 +121,17 @@ test "a stop key that's the submit key or a hotkey is refused before the window 
   )
 
   expect refusal_of(demo_with_keys(submit_key, stop_key)).contains(clash)
+}
+
+test "what a field shows can't be beside a value, or wider than the field" {
+  (settings, mistake) = each(
+    (`"width": 1, "shows": "3", "value": "2"`, `can't have both "shows" and "value"`),
+    (`"width": 1, "shows": "", "value": ""`, `can't have both "shows" and "value"`),
+    (`"width": 1, "shows": "33"`, `"shows" is wider than the field`),
+    (`"width": 1, "rows": 2, "shows": "王"`, `"shows" is wider than the field`),
+  )
+
+  expect refusal_of(demo_with_priority(settings)).contains(mistake)
 }
 
 fn showing(tenant: Str) -> List<ScriptStep> {
