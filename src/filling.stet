@@ -78,8 +78,15 @@ spec fn Sight.shows(self, row: Int, text: [u8]) -> Bool {
   @rows.get(row) is some(shown) and is_exactly(shown, text, @filler)
 }
 
-pub spec fn Sight.is_empty_for(self, entries: [Entry]) -> Bool {
-  every row, entry in entries { entry.text is none or @shows(row, "") }
+// Each stepped-over row shows what the office says that it should.
+spec fn Sight.shows_presets(self, entries: [Entry]) -> Bool {
+  every row, entry in entries {
+    if entry.shows is some(text) { @shows(row, text) }
+  }
+}
+
+pub spec fn Sight.is_fresh_for(self, entries: [Entry]) -> Bool {
+  @shows_presets(entries) and every row, entry in entries { entry.text is none or @shows(row, "") }
 }
 
 pub spec fn Sight.is_ready_for(self, text: [u8], entries: [Entry]) -> Bool {
@@ -101,7 +108,7 @@ spec fn Sight.is_about_to_move_on(self, entries: [Entry]) -> Bool {
 }
 
 pub spec fn Sight.shows_all(self, entries: [Entry]) -> Bool {
-  every row, entry in entries {
+  @shows_presets(entries) and every row, entry in entries {
     if entry.text is some(text) { @shows(row, text) }
   }
 }
@@ -157,10 +164,10 @@ pub fn Filling.step(edit self, sight: Sight) -> Step {
   require sight.rows.size == @entries.size
   claim @entries == old @entries
 
-  // No key is pressed until the form has been seen to be settled and empty.
+  // No key is pressed until the form has been seen to be settled and fresh.
   claim if old @stage is :starting { result is not :press(_) | :verified }
   claim if old @stage is :starting and @stage is not :starting {
-    sight.is_settled and sight.is_empty_for(@entries)
+    sight.is_settled and sight.is_fresh_for(@entries)
   }
 
   // Text is only typed at the start of the row that it's meant for, while that's empty.

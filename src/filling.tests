@@ -121,3 +121,30 @@ test "between two fields that touch, the cursor is in the second" {
   sight = look(json.decode_strict<Form>(description), screen_of(["JOB", "Flat: 03"]), true)
   expect sight.cursor == Cursor { row: 1, offset: 0 }
 }
+
+// Steps over a row before the only text, and two rows after it.
+const stepping: List<Entry> = [
+  Entry { caption: "Priority", text: none, shows: "3" },
+  Entry { caption: "Ref", text: "R-1" },
+  Entry { caption: "Trade 1", text: none, shows: "Any" },
+  Entry { caption: "Trade 2", text: none, shows: "" },
+]
+
+test "a stepped-over row is compared before the first key and at the end, wherever it is" {
+  (row, shown) = (each(0, 2, 3), each("", "1", "3", " 3", "33", "3 x", "Any", "any", "An"))
+  var rows: List<Text> = ["3___", "____", "Any_", "____"]
+  rows[row] = shown.pad_end(4, '_')
+  expected = stepping[row].shows else panic("it's stepped over")
+  is_right = shown.trim() == expected
+  refusal = Step.stop(:differs(stepping[row].caption, expected, shown.trim()))
+
+  var starting = Filling.new(stepping)
+  expect starting.next(sight_of(rows.join("|"), 0))
+    == if is_right { :press(:next_field) } else { refusal }
+
+  var ending = Filling.new(stepping)
+  expect ending.next(sight_of("3___|____|Any_|____", 0)) == :press(:next_field)
+  expect ending.next(sight_of("3___|____|Any_|____", 1)) == :press(:text("R-1"))
+  rows[1] = "R-1_"
+  expect ending.next(sight_of(rows.join("|"), 1, 3)) == if is_right { :verified } else { refusal }
+}

@@ -11,14 +11,18 @@ import ./lines { Line }
 import ./record { Record }
 import ./template { Piece, Template }
 
-// A field with no `value` is stepped over, and keeps whatever it has. `moves_on_when_full` is for a
-// field that differs from the rest of its form.
+// A field with no `value` is stepped over, and is only checked if it has `shows`, the text of its
+// first row on a fresh form. `moves_on_when_full` is for a field that differs from the rest of its
+// form.
 pub data Field is Json {
   place: format.Flat<Place>,
   value: Template? = none,
+  shows: Text? = none,
   upper: Bool = false,
   moves_on_when_full: Bool? = none,
 }
+  where value is none or shows is none, "a field can't have both \"shows\" and \"value\"",
+    glyphs.cells(shows else "").size <= place.value.width, "\"shows\" is wider than the field"
 
 // `fields` are in the order that the next-field key visits them. Only ASCII is typed by default,
 // since a program that drops the eighth bit would read the second byte of č as Enter.
@@ -37,8 +41,14 @@ pub data Form is Json {
     replace.all((from, _) => unicode.grapheme_count(from) == 1),
     "\"replace\" takes single characters"
 
-// What belongs in one row of a field. `text` is none for a row that's stepped over.
-pub data Entry { caption: Text, text: Printable?, moves_on_when_full: Bool = false }
+// What belongs in one row of a field. `text` is none for a row that's stepped over, and
+// `shows` is what such a row has to show, if the office says.
+pub data Entry {
+  caption: Text,
+  text: Printable?,
+  shows: Text? = none,
+  moves_on_when_full: Bool = false,
+}
 
 pub type Problem =
   | too_long(caption: Text, left_over: Text)
@@ -88,6 +98,7 @@ spec fn Form.is_entered(self, field: Field, values: Record, entries: [Entry]) ->
   if entries.size != field.place.value.rows { return false }
   moves_on = field.moves_on_when_full else @moves_on_when_full
   if any entry in entries { entry.moves_on_when_full != moves_on } { return false }
+  if not field.is_checked_by(entries) { return false }
   if field.value is none {
     return every entry in entries { entry.text is none }
   }
@@ -95,6 +106,14 @@ spec fn Form.is_entered(self, field: Field, values: Record, entries: [Entry]) ->
   any rows: List<Printable> {
     @are_rows_for(field, values, rows)
       and every index, entry in entries { entry.text == rows.get(index) }
+  }
+}
+
+// The first row has to show the field's `shows`, and any others nothing.
+spec fn Field.is_checked_by(self, entries: [Entry]) -> Bool {
+  first = @shows else return every entry in entries { entry.shows is none }
+  every row, entry in entries {
+    entry.shows is some(text) and if row == 0 { text == first.trim() } else { text.is_empty() }
   }
 }
 
@@ -149,7 +168,9 @@ fn Form.entries_for(self, field: Field, values: Record) -> List<Entry> {
   var entries = List<Entry>()
   for row in 0..place.rows {
     caption = if place.rows == 1 { place.caption() } else { "{place.caption()} line {row + 1}" }
-    entries.push(Entry { caption, text: texts.map(rows => copy rows[row]), moves_on_when_full })
+    text = texts.map(rows => copy rows[row])
+    shows = field.shows.map(first => Text(if row == 0 { first.trim() } else { "" }))
+    entries.push(Entry { caption, text, shows, moves_on_when_full })
   }
 
   entries

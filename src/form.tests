@@ -26,6 +26,15 @@ test "there's an entry for each row, even one that's unused or stepped over" {
   ]
 }
 
+test "a field's first row has to show its text, and the others nothing" {
+  shows = each(`"3 é"`, `" 3 é "`)
+  description = job.replace(`"width": 1 }`, "\"width\": 5, \"rows\": 2, \"shows\": {shows} }")
+  expect plan_for("Ann", "it", description)[1..3] == [
+    Entry { caption: "Priority line 1", text: none, shows: "3 é" },
+    Entry { caption: "Priority line 2", text: none, shows: "" },
+  ]
+}
+
 test "a form has to say whether it moves on from a full row, and a field can differ" {
   description = job
     .replace(`_when_full": false`, `_when_full": true`)

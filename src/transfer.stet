@@ -54,7 +54,7 @@ pub fn Transfer.advance(
       and identical(job.record, earlier.record)
   }
 
-  // Every key and every success is the Filling's, which starts from its check for an empty form.
+  // Every key and every success is the Filling's, which starts from its check for a fresh form.
   claim if old @job is none and @job is some(job) { not job.filling.has_begun() }
   claim if result is :press(stroke) { last Filling.step returned step and step == :press(stroke) }
   claim if result is :copied { last Filling.step returned :verified }
@@ -62,7 +62,7 @@ pub fn Transfer.advance(
   // The report only says that nothing was typed if that's so.
   claim @has_typed == (old @has_typed or result is :press(_))
 
-  // The form is only taken to be empty, or to be right, after a full silence.
+  // The form is only taken to be fresh, or to be right, after a full silence.
   claim before Filling.step(_, sight) {
     sight.is_settled == (destination.quiet_for >= office.settle_time())
   }
@@ -76,7 +76,7 @@ pub fn Transfer.advance(
       and @job is some(job)
       and (not job.filling.has_begun()
         or any Filling.step(_, sight) returned _ {
-          sight.is_settled and sight.is_empty_for(job.filling.entries)
+          sight.is_settled and sight.is_fresh_for(job.filling.entries)
         })
   }
 
