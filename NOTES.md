@@ -19,8 +19,6 @@
   it could submit a form that submits itself. A doubled next-field key can misplace a row too, which
   is reported. Does the real program do either? Typing a character at a time would take about 60 ms
   for each, and wouldn't stop the case that isn't reported.
-- A field that's stepped over isn't checked, so the last tenant's text in it is still there when the
-  copy is reported as done. Should the office file say what such a field has to show?
 - Text outside a record's field is left behind with no warning, unless the edge cuts a word. So a
   `width` that's too small can drop a surname, and too few `rows` the end of a description. Should the
   office file say what surrounds each field, so that anything else there stops the copy?
@@ -35,7 +33,8 @@
 3. If anything won't fit, I'm told before a single key is typed.
 4. No part of a description is lost, repeated or reordered when it's divided among the lines.
 5. A block, floor or apartment that the office has no rule for is never guessed.
-6. I'm told that a request was copied only if the form shows exactly what was meant for it.
+6. I'm told that a request was copied only if the form shows exactly what was meant for it, and
+   every field with `shows` showed that text before the first key, and shows it at the end.
 7. Text is only typed into the field that it's meant for.
 8. A key that carry tells me to press to stop or to go on never submits a job.
 
@@ -44,7 +43,9 @@
   counts as Enter, Alt with a letter or Enter as Esc too, and Esc twice as Alt-Esc.
 - A copy only begins with the cursor at the start of the form's first listed field. It never clears a
   form, so after a copy that stopped partway, the clerk corrects or clears what was typed.
-- To require that a field is empty, give it `"value": ""`.
+- To require that a field is empty, give it `"shows": ""` or `"value": ""`.
+- `shows` isn't reshaped by `upper` or `replace`, and spaces at its ends are ignored. What the field
+  shows between the first key and the read-back doesn't matter.
 - If `moves_on_when_full` is wrong, the copy stops at the first full row that has more text after it,
   unless it's `false` and the form takes longer than `settle_ms` to move. It stops there too if the form
   doesn't move on, and the next field begins in the very next column.

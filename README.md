@@ -61,9 +61,14 @@ makes Cedar Court's floor 1 the contractor's 00:
 **`form`** has a `submit_key`, and a `next_key`, which is `tab` [the default], `enter` or `down` and
 has to be a different key. List the fields in the order that `next_key` visits them. A field's `value`
 has the names of fields and codes in braces, as in `"{site}-{level}"`, and `upper` puts it in
-capitals. A field with no `value` is stepped over. `replace` gives stand-ins for single characters.
-Anything else outside ASCII is refused, unless you set `accepts_unicode`. The form has to show its
-cursor.
+capitals. `replace` gives stand-ins for single characters. Anything else outside ASCII is refused,
+unless you set `accepts_unicode`. The form has to show its cursor.
+
+A field with no `value` is stepped over. Give it `shows`: the text of its first row on a fresh form,
+with any other rows empty. If it shows anything else before the first key, nothing is typed, and if it
+does at the end, the copy fails. `shows` can't be beside a `value`, or wider than the field. Without
+it the field isn't checked, which suits one that the form fills in itself, but an earlier tenant's
+text can stay there.
 
 The form also needs `moves_on_when_full`: whether its cursor leaves a full row by itself. If so, carry
 waits for that, and presses no key. A field that differs from the rest can have its own. If the form
@@ -75,12 +80,12 @@ The numbers are those of the rules in [NOTES.md](NOTES.md).
 
 | Rule | Proved | Where the proof stops, and only tests go on |
 |-|-|-|
-| 1. Tenants aren't mixed | All that will be typed is worked out before any key is pressed, from one settled screen of the source with its cursor at the prompt, and doesn't change afterward. Each value is made from the rows at its field's label, leaving out nothing but padding. No key is pressed until the fields to be filled have been seen empty on a settled form. | Refusing a value that runs past its field's edge, and making runs of spaces one. |
+| 1. Tenants aren't mixed | All that will be typed is worked out before any key is pressed, from one settled screen of the source with its cursor at the prompt, and doesn't change afterward. Each value is made from the rows at its field's label, leaving out nothing but padding. No key is pressed until the fields to be filled have been seen empty on a settled form, and each field with `shows` has been seen there to show it. | Refusing a value that runs past its field's edge, and making runs of spaces one. |
 | 2. It never submits | Nothing that a copy types is the submit key or the start of it, and it types nothing into the source. It only presses the next-field key while the screen shows the cursor in a listed row that isn't the last, and never in a full row that moves on by itself. While a copy or a failure's report is showing, none of the clerk's keys is passed on. At other times a key sends only itself. | Which bytes the submit key's name stands for, which mode the arrow keys are in, and what a terminal answers when its program asks it something. Which rows move on is taken from the office file. |
 | 3. What won't fit is reported first | There's only a plan if every field's text is in that field's rows, and no row is too wide. Without a plan no key is pressed, and the copy fails at once. The report has a problem for each field that was refused. Text that fits on one row is never refused for its size. | Measuring characters, accepting all longer text that fits, and wording and drawing the report. |
 | 4. No text is lost | A field's `value` is filled in from the record and its codes, and then reshaped. Its planned rows are exactly that text, in order, less only spaces at the breaks. Unless `accepts_unicode` is set, it's all printable ASCII. | Reshaping (`replace`, `upper`, accents and spaces), and keeping words whole. |
 | 5. No code is guessed | There's only a plan if every code has a value that one of its rules gives: the rule's `from` is the whole value, its `when` holds, the number is from `min` to `max`, and the code is its `to`. | That a rule which matches is never passed over, ignoring extra spaces, and reading the braces in `from`, `to` and `value`. |
-| 6. "Copied" is true | A copy only succeeds when each row to be filled shows its planned text, with only spaces before it and padding after it, on one settled screen, and the source has settled on the same record. The clerk's keys can't make it succeed, and a failure stays until the stop key. | That a right form is accepted, and what the bar says. |
+| 6. "Copied" is true | A copy only succeeds when each row to be filled shows its planned text and each field with `shows` shows that, with only spaces before it and padding after it, on one settled screen, and the source has settled on the same record. The clerk's keys can't make it succeed, and a failure stays until the stop key. | That a right form is accepted, and what the bar says. |
 | 7. Text goes in its own field | Text is only sent while the screen shows the cursor at the start of that text's own row, and the row empty. | What the program does with it. A row is sent whole, so see the open question about that in NOTES.md. |
 | 8. Stopping never submits | The stop key, and no other, stops a copy or dismisses a report, and nothing is sent when it does. | That the bar names it. At other times it goes to the program, so an office file is refused if the form could take it for the submit key. That's checked as the file is read, and which keys could be is only tested. |
 
@@ -93,8 +98,8 @@ Nothing sees a change that a program makes after a longer pause, once the copy i
 Rules 1, 6 and 7 are about fields that are found by their labels. It's proved that a field's rows are
 measured from a place where its label is shown, from the title on. Choosing the right place is only
 tested: refusing a label that shows twice, and ignoring one that's inside a field or a longer word.
-So is turning a program's output into rows and columns. Nothing checks the parts of the form that
-are stepped over, or that lie outside the widths in the office file.
+So is turning a program's output into rows and columns. Nothing checks a stepped-over field that has
+no `shows`, or the parts of the form that lie outside the widths in the office file.
 
 Few of the proofs would object to a carry that refused every copy. Tests show that good ones go
 through. They include generated programs that pause while drawing or before they leave a row, lag, and

@@ -198,6 +198,8 @@ fn Filling.start(edit self, sight: Sight) -> Step {
     if entry.text is not none and not sight.holds(row, "") {
       return :stop(:not_empty(entry.caption))
     }
+
+    if @difference(sight, row, entry.shows) is some(obstacle) { return :stop(obstacle) }
   }
 
   if not sight.has_cursor_in(0) { return :stop(:no_cursor(@entries[0].caption)) }
@@ -220,13 +222,13 @@ fn Filling.enter_row(edit self, sight: Sight) -> Step {
 }
 
 fn Filling.leave_row(edit self, sight: Sight) -> Step {
-  if @difference(sight, @at) is some(obstacle) { return :wait(obstacle) }
-  if not @entries[@at + 1..].any(entry => entry.text is some(text) and not text.is_empty()) {
+  entry = @entries[@at]
+  if @difference(sight, @at, entry.text) is some(obstacle) { return :wait(obstacle) }
+  if not @entries[@at + 1..].any(later => later.text is some(text) and not text.is_empty()) {
     @stage = :checking
     return :proceed
   }
 
-  entry = @entries[@at]
   is_full = sight.rows[@at] == entry.text
   has_moved_on = sight.has_cursor_in(@at + 1)
 
@@ -248,16 +250,17 @@ fn Filling.leave_row(edit self, sight: Sight) -> Step {
 // A program may change a field after the cursor has left it, so all of them are read again.
 fn Filling.read_back(self, sight: Sight) -> Step {
   if not sight.is_settled { return :wait(:unsettled) }
-  for row in 0..@entries.size {
-    if @difference(sight, row) is some(obstacle) { return :stop(obstacle) }
+  for row, entry in @entries {
+    if @difference(sight, row, entry.text) is some(obstacle) { return :stop(obstacle) }
+    if @difference(sight, row, entry.shows) is some(obstacle) { return :stop(obstacle) }
   }
 
   :verified
 }
 
-fn Filling.difference(self, sight: Sight, row: Size) -> Obstacle? {
-  entry = @entries[row]
-  text = try entry.text
+fn Filling.difference(self, sight: Sight, row: Size, expected: Str?) -> Obstacle? {
+  text = try expected
   if sight.holds(row, text) { return none }
-  :differs(entry.caption, text, layout.without_padding(sight.rows[row], sight.filler).trim_start())
+  shown = layout.without_padding(sight.rows[row], sight.filler)
+  :differs(@entries[row].caption, text, shown.trim_start())
 }

@@ -148,3 +148,10 @@ test "a stepped-over row is compared before the first key and at the end, wherev
   rows[1] = "R-1_"
   expect ending.next(sight_of(rows.join("|"), 1, 3)) == if is_right { :verified } else { refusal }
 }
+
+test "a stepped-over row may change between the first key and the read-back" {
+  var filling = Filling.new(stepping)
+  expect filling.next(sight_of("3___|____|Any_|____", 0)) == :press(:next_field)
+  expect filling.next(sight_of("?___|____|____|____", 1)) == :press(:text("R-1"))
+  expect filling.next(sight_of("3___|R-1_|Any_|____", 1, 3)) == :verified
+}

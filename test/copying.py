@@ -8,7 +8,13 @@ COPIED = "Copied and checked."
 
 with at_window(demo_office()):
     wait_for("Block: Alder House")
-    press("F9")
+
+    # The form is empty, with its cursor at the start, but its Priority has been changed.
+    press("F8", "Tab", "Tab", "BSpace", "1", *["Tab"] * 6, "F8", "F9")
+    wait_for('Nothing was typed. Priority shows "1" instead of "3".')
+    press("Escape")
+    wait_for("Jobs | F8")
+    press("C-u", "F8", "F9")
     wait_for(COPIED)
     wait_for("Jobs submitted: 0")
 
