@@ -266,3 +266,22 @@ test "a doubled character that lands in a stepped-over field fails the copy" {
   expect desk.copy_record()
     == `Don't submit this form as it is. Priority shows "1" instead of "". Press Esc to go on.`
 }
+
+test "a point at the end of a full row is copied, and dots that pad a row aren't" {
+  file = demo_file
+    .replace(`"prompt"`, `"filler": ".", "prompt"`)
+    .replace(`"width": 60`, `"breaks_words": true, "width": 60`)
+  (first, second, work) = each(
+    (
+      "Please replace the split pipe under the sink with one of 12.",
+      "5 mm bore",
+      "Please replace the split pipe|under the sink with one of 12.5|mm bore|",
+    ),
+    ("Tap drips", "Door sticks", "Tap drips Door sticks|||"),
+  )
+
+  details = [first, second, "", ""].map(row => row.pad_end(60, '.'))
+  var desk = Desk.new(file, Request { details })
+  expect desk.copy_record() == copied
+  expect desk.jobs.rows[5..].map(row => copy row.text).join("|") == work
+}
