@@ -70,21 +70,44 @@ spec fn RecordScreen.shows_value(self, screen: Grid, field: Field, value: Text) 
 
 spec fn Field.has_value(self, screen: Grid, slots: [Slot], filler: Filler, value: Text) -> Bool {
   (@optional or not value.is_empty()) and any joined: Text {
-    @joins(screen, slots, filler, joined) and value == glyphs.single_spaced(joined)
+    @joins(screen, slots, slots.size, filler, joined) and value == glyphs.single_spaced(joined)
   }
 }
 
-// The text is each row in turn, less only its padding. A space follows each, unless it's full and
-// its last word may go on in the next.
-spec fn Field.joins(self, screen: Grid, slots: [Slot], filler: Filler, text: [u8]) -> Bool {
-  slot = slots.last() else return text.is_empty()
+// The text is the first `count` rows in turn, less only their padding. A space follows each, unless
+// it's full and its last word may go on in the next.
+spec fn Field.joins(
+  self,
+  screen: Grid,
+  slots: [Slot],
+  count: Int,
+  filler: Filler,
+  text: [u8],
+) -> Bool {
+  decreases count
+
+  slot = slots.get(count - 1) else return text.is_empty()
   any used: List<u8> {
     any padding: List<u8> {
       part = if @breaks_words and padding.is_empty() { used } else { used + " " }
       screen.has_text_in(slot, used + padding)
         and layout.is_padding(padding, filler)
+        and (padding.is_empty() or not @runs_on(screen, slots, count - 1, filler))
         and text.ends_with(part)
-        and @joins(screen, slots[..slots.size - 1], filler, text[..text.size - part.size])
+        and @joins(screen, slots, count - 1, filler, text[..text.size - part.size])
+    }
+  }
+}
+
+// The row ends in a lone filler, and the next has text, so nothing may be left out of it.
+spec fn Field.runs_on(self, screen: Grid, slots: [Slot], row: Int, filler: [u8]) -> Bool {
+  @breaks_words and 0 <= row < slots.size - 1 and any shown: List<u8> {
+    any next: List<u8> {
+      screen.has_text_in(slots[row], shown)
+        and screen.has_text_in(slots[row + 1], next)
+        and shown.ends_with(filler)
+        and not shown.ends_with(filler + filler)
+        and not layout.is_padding(next, filler)
     }
   }
 }
@@ -143,7 +166,7 @@ fn Field.read(self, screen: Grid, slots: [Slot], filler: Filler, listed: [Slot])
 
   var joined = ""
   for done, slot in slots {
-    invariant @joins(screen, slots[..done], filler, joined)
+    invariant @joins(screen, slots, done, filler, joined)
 
     shown = screen.text_in(slot)
     used = layout.without_padding(shown, filler)

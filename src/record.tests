@@ -40,6 +40,33 @@ test "rows that break in the middle of a word are joined without one" {
   expect read_notes("tap_____", "drips", description: description)[2] == "tap drips"
 }
 
+// Reads four rows that break words, each as wide as `width`.
+fn read_broken(rows: [Text], filler: Str, width: Int = 8) -> Text {
+  description = repair
+    .replace(`"_"`, "\"{filler}\"")
+    .replace(`"width": 8, "rows": 2`, "\"width\": {width}, \"rows\": 4, \"breaks_words\": true")
+  notes = "Notes: {rows.join("\r\n       ")}"
+  read_lines(["REPAIR", "Tenant: Ann        Phone:", notes, "Command:"], description)[2]
+}
+
+test "wherever the rows break a description, it's read whole, though it has the filler" {
+  (filler, width) = (each(".", "_", "-", "·", " "), each(7..=25))
+  text = each("Fit a 12#5 mm or #5 pipe", "Tap drips# Door #sticks", "1#2#3#4#5#6#7#8#9#10")
+    .replace("#", filler)
+  letters = (text + filler.repeat(4 * width)).char_list()
+  rows = List.filled_by(4, row => letters[row * width..(row + 1) * width].map(c => "{c}").join(""))
+  expect read_broken(rows, filler, width) == glyphs.single_spaced(text)
+}
+
+test "any other filler that ends a row is padding" {
+  expect read_broken([each("Tap 12..", "Tap 12. "), "5 mm....", "", ""], ".") == "Tap 12 5 mm"
+  expect read_broken(["Tap a12.", each("........", ""), "5 mm", ""], ".") == "Tap a12 5 mm"
+  expect read_broken(["", "", "Tap drip", "s a lot."], ".") == "Tap drips a lot"
+
+  // This field doesn't break words.
+  expect read_notes("tap a12_", "5 mm____")[2] == "tap a12 5 mm"
+}
+
 test "a field can only be blank if it's optional" {
   expect read_notes("________", "") fails Problem.blank("Notes")
 }
