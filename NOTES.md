@@ -22,16 +22,14 @@
 - Text outside a record's field is left behind with no warning, unless the edge cuts a word. So a
   `width` that's too small can drop a surname, and too few `rows` the end of a description. Should the
   office file say what surrounds each field, so that anything else there stops the copy?
-- A filler at the end of any row counts as padding. So if a record's filler is `.`, a full stop there
-  is lost, and with `breaks_words`, 12.5 across two rows is copied as "12 5". If a form's is, a lost
-  final full stop isn't caught. Does either real program pad with a character that its text has?
 
 ## Rules that must always hold
 1. Two tenants' details are never mixed. Every field comes from one settled screen, and goes into an
    empty form.
 2. The switcher never presses the submit key.
 3. If anything won't fit, I'm told before a single key is typed.
-4. No part of a description is lost, repeated or reordered when it's divided among the lines.
+4. No part of a description is lost, beyond the limits that README.md gives. Nor is any repeated or
+   reordered when it's divided among the lines.
 5. A block, floor or apartment that the office has no rule for is never guessed.
 6. I'm told that a request was copied only if the form shows exactly what was meant for it, and
    every field with `shows` showed that text before the first key, and shows it at the end.
@@ -53,6 +51,8 @@
   shows twice stops the copy.
 - A value whose first or last word runs past its field's edge stops the copy. O'Neill and 12/3 are
   each one word, so to read just one part of a code like that, list the part beside it as a field too.
+- A filler in a row's last column is lone unless another comes right before it, so "of ." and "5 mm"
+  are read as "of .5 mm".
 - Runs of spaces become one, and a word is only split if it's wider than a whole line.
 - A field in capitals uses a letter's own stand-in, or else its capital's.
 - The first code that has no rule is reported alone. Otherwise every field that won't fit is

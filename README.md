@@ -50,6 +50,12 @@ Each field has a `name`, and can't be blank unless it's `optional`. Set `breaks_
 end in the middle of a word. Give it the full `width` and `rows` that the program can use, since whole
 words beyond those are left behind with no warning.
 
+A screen can't show whether a `filler` that ends a row is text or padding. With `breaks_words`, a lone
+one in the last column is text if the next row has text, so 12.5 across two rows is kept. If it was
+really one column of padding, it's copied too, and no space comes between those rows. Any other filler
+that ends a row is padding, even if spaces follow it. So a record that pads with `.` loses a full stop
+or "..." there, and a form that does can lose a row's final full stop without the read-back noticing.
+
 **A code** has a `name`, the `field` that it converts, and `rules`. The first rule whose `from` is the
 whole value gives its `to`. In `from`, `{n}` is a number from `min` to `max`. In `to`, it's that
 number plus `add`, and `{nn}` or `{nnn}` pads it with zeros. `when` limits a rule to certain values of
@@ -80,7 +86,7 @@ The numbers are those of the rules in [NOTES.md](NOTES.md).
 
 | Rule | Proved | Where the proof stops, and only tests go on |
 |-|-|-|
-| 1. Tenants aren't mixed | All that will be typed is worked out before any key is pressed, from one settled screen of the source with its cursor at the prompt, and doesn't change afterward. Each value is made from the rows at its field's label, leaving out nothing but padding. No key is pressed until the fields to be filled have been seen empty on a settled form, and each field with `shows` has been seen there to show it. | Refusing a value that runs past its field's edge, and making runs of spaces one. |
+| 1. Tenants aren't mixed | All that will be typed is worked out before any key is pressed, from one settled screen of the source with its cursor at the prompt, and doesn't change afterward. Each value is made from the rows at its field's label, leaving out nothing but padding, and never a lone filler that counts as text. No key is pressed until the fields to be filled have been seen empty on a settled form, and each field with `shows` has been seen there to show it. | Refusing a value that runs past its field's edge, leaving out all of the padding, and making runs of spaces one. |
 | 2. It never submits | Nothing that a copy types is the submit key or the start of it, and it types nothing into the source. It only presses the next-field key while the screen shows the cursor in a listed row that isn't the last, and never in a full row that moves on by itself. While a copy or a failure's report is showing, none of the clerk's keys is passed on. At other times a key sends only itself. | Which bytes the submit key's name stands for, which mode the arrow keys are in, and what a terminal answers when its program asks it something. Which rows move on is taken from the office file. |
 | 3. What won't fit is reported first | There's only a plan if every field's text is in that field's rows, and no row is too wide. Without a plan no key is pressed, and the copy fails at once. The report has a problem for each field that was refused. Text that fits on one row is never refused for its size. | Measuring characters, accepting all longer text that fits, and wording and drawing the report. |
 | 4. No text is lost | A field's `value` is filled in from the record and its codes, and then reshaped. Its planned rows are exactly that text, in order, less only spaces at the breaks. Unless `accepts_unicode` is set, it's all printable ASCII. | Reshaping (`replace`, `upper`, accents and spaces), and keeping words whole. |

@@ -158,6 +158,15 @@ fn is_cut_off(screen: Grid, slot: Slot, listed: [Slot]) -> Bool {
   })
 }
 
+// A lone filler in a row's last column is taken for text if the next row has some, as in 12.5
+// across two rows. It could be one column of padding, but the screen can't say.
+fn ends_in_text(screen: Grid, slots: [Slot], row: Size, filler: Filler) -> Bool {
+  next = slots.get(row + 1) else return false
+  shown = screen.text_in(slots[row])
+  rest = shown.strip_suffix(filler) else return false
+  not rest.ends_with(filler) and not layout.without_padding(screen.text_in(next), filler).is_empty()
+}
+
 fn Field.read(self, screen: Grid, slots: [Slot], filler: Filler, listed: [Slot]) -> Text {
   claim if succeeds { @has_value(screen, slots, filler, result) }
 
@@ -169,7 +178,8 @@ fn Field.read(self, screen: Grid, slots: [Slot], filler: Filler, listed: [Slot])
     invariant @joins(screen, slots, done, filler, joined)
 
     shown = screen.text_in(slot)
-    used = layout.without_padding(shown, filler)
+    keeps_filler = @breaks_words and ends_in_text(screen, slots, done, filler)
+    used = if keeps_filler { copy shown } else { layout.without_padding(shown, filler) }
     joined.add(used)
     if not @breaks_words or used.size < shown.size { joined.add(" ") }
   }
