@@ -285,3 +285,10 @@ test "a point at the end of a full row is copied, and dots that pad a row aren't
   expect desk.copy_record() == copied
   expect desk.jobs.rows[5..].map(row => copy row.text).join("|") == work
 }
+
+test "a field in capitals uses a letter's own stand-in before its capital's" {
+  file = demo_file.replace(`"é": "e", "’": "'"`, `"ü": "ue", "Ü": "U"`)
+  (tenant, contact) = each(("Jo Müller", "JO MUELLER"), ("JO MÜLLER", "JO MULLER"))
+  var desk = Desk.new(file, Request { tenant })
+  expect desk.copy_record() == copied and desk.jobs.rows[3].text == contact
+}
