@@ -292,3 +292,18 @@ test "a field in capitals uses a letter's own stand-in before its capital's" {
   var desk = Desk.new(file, Request { tenant })
   expect desk.copy_record() == copied and desk.jobs.rows[3].text == contact
 }
+
+test "a form that moves on against its office file stops the copy, whichever row is full first" {
+  word = "x".repeat(32)
+  (request, caption, last_typed) = each(
+    (Request { phone: "0044 20 794601" }, "Tel", "0044 20 794601"),
+    (Request { tenant: "Annabelle Lee-Fitzgerald" }, "Contact", "ANNABELLE LEE-FITZGERALD"),
+    (Request { details: ["Tap", word, "drips."] }, "Work line 2", word),
+  )
+
+  var desk = Desk.new(demo_file.replace(`_when_full": true`, `_when_full": false`), request)
+  expect desk.copy_record()
+    == "Don't submit this form as it is. The cursor left {caption} by itself, which the office "
+      + "file rules out. Press Esc to go on."
+  expect desk.jobs.received.ends_with(last_typed)
+}
