@@ -62,6 +62,7 @@ spec fn RecordScreen.rests_at_prompt(self, screen: Grid) -> Bool {
 }
 
 spec fn RecordScreen.shows_value(self, screen: Grid, field: Field, value: Text) -> Bool {
+  opaque
   any slots: List<Slot> {
     field.place.value.is_at(screen, @title, slots)
       and field.has_value(screen, slots, @filler, value)
