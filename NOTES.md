@@ -5,23 +5,6 @@
   submits there. A program whose submit key is Esc may read a function key that it doesn't know as
   Esc, and some forms submit when `next_key` leaves their last field. Both are accepted as the stop
   key, since both could be hotkeys. Should they be refused? A Ctrl key has neither risk.
-- The spec names neither program, and gives none of the office's codes. So the screens, the keys and
-  the rules all come from an office file, and demo/ has made-up ones. Do the real programs fit it?
-- When text won't fit, nothing at all is typed. Would clerks rather have the other fields filled in?
-- A terminal can't say that a program has finished drawing. A screen counts as settled once the
-  program has been silent for a while, with its cursor back at its prompt. Does the real tenancy
-  program have such a prompt, and stay away from it until the whole record is drawn? If it goes back
-  there halfway, and pauses for longer than the copy takes, two tenants are mixed and it's reported as
-  copied, against rule 1. Only a `settle_ms` above its longest pause stops that.
-- A row is typed whole, and then read back. If the job program doubles or adds a character, and moves
-  on by itself from a full row, the rest lands in the next field, against rule 7. That's reported,
-  unless only the last character was doubled and the next field is stepped over. From a last field,
-  it could submit a form that submits itself. A doubled next-field key can misplace a row too, which
-  is reported. Does the real program do either? Typing a character at a time would take about 60 ms
-  for each, and wouldn't stop the case that isn't reported.
-- Text outside a record's field is left behind with no warning, unless the edge cuts a word. So a
-  `width` that's too small can drop a surname, and too few `rows` the end of a description. Should the
-  office file say what surrounds each field, so that anything else there stops the copy?
 
 ## Rules that must always hold
 1. Two tenants' details are never mixed. Every field comes from one settled screen, and goes into an
@@ -45,8 +28,7 @@
 - `shows` isn't reshaped by `upper` or `replace`, and spaces at its ends are ignored. What the field
   shows between the first key and the read-back doesn't matter.
 - If `moves_on_when_full` is wrong, the copy stops at the first full row that has more text after it,
-  unless it's `false` and the form takes longer than `settle_ms` to move. It stops there too if the form
-  doesn't move on, and the next field begins in the very next column.
+  unless it's `false` and the form takes longer than `settle_ms` to move.
 - Labels are matched exactly, from the title on, and never inside a field. A label or a title that
   shows twice stops the copy.
 - A value whose first or last word runs past its field's edge stops the copy. O'Neill and 12/3 are

@@ -44,17 +44,9 @@ from its label's first character.
 
 **`record`** also needs a `prompt`: the text that the cursor rests after once a record has been drawn.
 That's how a program that has paused halfway through a record is told from one that has finished.
-Write `""` only if there's no such place. Then, or if the cursor also rests there halfway through a
-record, set `settle_ms` above the program's longest pause.
+Write `""` only if there's no such place.
 Each field has a `name`, and can't be blank unless it's `optional`. Set `breaks_words` if its rows may
-end in the middle of a word. Give it the full `width` and `rows` that the program can use, since whole
-words beyond those are left behind with no warning.
-
-A screen can't show whether a `filler` that ends a row is text or padding. With `breaks_words`, a lone
-one in the last column is text if the next row has text, so 12.5 across two rows is kept. If it was
-really one column of padding, it's copied too, and no space comes between those rows. Any other filler
-that ends a row is padding, even if spaces follow it. So a record that pads with `.` loses a full stop
-or "..." there, and a form that does can lose a row's final full stop without the read-back noticing.
+end in the middle of a word.
 
 **A code** has a `name`, the `field` that it converts, and `rules`. The first rule whose `from` is the
 whole value gives its `to`. In `from`, `{n}` is a number from `min` to `max`. In `to`, it's that
@@ -81,6 +73,30 @@ waits for that, and presses no key. A field that differs from the rest can have 
 submits itself when its last field is full, give that field a `width` of one less, and
 `"moves_on_when_full": false`.
 
+## Limits
+- **The office file stands for the real programs.** It's all that carry knows of their screens, keys
+  and codes, and the demo's are made up. If a screen doesn't match it as a copy begins, or any field's
+  text won't fit, nothing at all is typed.
+- **A record can look finished when it isn't,** if the source rests at its prompt halfway through
+  drawing it, or `prompt` is `""`. Then set `settle_ms` above the program's longest pause. Otherwise
+  two tenants can be mixed, and that's only reported if the rest is drawn before the copy ends.
+- **A row is typed whole,** and then read back. So a form that doubles a key can misplace text. That's
+  reported, unless all that's wrong is in a stepped-over field with no `shows`. In the last field, an
+  extra character could submit a form that submits itself when that's full.
+- **Each record field needs its full `width` and `rows`.** Whole words beyond those are left behind
+  with no warning.
+- **A screen can't show whether a `filler` that ends a row is text or padding.** With `breaks_words`, a
+  lone one in the last column is text if the next row has text, so 12.5 across two rows is kept. If it
+  was really one column of padding, it's copied too, and no space comes between those rows. Any other
+  filler that ends a row is padding, even if spaces follow it. So a record that pads with `.` loses a
+  full stop or "..." there, and a form that does can lose a row's final full stop without the read-back
+  noticing.
+- **Fields that touch can stop a copy.** On a form that doesn't move on by itself, the cursor after a
+  full field looks as if it has moved into one that begins in the very next column. If there's more to
+  type, the copy stops there.
+- **A skin tone that's drawn apart from its emoji** is read as part of it, so the rest of that row is
+  read two columns to the left of where it's shown.
+
 ## How far it's checked
 The numbers are those of the rules in [NOTES.md](NOTES.md).
 
@@ -92,7 +108,7 @@ The numbers are those of the rules in [NOTES.md](NOTES.md).
 | 4. No text is lost | A field's `value` is filled in from the record and its codes, and then reshaped. Its planned rows are exactly that text, in order, less only spaces at the breaks. Unless `accepts_unicode` is set, it's all printable ASCII. | Reshaping (`replace`, `upper`, accents and spaces), and keeping words whole. |
 | 5. No code is guessed | There's only a plan if every code has a value that one of its rules gives: the rule's `from` is the whole value, its `when` holds, the number is from `min` to `max`, and the code is its `to`. | That a rule which matches is never passed over, ignoring extra spaces, and reading the braces in `from`, `to` and `value`. |
 | 6. "Copied" is true | A copy only succeeds when each row to be filled shows its planned text and each field with `shows` shows that, with only spaces before it and padding after it, on one settled screen, and the source has settled on the same record. The clerk's keys can't make it succeed, and a failure stays until the stop key. | That a right form is accepted, and what the bar says. |
-| 7. Text goes in its own field | Text is only sent while the screen shows the cursor at the start of that text's own row, and the row empty. | What the program does with it. A row is sent whole, so see the open question about that in NOTES.md. |
+| 7. Text goes in its own field | Text is only sent while the screen shows the cursor at the start of that text's own row, and the row empty. | What the program does with it. A row is sent whole, as the [limits](#limits) say. |
 | 8. Stopping never submits | The stop key, and no other, stops a copy or dismisses a report, and nothing is sent when it does. | That the bar names it. At other times it goes to the program, so an office file is refused if the form could take it for the submit key. That's checked as the file is read, and which keys could be is only tested. |
 
 A screen is *settled* after `settle_ms` with no output and no key. It's proved that each program's
