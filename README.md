@@ -91,6 +91,9 @@ submits itself when its last field is full, give that field a `width` of one les
   filler that ends a row is padding, even if spaces follow it. So a record that pads with `.` loses a
   full stop or "..." there, and a form that does can lose a row's final full stop without the read-back
   noticing.
+- **A stop key that's pressed too late goes to the form.** It's never the `submit_key`, but carry knows
+  of no other way to submit. So choose a key that the form ignores, and not its `next_key`. If Esc
+  submits, choose a Ctrl key, since a program may read a function key that it doesn't know as Esc.
 - **Fields that touch can stop a copy.** On a form that doesn't move on by itself, the cursor after a
   full field looks as if it has moved into one that begins in the very next column. If there's more to
   type, the copy stops there.
