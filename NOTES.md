@@ -1,27 +1,38 @@
 # Notes
 
 ## Open questions
-- A stop key that's pressed just after a copy goes to the form, and carry only knows of one key that
-  submits there. A program whose submit key is Esc may read a function key that it doesn't know as
-  Esc, and some forms submit when `next_key` leaves their last field. Both are accepted as the stop
-  key, since both could be hotkeys. Should they be refused? A Ctrl key has neither risk.
+- Alt with the form's `next_key`, such as `alt+tab`, is accepted as the stop key, since it isn't that
+  key under another name. But if it's pressed too late, a form may read it as Esc and then `next_key`.
+  Should it be refused too, as Alt with the submit key is?
 
 ## Rules that must always hold
 1. Two tenants' details are never mixed. Every field comes from one settled screen, and goes into an
    empty form.
 2. The switcher never presses the submit key.
 3. If anything won't fit, I'm told before a single key is typed.
-4. No part of a description is lost, beyond the limits that README.md gives. Nor is any repeated or
-   reordered when it's divided among the lines.
+4. No part of a description is lost, beyond my own changes and the limits that README.md gives. Nor is
+   any repeated or reordered when it's divided among the lines.
 5. A block, floor or apartment that the office has no rule for is never guessed.
 6. I'm told that a request was copied only if the form shows exactly what was meant for it, and
    every field with `shows` showed that text before the first key, and shows it at the end.
 7. Text is only typed into the field that it's meant for.
 8. A key that carry tells me to press to stop or to go on never submits a job.
+9. A corrected field gets exactly the rows that the editor showed when I accepted it. Every other field
+   gets what the record and the office's rules give.
+10. From a refusal until I've accepted the last field, nothing is typed, and none of my keys reaches
+    either program.
+11. My corrections are only typed with the record that I made them for.
 
 ## Other rules
 - A stop key could be taken for the submit key if it's that key under any name, or with Alt. Ctrl-J
   counts as Enter, Alt with a letter or Enter as Esc too, and Esc twice as Alt-Esc.
+- The offer to correct comes last in its report, and works whichever program is showing. If a program
+  ends at that report, the report stays, and taking the offer fails the copy.
+- In the editor, only U+0020 with no accent on it divides words. In a paste, CR LF is one line break,
+  and so are CR, LF, a vertical tab, a form feed, U+0085, U+2028 and U+2029.
+- While its text is refused, the editor shows the rows that the field has room for, dimmed.
+- While the clerk consults the source, the bar says how to return, even in a window with no spare row.
+- After the last correction, a source that can't be read or doesn't settle counts as a changed record.
 - A copy only begins with the cursor at the start of the form's first listed field. It never clears a
   form, so after a copy that stopped partway, the clerk corrects or clears what was typed.
 - To require that a field is empty, give it `"shows": ""` or `"value": ""`.
