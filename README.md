@@ -33,7 +33,7 @@ program, and Ctrl-X the job program.
 | `codes` | How to convert values |
 | `form` | What to type into the destination |
 | `switch_key` [f8], `copy_key` [f9] | The hotkeys, such as `f2` or `ctrl+t`. Neither can be the form's `submit_key` |
-| `stop_key` [escape] | `escape`, or any key that could be a hotkey. It can't be either hotkey, or a key that the form could take for its `submit_key`. So if Esc submits, choose another, such as `ctrl+g` |
+| `stop_key` [escape] | `escape`, or any key that could be a hotkey. It can't be either hotkey, the form's `next_key`, or a key that the form could take for its `submit_key`. If Esc submits, that's every key that's sent beginning with Esc, as `f5` is, so choose one such as `ctrl+g` |
 | `settle_ms` [300] | How long a program has to be silent before its screen is trusted |
 | `timeout_ms` [5000] | How long a copy waits for any one step |
 
@@ -91,9 +91,8 @@ submits itself when its last field is full, give that field a `width` of one les
   filler that ends a row is padding, even if spaces follow it. So a record that pads with `.` loses a
   full stop or "..." there, and a form that does can lose a row's final full stop without the read-back
   noticing.
-- **A stop key that's pressed too late goes to the form.** It's never the `submit_key`, but carry knows
-  of no other way to submit. So choose a key that the form ignores, and not its `next_key`. If Esc
-  submits, choose a Ctrl key, since a program may read a function key that it doesn't know as Esc.
+- **A stop key that's pressed too late goes to the form.** It's never the `submit_key` or the
+  `next_key`, but carry knows of no other way to submit. So choose a key that the form ignores.
 - **Fields that touch can stop a copy.** On a form that doesn't move on by itself, the cursor after a
   full field looks as if it has moved into one that begins in the very next column. If there's more to
   type, the copy stops there.

@@ -37,10 +37,17 @@ pub SubmitKey is Shown, FromText {
 pub fn SubmitKey.is_pressed_by(self, key: tui.Keystroke) -> Bool {
   bytes = bytes_read_for(key)
 
-  // A key such as F5 begins with Esc too, but it's read whole.
+  // A key such as F5 is read whole, but a program that doesn't know it reads the Esc at its start.
   is_sequence = bytes.starts_with("\u{1b}[") or bytes.starts_with("\u{1b}O")
-  if is_sequence { bytes == @bytes } else { (bytes + bytes).contains(@bytes) }
+  if is_sequence {
+    bytes == @bytes or @bytes == "\u{1b}".bytes
+  } else {
+    (bytes + bytes).contains(@bytes)
+  }
 }
+
+// Whether it's this key, under any name.
+pub fn NextKey.is_same_as(self, key: tui.Keystroke) -> Bool { bytes_read_for(key) == @normal.bytes }
 
 // A terminal usually turns Enter into a line feed, so a program can't tell it from Ctrl-J.
 fn bytes_read_for(key: tui.Keystroke) -> List<u8> { bytes_sent_for(key).replace("\n", "\r") }

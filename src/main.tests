@@ -113,10 +113,12 @@ fn refusal_of(file: Str) -> Text {
   message
 }
 
-test "a stop key that's the submit key or a hotkey is refused before the window opens" {
+test "a stop key that could submit or is a hotkey is refused before the window opens" {
   (submit_key, stop_key, clash) = each(
     ("escape", "", `"stop_key" could be taken for "submit_key"`),
     ("ctrl+s", "ctrl+s", `"stop_key" could be taken for "submit_key"`),
+    ("escape", "f5", `"stop_key" could be taken for "submit_key"`),
+    ("enter", "tab", `"stop_key" is also the form's "next_key"`),
     ("enter", "f9", `"stop_key" is also a hotkey`),
   )
 

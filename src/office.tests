@@ -1,4 +1,4 @@
-import ./helpers { office_file }
+import ./helpers { demo_with_keys, office_file }
 
 // Reads the tests' office file, with one change.
 fn office_with(old_text: Str = "REPAIR", new_text: Str = "REPAIR") -> Office {
@@ -56,6 +56,27 @@ test "an office is accepted just if pressing its submit key doesn't press a hotk
   } else {
     _ = json.decode_strict<Office>(file)
   }
+}
+
+test "the stop key can't be the next-field key, under any of its names" {
+  next_key = each("tab", "enter", "down")
+  (stop_key, same_as) = each(
+    ("tab", "tab"),
+    ("enter", "enter"),
+    ("ctrl+j", "enter"),
+    ("down", "down"),
+    ("shift+tab", ""),
+  )
+  file =
+    demo_with_keys("f10", stop_key).replace(`"next_key": "tab"`, "\"next_key\": \"{next_key}\"")
+  expect (json.decode_strict<Office>(file) fails _) == (next_key == same_as)
+  expect json.decode_strict<Office>(demo_with_keys("f10", "ctrl+i")) fails json.Error { .. }
+}
+
+test "F5 can stop a copy where Enter submits, and Ctrl-G where Esc does" {
+  (submit_key, stop_key) = each(("enter", "f5"), ("escape", "ctrl+g"))
+  expect json.decode_strict<Office>(demo_with_keys(submit_key, stop_key)).stop_key.text()
+    == stop_key
 }
 
 test "the waits are the office's own, and a step has time to settle" {

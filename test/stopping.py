@@ -1,15 +1,17 @@
 #!/usr/bin/env python3
-"""Presses the stop key at a real curses program whose submit key is Esc."""
+"""Presses the stop key at a real curses program, whose submit key is Esc or Enter."""
 import pathlib
 
 from clerk import DEMO, at_window, demo_office, press, wait_for
 
-pathlib.Path("jobs.py").write_text((DEMO / "jobs.py").read_text().replace(r'ord("\n")', "27"))
-
-for stop_key, pressed, name in (("ctrl+g", "C-g", "Ctrl-G"), ("f5", "F5", "F5")):
+for submit_key, code, stop_key, pressed, name in (
+    ("Escape", "27", "ctrl+g", "C-g", "Ctrl-G"),
+    ("Enter", "10", "f5", "F5", "F5"),
+):
+    pathlib.Path("jobs.py").write_text((DEMO / "jobs.py").read_text().replace(r'ord("\n")', code))
     office = demo_office()
     office["destination"]["command"][1] = "jobs.py"
-    office["form"]["submit_key"] = "escape"
+    office["form"]["submit_key"] = submit_key.lower()
     office["stop_key"] = stop_key
     with at_window(office):
         wait_for("Block: Alder House")
@@ -23,5 +25,5 @@ for stop_key, pressed, name in (("ctrl+g", "C-g", "Ctrl-G"), ("f5", "F5", "F5"))
         wait_for("Your ref: __________")
         wait_for("Jobs submitted: 0")
 
-        press("Escape")
+        press(submit_key)
         wait_for("Jobs submitted: 1")
