@@ -56,9 +56,9 @@
       { "label": "Your ref:", "right": 12, "width": 10, "value": "{request}" },
       { "label": "Location:", "right": 12, "width": 12, "value": "{site}-{level}-{unit}" },
       { "label": "Priority:", "right": 12, "width": 1, "shows": "3" },
-      { "label": "Contact:", "right": 12, "width": 24, "value": "{tenant}", "upper": true },
-      { "label": "Tel:", "right": 12, "width": 14, "value": "{phone}" },
-      { "label": "Work:", "right": 12, "width": 32, "rows": 4, "value": "{details}" }
+      { "label": "Contact:", "right": 12, "width": 24, "value": "{tenant}", "upper": true, "editable": true },
+      { "label": "Tel:", "right": 12, "width": 14, "value": "{phone}", "editable": true },
+      { "label": "Work:", "right": 12, "width": 32, "rows": 4, "value": "{details}", "editable": true }
     ]
   }
 }

@@ -13,12 +13,13 @@ import ./template { Piece, Template }
 
 // A field with no `value` is stepped over, and is only checked if it has `shows`, the text of its
 // first row on a fresh form. `moves_on_when_full` is for a field that differs from the rest of its
-// form.
+// form. The clerk may correct an `editable` field's text if it's refused.
 pub data Field is Json {
   place: format.Flat<Place>,
   value: Template? = none,
   shows: Text? = none,
   upper: Bool = false,
+  editable: Bool = false,
   moves_on_when_full: Bool? = none,
 }
   where value is none or shows is none, "a field can't have both \"shows\" and \"value\"",

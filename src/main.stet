@@ -17,6 +17,7 @@ Options is cli.Cli { office_file as "OFFICE_FILE" }
 fn read_office(file: Path) -> Office {
   office = settings.json_file<Office>(file)
   office.check_names()
+  office.check_editable_fields()
   session.check_programs(office)
   office
 }

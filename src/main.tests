@@ -4,7 +4,7 @@ import sim
 import tasks
 import extra/tui
 import server/scenarios { CommandResult, HostProcess, becomes_true, run_command, start_command }
-import ./helpers { demo_with_keys, demo_with_priority, moving_office_file, office_file }
+import ./helpers { demo_file, demo_with_keys, demo_with_priority, moving_office_file, office_file }
 
 with scenarios
 
@@ -134,6 +134,24 @@ test "what a field shows can't be beside a value, or wider than the field" {
   )
 
   expect refusal_of(demo_with_priority(settings)).contains(mistake)
+}
+
+test "a field with no value, or with a code anywhere in it, can't be editable" {
+  (setting, changed, mistake) = each(
+    (
+      `{unit}"`,
+      `{unit}", "editable": true`,
+      `"Location" can't be editable, since it uses the code site`,
+    ),
+    (
+      `"shows": "3"`,
+      `"shows": "3", "editable": true`,
+      `"Priority" can't be editable, since it has no value`,
+    ),
+    (`{details}`, `{details} at {unit}`, `"Work" can't be editable, since it uses the code unit`),
+  )
+
+  expect refusal_of(demo_file.replace(setting, changed)) == "carry: {mistake}\n"
 }
 
 fn showing(tenant: Str) -> List<ScriptStep> {

@@ -104,6 +104,29 @@ fn check_known(names: [Text], known: Set<Text>) {
   if names.first_where(name => not known.has(name)) is some(name) { fail NameError.unknown(name) }
 }
 
+pub type NotEditable = no_value(caption: Text) | uses_code(caption: Text, code: Text)
+
+pub NotEditable is Shown {
+  fn text(self) -> LogLine {
+    match self {
+      :no_value(caption) => "{caption} can't be editable, since it has no value"
+      :uses_code(caption, code) => "{caption} can't be editable, since it uses the code {code}"
+    }
+  }
+}
+
+// Fails unless each editable field has text to correct. Only the office's rules may give a code.
+pub fn Office.check_editable_fields(self) {
+  for field in @form.fields {
+    if not field.editable { continue }
+    caption = field.place.value.caption()
+    names = field.value?.names() else fail NotEditable.no_value(caption)
+    if @codes.first_where(code => names.has(code.name)) is some(code) {
+      fail NotEditable.uses_code(caption, code.name)
+    }
+  }
+}
+
 pub data NoRule { code: Text, field: Text, value: Text }
 
 pub NoRule is Shown {
