@@ -51,6 +51,9 @@ pub data Entry {
   moves_on_when_full: Bool = false,
 }
 
+// The clerk's text for some of the fields, by their indexes. It stands for the filled-in `value`.
+pub type Corrections = Map<Size, Text>
+
 pub type Problem =
   | too_long(caption: Text, left_over: Text)
   | too_narrow(caption: Text)
@@ -89,13 +92,24 @@ pub spec fn rows_of<T: Exact>(fields: [Field], index: Int, rows: [T]) -> [T] {
 pub fn Form.inputs(self) -> List<Text> { @fields.flat_map(field => field.value?.names() else []) }
 
 // Every field has its own rows, and they hold all of that field's text.
-pub spec fn Form.is_planned(self, values: Record, entries: [Entry]) -> Bool {
+pub spec fn Form.is_planned(
+  self,
+  values: Record,
+  corrections: Corrections,
+  entries: [Entry],
+) -> Bool {
   entries.size == row_count(@fields) and every index, field in @fields {
-    @is_entered(field, values, rows_of(@fields, index, entries))
+    @is_entered(field, values, corrections.get(index), rows_of(@fields, index, entries))
   }
 }
 
-spec fn Form.is_entered(self, field: Field, values: Record, entries: [Entry]) -> Bool {
+spec fn Form.is_entered(
+  self,
+  field: Field,
+  values: Record,
+  correction: Text?,
+  entries: [Entry],
+) -> Bool {
   if entries.size != field.place.value.rows { return false }
   moves_on = field.moves_on_when_full else @moves_on_when_full
   if any entry in entries { entry.moves_on_when_full != moves_on } { return false }
@@ -105,7 +119,7 @@ spec fn Form.is_entered(self, field: Field, values: Record, entries: [Entry]) ->
   }
 
   any rows: List<Printable> {
-    @are_rows_for(field, values, rows)
+    @are_rows_for(field, values, correction, rows)
       and every index, entry in entries { entry.text == rows.get(index) }
   }
 }
@@ -118,9 +132,20 @@ spec fn Field.is_checked_by(self, entries: [Entry]) -> Bool {
   }
 }
 
-spec fn Form.are_rows_for(self, field: Field, values: Record, rows: [Printable]) -> Bool {
+spec fn Form.are_rows_for(
+  self,
+  field: Field,
+  values: Record,
+  correction: Text?,
+  rows: [Printable],
+) -> Bool {
   template = field.value else return false
-  text = @reshape(fill(template, values), field.upper)
+  text = correction else return @holds_all_of(fill(template, values), field, rows)
+  @holds_all_of(text, field, rows)
+}
+
+spec fn Form.holds_all_of(self, given: Str, field: Field, rows: [Printable]) -> Bool {
+  text = @reshape(given, field.upper)
   is_fitted(text, field.place.value, rows)
     and (@accepts_unicode or every character in text.char_list() { character is ' '..='~' })
 }
@@ -133,23 +158,28 @@ spec fn text_of(piece: Piece, values: Record) -> [u8] {
 }
 
 // Returns an entry for each row of each field, in order.
-pub fn Form.plan(self, values: Record) -> List<Entry> {
+pub fn Form.plan(self, values: Record, corrections: Corrections = Map()) -> List<Entry> {
   require @inputs().all(name => values.has(name))
-  claim if succeeds { @is_planned(values, result) }
+  claim if succeeds { @is_planned(values, corrections, result) }
 
   // It's only refused for a field that won't fit, and the report has a problem for each one.
   claim if fails Unfit(unfit) {
-    0 < unfit.problems.size == @fields.count(field => @entries_for(field, values) fails _)
+    0
+      < unfit.problems.size
+      == range_list(0, @fields.size)
+        .count(index => @entries_for(@fields[index], values, corrections.get(index)) fails _)
   }
 
   var parts = List<List<Entry>>(), problems = List<Problem>()
   for done, field in @fields {
     invariant parts.size + problems.size == done
     invariant if problems.is_empty() {
-      every index, part in parts { @is_entered(@fields[index], values, part) }
+      every index, part in parts {
+        @is_entered(@fields[index], values, corrections.get(index), part)
+      }
     }
 
-    parts.push(@entries_for(field, values) catch problem {
+    parts.push(@entries_for(field, values, corrections.get(done)) catch problem {
       problems.push(problem)
       continue
     })
@@ -160,11 +190,11 @@ pub fn Form.plan(self, values: Record) -> List<Entry> {
   parts.flat_map(part => copy part)
 }
 
-fn Form.entries_for(self, field: Field, values: Record) -> List<Entry> {
-  claim if succeeds { @is_entered(field, values, result) }
+fn Form.entries_for(self, field: Field, values: Record, correction: Text?) -> List<Entry> {
+  claim if succeeds { @is_entered(field, values, correction, result) }
 
   place = field.place.value
-  texts = @texts_for(field, values)
+  texts = @texts_for(field, values, correction)
   moves_on_when_full = field.moves_on_when_full else @moves_on_when_full
   var entries = List<Entry>()
   for row in 0..place.rows {
@@ -177,13 +207,23 @@ fn Form.entries_for(self, field: Field, values: Record) -> List<Entry> {
   entries
 }
 
-fn Form.texts_for(self, field: Field, values: Record) -> List<Printable>? {
+fn Form.texts_for(self, field: Field, values: Record, correction: Text?) -> List<Printable>? {
   claim if succeeds {
-    if result is some(rows) { @are_rows_for(field, values, rows) } else { field.value is none }
+    if result is some(rows) {
+      @are_rows_for(field, values, correction, rows)
+    } else {
+      field.value is none
+    }
   }
 
   template = try field.value
-  text = @reshape(fill(template, values), field.upper)
+  @rows_for(field, correction else fill(template, values))
+}
+
+fn Form.rows_for(self, field: Field, given: Str) -> List<Printable> {
+  claim if succeeds { @holds_all_of(given, field, result) }
+
+  text = @reshape(given, field.upper)
   if text.char_list().first_where(character => not @accepts(character)) is some(character) {
     fail Problem.untypable(field.place.value.caption(), character)
   }

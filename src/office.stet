@@ -2,7 +2,7 @@
 import json { Json }
 import extra/tui
 import ./codes { Code }
-import ./form { Entry, Form }
+import ./form { Corrections, Entry, Form }
 import ./keys
 import ./record { Record, RecordScreen, value_in }
 
@@ -133,10 +133,15 @@ pub NoRule is Shown {
   fn text(self) -> Text { "No rule gives the {@code} for {@field} \"{@value}\"." }
 }
 
-// The form is filled in from this record and its codes alone.
-pub spec fn Office.is_planned(self, record: Record, entries: [Entry]) -> Bool {
+// The form is filled in from this record, its codes and the clerk's corrections alone.
+pub spec fn Office.is_planned(
+  self,
+  record: Record,
+  corrections: Corrections,
+  entries: [Entry],
+) -> Bool {
   any values: Record {
-    adds_codes(values, record, @codes) and @form.is_planned(values, entries)
+    adds_codes(values, record, @codes) and @form.is_planned(values, corrections, entries)
   }
 }
 
@@ -152,9 +157,9 @@ spec fn adds_codes(values: Record, record: Record, codes: [Code]) -> Bool {
 }
 
 // Converts the record's codes, and returns what belongs in each row of the form.
-pub fn Office.plan(self, record: Record) -> List<Entry> {
+pub fn Office.plan(self, record: Record, corrections: Corrections = Map()) -> List<Entry> {
   // So there's no plan if any code has no rule, or any field's text doesn't fit.
-  claim if succeeds { @is_planned(record, result) }
+  claim if succeeds { @is_planned(record, corrections, result) }
   claim if fails NoRule(_) { last Code.convert returned none }
 
   var values = copy record
@@ -172,7 +177,7 @@ pub fn Office.plan(self, record: Record) -> List<Entry> {
     }
   }
 
-  @form.plan(values)
+  @form.plan(values, corrections)
 }
 
 pub fn Office.program(self, side: Side) -> read Program {

@@ -1,7 +1,7 @@
 // One copy, from the hotkey to its report: read the record, plan the form, type it and check both
 // screens again.
 import ./filling { Filling }
-import ./form { Entry }
+import ./form { Corrections, Entry }
 import ./grid { Grid }
 import ./keys { Stroke }
 import ./office { Office }
@@ -13,20 +13,30 @@ pub data Observation { screen: Grid, quiet_for: Duration }
 // A `pending` obstacle ends the copy if it lasts until the deadline.
 pub type Outcome = pending(Text) | progressed | press(Stroke) | copied | failed(Text)
 
+// The clerk's corrections, and the record that they were made for.
+pub data Amendment { record: Record, corrections: Corrections }
+
 type Job { record: Record, filling: Filling }
 
 // `job` is none until the record has been read and all of it is known to fit.
 pub type Transfer {
+  pub readonly amendment: Amendment?,
   job: Job? = none,
   deadline: MonotonicTime,
   pub readonly has_typed: Bool = false,
 }
 
-pub fn Transfer.new(office: Office, now: MonotonicTime) -> Transfer {
+pub fn Transfer.new(
+  office: Office,
+  now: MonotonicTime,
+  take amendment: Amendment? = none,
+) -> Transfer {
   claim result.job is none and not result.has_typed
 
-  Transfer { deadline: now + office.timeout() }
+  Transfer { amendment, deadline: now + office.timeout() }
 }
+
+pub fn Transfer.corrections(self) -> Corrections { @amendment?.corrections else Map() }
 
 pub fn Transfer.has_read_record(self) -> Bool { @job is not none }
 
@@ -40,11 +50,18 @@ pub fn Transfer.advance(
   // The whole plan comes from one settled screen, before any key is pressed, and never changes.
   claim if old @job is none { result is not :press(_) | :copied }
   claim if old @job is none and @job is some(job) {
-    source.quiet_for >= office.settle_time() and is_planned_from(job, office, source.screen)
+    source.quiet_for >= office.settle_time()
+      and is_planned_from(job, office, source.screen, @corrections())
+  }
+
+  // Corrections are only planned with the record that they were made for.
+  claim identical(@amendment, old @amendment)
+  claim if old @job is none and @job is some(job) and @amendment is some(amendment) {
+    job.record == amendment.record
   }
 
   // A record that can't be planned is refused at once, with the reason.
-  claim every plan(_, _) returned planning {
+  claim every plan(_, _, _) returned planning {
     if planning is :refused(reason) { result == :failed(reason) and @job is none }
   }
 
@@ -114,12 +131,12 @@ pub fn Transfer.advance(
   outcome
 }
 
-spec fn is_planned_from(job: Job, office: Office, screen: Grid) -> Bool {
+spec fn is_planned_from(job: Job, office: Office, screen: Grid, corrections: Corrections) -> Bool {
   office.record.is_shown(screen, job.record)
-    and office.is_planned(job.record, job.filling.entries)
+    and office.is_planned(job.record, corrections, job.filling.entries)
     and read_record(office, screen) is :read(record)
     and identical(job.record, record)
-    and plan(office, record) is :planned(entries)
+    and plan(office, record, corrections) is :planned(entries)
     and job.filling.entries == entries
 }
 
@@ -139,13 +156,18 @@ fn read_record(office: Office, screen: Grid) -> Reading {
 
 type Planning = planned(List<Entry>) | refused(Text)
 
-fn plan(office: Office, record: Record) -> Planning {
-  claim if result is :planned(entries) { office.is_planned(record, entries) }
+fn plan(office: Office, record: Record, corrections: Corrections) -> Planning {
+  claim if result is :planned(entries) { office.is_planned(record, corrections, entries) }
 
-  :planned(office.plan(record) catch e { return :refused("{e}") })
+  :planned(office.plan(record, corrections) catch e { return :refused("{e}") })
 }
 
 fn Transfer.begin(edit self, office: Office, source: Observation) -> Outcome {
+  if @amendment is some(amendment)
+      and doubt_about(amendment.record, office, source) is some(doubt) {
+    return doubt
+  }
+
   if source.quiet_for < office.settle_time() { return :pending("The record keeps changing.") }
   record = match read_record(office, source.screen) {
     :read(found) => found
@@ -153,7 +175,7 @@ fn Transfer.begin(edit self, office: Office, source: Observation) -> Outcome {
     :unreadable(reason) => return :failed(reason)
   }
 
-  match plan(office, record) {
+  match plan(office, record, @corrections()) {
     :planned(entries) => @job = Job { record, filling: Filling.new(entries) }
     :refused(reason) => return :failed(reason)
   }
@@ -182,16 +204,17 @@ fn Job.advance(
     :proceed => :progressed
     :press(stroke) => :press(stroke)
     :stop(obstacle) => :failed("{obstacle}")
-    :verified => @confirm_record(office, source)
+    // This catches a source that had only paused when it was read, and has drawn the rest since.
+    :verified => doubt_about(@record, office, source) else :copied
   }
 }
 
-// This catches a source that had only paused when it was read, and has drawn the rest since.
-fn Job.confirm_record(self, office: Office, source: Observation) -> Outcome {
+// Returns none if the source has settled on this record.
+fn doubt_about(expected: Record, office: Office, source: Observation) -> Outcome? {
   changed = "The record changed while it was being copied."
   if source.quiet_for < office.settle_time() { return :pending(changed) }
   match read_record(office, source.screen) {
-    :read(record) if record == @record => :copied
+    :read(record) if record == expected => none
     :still_drawing(_) => :pending(changed)
     :read(_) | :unreadable(_) => :failed(changed)
   }

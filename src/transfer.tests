@@ -114,3 +114,32 @@ test "what's typed is the record that was read, and a change since then is repor
   expect transfer.next(request("Ann", quiet_for: 0s), filled) is :pending(_)
   expect transfer.next(request("Ann"), filled) == :copied
 }
+
+// Returns a Transfer for Ann Okafor's request, whose name the clerk has shortened.
+fn corrected() -> Transfer {
+  record = test_office().record.read(request("Ann Okafor").screen)
+  Transfer.new(test_office(), start, Amendment {
+    record,
+    corrections: Map.of_pairs([(1, "A Okafor")]),
+  })
+}
+
+test "a correction is typed in its own field, and the others come from the record" {
+  var transfer = corrected()
+  source = request("Ann Okafor")
+  expect transfer.next(source, job_form()) == :press(:text("ALD"))
+  expect transfer.next(source, job_form("ALD", cursor: "3;7")) == :press(:text("A Okafor"))
+  expect transfer.next(source, job_form("ALD", "A Okafor", cursor: "4;7")) == :press(:text("Tap"))
+  expect transfer.next(source, job_form("ALD", "A Okafor", "Tap", "4;10")) == :copied
+}
+
+test "a correction waits for its own record to settle, and isn't typed with any other" {
+  changed = "The record changed while it was being copied."
+  unsettled = each(request("Ann Okafor", quiet_for: 299ms), request("Ann Okafor", ""))
+  var transfer = corrected()
+  expect transfer.next(unsettled, job_form(), 4999ms) is :pending(_)
+  expect transfer.next(unsettled, job_form(), 5s) == :failed(changed)
+  expect transfer.next(request(each("Bob", "A Okafor", "Bob Okafor", "")), job_form())
+    == :failed(changed)
+  expect not transfer.has_read_record() and not transfer.has_typed
+}
