@@ -30,6 +30,7 @@
   ends at that report, the report stays, and taking the offer fails the copy.
 - In the editor, only U+0020 with no accent on it divides words. In a paste, CR LF is one line break,
   and so are CR, LF, a vertical tab, a form feed, U+0085, U+2028 and U+2029.
+- The editor takes Ctrl-H for Backspace, since some terminals send that.
 - While its text is refused, the editor shows the rows that the field has room for, dimmed.
 - While the clerk consults the source, the bar says how to return, even in a window with no spare row.
 - After the last correction, a source that can't be read or doesn't settle counts as a changed record.
