@@ -62,21 +62,28 @@ pub type Problem =
 // A longer quotation would push the other problems out of the window.
 const max_quoted_columns = 120
 
-// Every problem that the form has with a record.
-pub data Unfit { problems: List<Problem> }
-
-pub Unfit is Shown {
+pub Problem is Shown {
   fn text(self) -> Text {
-    @problems
-      .map(problem => match problem {
-        :too_long(caption, left_over) =>
-          "{caption} has no room for \"{unicode.truncate(left_over, max_quoted_columns)}\"."
-        :too_narrow(caption) => "{caption} is too narrow for a wide character."
-        :untypable(caption, character) => "{caption} can't take the character \"{character}\"."
-      })
-      .join(" ")
+    match self {
+      :too_long(caption, left_over) =>
+        "{caption} has no room for \"{unicode.truncate(left_over, max_quoted_columns)}\"."
+      :too_narrow(caption) => "{caption} is too narrow for a wide character."
+      :untypable(caption, character) => "{caption} can't take the character \"{character}\"."
+    }
   }
 }
+
+// A field's index, and its text before it's reshaped.
+pub data FieldText { index: Size, text: Text }
+
+// Every problem that the form has with a record, and the editable fields among those refused.
+pub data Unfit { problems: List<Problem>, editable: List<FieldText> = [] }
+
+pub Unfit is Shown {
+  fn text(self) -> Text { @problems.map(problem => problem.text()).join(" ") }
+}
+
+pub fn Unfit.is_correctable(self) -> Bool { @editable.size == @problems.size }
 
 pub spec fn row_count(fields: [Field]) -> Int { fields.sum(field => Int(field.place.value.rows)) }
 
@@ -170,7 +177,7 @@ pub fn Form.plan(self, values: Record, corrections: Corrections = Map()) -> List
         .count(index => @entries_for(@fields[index], values, corrections.get(index)) fails _)
   }
 
-  var parts = List<List<Entry>>(), problems = List<Problem>()
+  var parts = List<List<Entry>>(), problems = List<Problem>(), editable = List<FieldText>()
   for done, field in @fields {
     invariant parts.size + problems.size == done
     invariant if problems.is_empty() {
@@ -181,11 +188,15 @@ pub fn Form.plan(self, values: Record, corrections: Corrections = Map()) -> List
 
     parts.push(@entries_for(field, values, corrections.get(done)) catch problem {
       problems.push(problem)
+      if field.editable and field.value is some(template) {
+        editable.push(FieldText { index: done, text: fill(template, values) })
+      }
+
       continue
     })
   }
 
-  if not problems.is_empty() { fail Unfit { problems } }
+  if not problems.is_empty() { fail Unfit { problems, editable } }
   proof flattening_keeps_rows(@fields, parts)
   parts.flat_map(part => copy part)
 }
@@ -229,6 +240,26 @@ fn Form.rows_for(self, field: Field, given: Str) -> List<Printable> {
   }
 
   fit(text, field.place.value)
+}
+
+pub type Verdict = fits | blank | refused(Problem)
+
+// What a field would get for some text. If that's refused, `rows` has as much as there's room for.
+pub data Preview { rows: List<Text>, verdict: Verdict }
+
+pub fn Form.preview(self, field: Field, text: Str) -> Preview {
+  rows = @rows_for(field, text) catch problem {
+    first = first_rows(@reshape(text, field.upper), field.place.value)
+    return Preview { rows: first, verdict: :refused(problem) }
+  }
+
+  verdict: Verdict = if rows.all(row => row.is_empty()) { :blank } else { :fits }
+  Preview { rows: rows.map(row => Text(row)), verdict }
+}
+
+fn first_rows(text: Str, place: Place) -> List<Text> {
+  divided = lines.divide(glyphs.of(text), place.width) else return []
+  divided.first_items(place.rows).map(line => glyphs.to_text(line.shown))
 }
 
 fn fill(template: Template, values: Record) -> Text {

@@ -50,6 +50,7 @@ test "every field that won't fit is reported, with what's left over" {
   unfit = Unfit { problems: [:too_long("Who", "OKAFOR"), :too_long("Work", "front door too")] }
   expect plan_for("Ann Okafor", "the back door and the front door too") fails Unfit {
     problems: [:too_long("Who", "OKAFOR"), :too_long("Work", "front door too")],
+    editable: [],
   }
 
   expect unfit.text() == `Who has no room for "OKAFOR". Work has no room for "front door too".`
@@ -62,8 +63,11 @@ test "a report only quotes the start of a long remainder" {
 
 test "text is measured after it has been reshaped" {
   expect plan_for(each("Renée", "Rene\u{301}e"), "")[0].text == "RENEE"
-  expect plan_for("Ann ½", "") fails Unfit { problems: [:too_long("Who", "1/2")] }
-  expect plan_for("Strauß", "", unicode_job) fails Unfit { problems: [:too_long("Who", "S")] }
+  expect plan_for("Ann ½", "") fails Unfit { problems: [:too_long("Who", "1/2")], editable: [] }
+  expect plan_for("Strauß", "", unicode_job) fails Unfit {
+    problems: [:too_long("Who", "S")],
+    editable: [],
+  }
 }
 
 test "a stand-in is used for the character that would have been typed" {
@@ -84,14 +88,16 @@ test "no character that has a stand-in is typed, however either side spells it" 
 }
 
 test "only a form that accepts Unicode is sent any" {
-  expect plan_for("Ann", "čaj") fails Unfit { problems: [:untypable("Work", 'č')] }
+  expect plan_for("Ann", "čaj") fails Unfit { problems: [:untypable("Work", 'č')], editable: [] }
   expect plan_for("Ann", "čaj", unicode_job)[2].text == "Fix čaj"
   expect plan_for("Ann", "\u{1b}", unicode_job) fails Unfit {
     problems: [:untypable("Work", '\u{1b}')],
+    editable: [],
   }
 
   expect plan_for("王", "", unicode_job.replace("6", "1")) fails Unfit {
     problems: [:too_narrow("Who")],
+    editable: [],
   }
 }
 
@@ -114,6 +120,7 @@ test "every printable ASCII character can be typed, and no control character" {
   } else if not character.is_space() {
     expect plan_for("Ann", what, each(job, unicode_job)) fails Unfit {
       problems: [:untypable("Work", _)],
+      editable: [],
     }
   }
 }
@@ -137,4 +144,42 @@ test "reshaping changes each character as the office asked, and nothing else" (
   form = json.decode_strict<Form>(job)
   expect form.reshape(samples.map(sample => sample.given).join("").repeat(times), true)
     == samples.map(sample => sample.typed).join("").repeat(times)
+}
+
+test "a refusal can only be corrected if every refused field is editable" {
+  description = job.replace(`"upper": true`, `"upper": true, "editable": true`)
+  (what, is_correctable) = each(("it", true), ("£5", false))
+  _ = plan_for("Renée Okafor", what, description) catch Unfit(unfit) {
+    expect unfit.editable == [FieldText { index: 0, text: "Renée Okafor" }]
+    expect unfit.is_correctable() == is_correctable
+    return
+  }
+
+  panic("Who is too long")
+}
+
+test "a preview has the rows that there's room for, and says whether they'd be typed" {
+  form = json.decode_strict<Form>(job.replace(`"é": "e"`, `"é": "e", "*": ""`))
+  work = form.fields[2]
+  expect form.preview(work, " the  café \{who}")
+    == Preview { rows: ["the cafe", `{who}`, ""], verdict: :fits }
+  expect form.preview(work, each("", "  ", "\u{a0}", "* *"))
+    == Preview { rows: ["", "", ""], verdict: :blank }
+  expect form.preview(work, "£5")
+    == Preview { rows: ["£5"], verdict: :refused(:untypable("Work", '£')) }
+  expect form.preview(form.fields[0], "Ann Okafor")
+    == Preview { rows: ["ANN"], verdict: :refused(:too_long("Who", "OKAFOR")) }
+}
+
+test "a correction is planned or refused just as it was previewed" (text: Text) {
+  form = json.decode_strict<Form>(each(job, unicode_job))
+  values: Record = Map.of_pairs([("who", "Ann"), ("what", "it")])
+  preview = form.preview(form.fields[2], text)
+  entries = form.plan(values, Map.of_pairs([(2, copy text)])) catch unfit {
+    expect preview.verdict is :refused(problem) and unfit.problems == [problem]
+    return
+  }
+
+  expect preview.verdict is not :refused(_) and entries[..2] == form.plan(values)[..2]
+  expect entries[2..].map(entry => Text(entry.text else "none")) == preview.rows
 }
