@@ -3,7 +3,7 @@ import json
 import extra/tui
 import ./helpers { demo_file, demo_with_keys, demo_with_priority }
 import ./keys
-import ./office { Office }
+import ./office { Office, Side }
 import ./switcher { Switcher }
 import ./view
 
@@ -15,24 +15,26 @@ const copy_key = "\u{1b}[20~"
 const copied = "Copied and checked. Look it over, and press ENTER to submit it."
 
 data Request {
+  number: Text = "R-1",
   tenant: Text = "Ann Lee",
   phone: Text = "020 7946 0112",
+  address: Text = "Alder House          Floor: 3    Apartment: 12",
   details: List<Text> = ["Tap drips."],
 }
 
 fn Request.screen(self) -> Text {
   var lines: List<Text> = [
     "REPAIR REQUEST",
-    "Request no: R-1",
+    "Request no: {@number}",
     "Tenant:     {@tenant.pad_end(30)} Phone: {@phone}",
-    "Block:      Alder House          Floor: 3    Apartment: 12",
+    "Block:      {@address}",
   ]
 
   for row in 0..4 {
     lines.push((if row == 0 { "Details:" } else { "" }).pad_end(12) + (@details.get(row) else ""))
   }
 
-  lines.join("\r\n") + "\r\nCommand: "
+  "\u{1b}[H\u{1b}[J" + lines.join("\r\n") + "\r\nCommand: "
 }
 
 data Row { label: Text, width: Size, text: Text = "" }
@@ -308,4 +310,175 @@ test "a form that moves on against its office file stops the copy, whichever row
     == "Don't submit this form as it is. The cursor left {caption} by itself, which the office "
       + "file rules out. Press Esc to go on."
   expect desk.jobs.received.ends_with(last_typed)
+}
+
+const offer = "Press Esc to go on. Press F9 to correct it."
+const editor_keys = "F9 accepts. F8 shows Tenancy. Esc stops."
+const pounds = Request { details: ["Tap £5"] }
+const lukasz = Request { tenant: "Łukasz José", phone: "+44 20 7946 0112" }
+
+const mould = Request {
+  number: "R-1043",
+  tenant: "Ms Ruth Adler",
+  phone: "020 7946 0987",
+  address: "Birch House          Floor: G    Apartment: 2",
+  details: [
+    "Black mould on the bedroom ceiling and behind the wardrobe,",
+    "worse since the gutter broke in November. The extractor fan",
+    "in the bathroom has stopped too, and the window is painted",
+    "shut.",
+  ],
+}
+
+// Returns a desk whose clerk has taken up the offer to correct this request.
+fn editing(request: Request, file: Str = demo_file) -> Desk {
+  var desk = Desk.new(file, request)
+  expect desk.copy_record().ends_with(offer)
+  desk.press([copy_key])
+  desk
+}
+
+fn Desk.press_named(edit self, names: Str) {
+  for name in names.words() { @press([bytes_of(name)]) }
+}
+
+fn Desk.type_text(edit self, text: Str) {
+  for character in text.chars { @press(["{character}"]) }
+}
+
+fn Desk.paste(edit self, text: Str) { @switcher.handle_input(:paste(text), @now) }
+
+// Returns the window's rows above the bar, without the empty ones at the end.
+fn Desk.window(self) -> List<Text> {
+  text = view.draw(@switcher, (200, 25)).text()
+  text.lines()[..24].join("\n").trim_end().lines().map(line => Text(line))
+}
+
+fn Desk.has_sent_nothing(self) -> Bool { @jobs.received.is_empty() and @sent_to_source.is_empty() }
+
+fn Desk.job(self) -> Text { @jobs.rows.map(row => copy row.text).join("|") }
+
+test "a long description is shortened in the editor, and typed as it was shown" {
+  problem = `Work has no room for "the bathroom has stopped too, and the window is painted shut.".`
+  var desk = Desk.new(request: mould)
+  expect desk.copy_record() == "Nothing was typed. {problem} {offer}"
+
+  desk.press([copy_key])
+  opened = desk.window()
+  expect opened[..2] == ["Correct Work:", mould.details.join(" ")] and opened[1].size == 184
+  desk.press_named("f9 enter")
+  expect desk.window() == opened and desk.bar() == "{problem} {editor_keys}"
+
+  desk.press_named("ctrl+w ".repeat(15))
+  desk.type_text("Fan off, window stuck.")
+  rows: List<Text> = [
+    "Black mould on the bedroom",
+    "ceiling and behind the wardrobe,",
+    "worse since the gutter broke in",
+    "November. Fan off, window stuck.",
+  ]
+
+  desk.press_named("enter")
+  for _ in 0..10 { desk.wait() }
+  expect desk.window()[1] == rows.join(" ") and desk.window()[3..] == rows
+  expect desk.bar() == "It fits. {editor_keys}" and desk.has_sent_nothing()
+
+  expect desk.copy_record() == copied
+  expect desk.job() == "R-1043|BIR-00-002|3|MS RUTH ADLER|020 7946 0987|{rows.join("|")}"
+  expect not desk.jobs.received.has('\r') and desk.sent_to_source.is_empty()
+}
+
+test "the editor takes the refused fields in the form's order" {
+  var desk = editing(lukasz)
+  expect desk.window()[..2] == ["Correct Contact:", "Łukasz José"]
+  expect desk.bar() == "Contact can't take the character \"Ł\". {editor_keys}"
+  desk.press_named("home delete l")
+  expect desk.window()[1..] == ["lukasz José", "In the form:", "LUKASZ JOSE"]
+
+  desk.press([copy_key])
+  for _ in 0..10 { desk.wait() }
+  expect desk.window()[..2] == ["Correct Tel:", "+44 20 7946 0112"]
+  desk.press_named("home ctrl+right ctrl+w 0")
+  expect desk.window()[1] == "020 7946 0112" and desk.has_sent_nothing()
+
+  expect desk.copy_record() == copied
+  expect desk.job() == "R-1|ALD-03-012|3|LUKASZ JOSE|020 7946 0112|Tap drips.|||"
+}
+
+test "pasted braces are text, the original can be restored, and a blank can't be accepted" {
+  var desk = editing(pounds)
+  desk.press_named("backspace backspace")
+  desk.paste("\{site} 5 pounds\rpaid")
+  expect desk.window()[3..] == [`Tap {site} 5 pounds paid`]
+  desk.press_named("ctrl+r")
+  expect desk.window()[1] == "Tap £5"
+  desk.type_text("e\u{301}")
+  desk.press_named("backspace")
+  expect desk.window()[1] == "Tap £5"
+
+  desk.press_named("ctrl+w ctrl+w")
+  expect desk.copy_record() == "Work can't be blank. {editor_keys}" and desk.has_sent_nothing()
+}
+
+const philippa = Request { tenant: "Mrs Philippa Featherstonehaugh" }
+
+fn with_name_shortened() -> Desk {
+  var desk = editing(philippa)
+  desk.press_named("ctrl+left ctrl+w")
+  desk.type_text("P ")
+  desk
+}
+
+test "nothing is typed if any of the record changes while the editor is open" {
+  other = each(Request { number: "R-2", tenant: "Bob Ray" }, Request { ..philippa, number: "R-2" })
+  var desk = with_name_shortened()
+  desk.switcher.handle_output(:source, other.screen(), desk.now)
+  expect desk.copy_record()
+    == "Nothing was typed. The record changed while it was being copied. Press Esc to go on."
+  expect desk.has_sent_nothing()
+}
+
+test "the source's clock can tick while the editor is open" {
+  var desk = with_name_shortened()
+  desk.switcher.handle_output(:source, "\u{1b}7\u{1b}[1;70H12:00:01\u{1b}8", desk.now)
+  expect desk.copy_record() == copied
+  expect desk.jobs.rows[3].text == "MRS P FEATHERSTONEHAUGH"
+}
+
+test "the form has to be fresh once the editor has closed" {
+  var desk = with_name_shortened()
+  desk.jobs.rows[2].text = "1"
+  desk.draw_form()
+  expect desk.copy_record()
+    == `Nothing was typed. Priority shows "1" instead of "3". Press Esc to go on.`
+  expect desk.has_sent_nothing()
+}
+
+test "there's no offer if anything but an editable field's text is refused" {
+  (request, reason) = each(
+    (
+      Request { ..pounds, address: "Dogwood Lodge        Floor: 3    Apartment: 12" },
+      `No rule gives the site for block "Dogwood Lodge".`,
+    ),
+    (
+      Request { ..pounds, phone: "+44 20 7946 0112" },
+      `Tel has no room for "0112". Work can't take the character "£".`,
+    ),
+    (Request { ..pounds, tenant: "" }, "Tenant is blank."),
+  )
+
+  var desk = Desk.new(demo_file.replace(`{phone}", "editable": true`, `{phone}"`), request)
+  for _ in 0..2 {
+    expect desk.copy_record() == "Nothing was typed. {reason} Press Esc to go on."
+  }
+
+  expect desk.has_sent_nothing()
+}
+
+test "the copy fails if either program ends while the editor is open" {
+  (side, name) = each((Side.source, "Tenancy"), (Side.destination, "Jobs"))
+  var desk = editing(pounds)
+  desk.switcher.handle_exit(side, "has ended")
+  desk.wait()
+  expect desk.bar() == "Nothing was typed. {name} has ended. Press Esc to go on."
 }

@@ -1,10 +1,11 @@
 // The window's state: both programs' screens, and which of them the clerk sees. It takes events,
 // and leaves requests for the session to carry out, so it uses no ports.
 import extra/tui
+import ./editor { Editor }
 import ./grid { Grid }
 import ./keys { Stroke }
 import ./office { Office, Program, Side }
-import ./transfer { Observation, Transfer }
+import ./transfer { Observation, Offer, Transfer }
 
 pub type Request = send(Side, List<u8>) | start(Side)
 
@@ -36,7 +37,12 @@ pub type Hint = key_help | wrong_program | copied
 
 // The clerk's keys only reach a program while it's `idle`. So an Enter that's typed too soon can't
 // submit a form that's half filled in, or one that failed its check.
-pub type Mode = idle(Hint?) | copying(Transfer) | failed(reason: Text, has_typed: Bool)
+pub type Mode =
+  | idle(Hint?)
+  | copying(Transfer)
+  | failed(reason: Text, has_typed: Bool)
+  | offering(Offer)
+  | editing(Editor)
 
 pub type Switcher {
   pub readonly office: Office,
@@ -108,11 +114,16 @@ pub fn Switcher.handle_input(edit self, event: tui.Event, now: MonotonicTime) {
     not transfer.has_read_record() and not transfer.has_typed
   }
 
-  // The stop key ends a copy or takes a failure's report away, and no other key does.
+  // The stop key ends a copy or takes a failure's report away, and no other key does, except that
+  // the copy key takes up an offer.
   claim if old @mode is not :idle(_) {
     if tui.Keystroke.from_event(event) != @office.stop_key {
-      identical(@mode, old @mode)
-    } else if old @mode is :copying(_) {
+      match old @mode {
+        :offering(_) if tui.Keystroke.from_event(event) == @office.copy_key => @mode is :editing(_)
+        :editing(_) => @mode is :editing(_) | :copying(_)
+        else => identical(@mode, old @mode)
+      }
+    } else if old @mode is :copying(_) | :editing(_) {
       @mode is :failed(..)
     } else {
       @mode is :idle(none)
@@ -122,9 +133,15 @@ pub fn Switcher.handle_input(edit self, event: tui.Event, now: MonotonicTime) {
   keystroke = tui.Keystroke.from_event(event)
   is_stop_key = keystroke == @office.stop_key
   match @mode {
-    :copying(_) => if is_stop_key { @abandon_copy("You stopped the copy.") }
-    :failed(..) if is_stop_key => @mode = :idle(none)
-    :failed(..) => if keystroke == @office.switch_key { @visible = @visible.other }
+    :copying(_) | :editing(_) if is_stop_key => @abandon_copy("You stopped the copy.")
+    :copying(_) => {}
+    :editing(_) => @pass_to_editor(event, now)
+    :offering(offer) if keystroke == @office.copy_key => {
+      @mode = :editing(Editor.new(offer))
+      @visible = :source
+    }
+    :failed(..) | :offering(_) if is_stop_key => @mode = :idle(none)
+    :failed(..) | :offering(_) => if keystroke == @office.switch_key { @visible = @visible.other }
     :idle(_) if keystroke == @office.copy_key => @begin_copy(now)
     :idle(_) if keystroke == @office.switch_key => {
       @visible = @visible.other
@@ -133,6 +150,16 @@ pub fn Switcher.handle_input(edit self, event: tui.Event, now: MonotonicTime) {
     :idle(_) => {
       @mode = :idle(none)
       @pass_on(event, now)
+    }
+  }
+}
+
+fn Switcher.pass_to_editor(edit self, event: tui.Event, now: MonotonicTime) {
+  if edit @mode is :editing(editor) {
+    if tui.Keystroke.from_event(event) != @office.copy_key {
+      editor.handle_input(event)
+    } else if editor.accept(@office.form) is some(amendment) {
+      @mode = :copying(Transfer.new(@office, now, amendment))
     }
   }
 }
@@ -176,7 +203,13 @@ pub fn Switcher.advance(edit self, now: MonotonicTime) {
 
   claim @requests == old @requests or @destination.last_activity == now
   claim if old @mode is not :copying(_) {
-    identical(@mode, old @mode) and @requests == old @requests
+    has_ended = @source.ending is not none or @destination.ending is not none
+    @requests == old @requests
+      and if has_ended and old @mode is :editing(_) {
+        @mode is :failed(_, false)
+      } else {
+        identical(@mode, old @mode)
+      }
   }
 
   // A copy sees each program's own screen, and the clerk is told if it fails.
@@ -187,6 +220,7 @@ pub fn Switcher.advance(edit self, now: MonotonicTime) {
   }
 
   claim if last Transfer.advance returned :failed(_) { @mode is :failed(..) }
+  claim if last Transfer.advance returned :offered(_) { @mode is :offering(_) }
 
   for side in Side.all {
     if @terminal(side).ending is some(ending) {
@@ -202,6 +236,7 @@ pub fn Switcher.advance(edit self, now: MonotonicTime) {
       :press(stroke) => @press(stroke, now)
       :copied => @mode = :idle(:copied)
       :failed(reason) => @abandon_copy(reason)
+      :offered(offer) => @mode = :offering(offer)
     }
   }
 }
@@ -212,7 +247,11 @@ fn Switcher.press(edit self, stroke: Stroke, now: MonotonicTime) {
 }
 
 fn Switcher.abandon_copy(edit self, reason: Str) {
-  if @mode is :copying(transfer) { @mode = :failed(reason, transfer.has_typed) }
+  match @mode {
+    :copying(transfer) => @mode = :failed(reason, transfer.has_typed)
+    :editing(_) => @mode = :failed(reason, false)
+    :idle(_) | :failed(..) | :offering(_) => {}
+  }
 }
 
 fn Switcher.restart(edit self, side: Side) {

@@ -1,7 +1,7 @@
 // One copy, from the hotkey to its report: read the record, plan the form, type it and check both
 // screens again.
 import ./filling { Filling }
-import ./form { Corrections, Entry }
+import ./form { Corrections, Entry, FieldText, Unfit }
 import ./grid { Grid }
 import ./keys { Stroke }
 import ./office { Office }
@@ -10,8 +10,17 @@ import ./record { Record }
 // A program's screen, and how long ago the program last wrote anything or was sent a key.
 pub data Observation { screen: Grid, quiet_for: Duration }
 
+// A refusal that the clerk may correct, since it's only for the text of these editable fields.
+pub data Offer { reason: Text, record: Record, fields: List<FieldText> } where not fields.is_empty()
+
 // A `pending` obstacle ends the copy if it lasts until the deadline.
-pub type Outcome = pending(Text) | progressed | press(Stroke) | copied | failed(Text)
+pub type Outcome =
+  | pending(Text)
+  | progressed
+  | press(Stroke)
+  | copied
+  | failed(Text)
+  | offered(Offer)
 
 // The clerk's corrections, and the record that they were made for.
 pub data Amendment { record: Record, corrections: Corrections }
@@ -62,7 +71,11 @@ pub fn Transfer.advance(
 
   // A record that can't be planned is refused at once, with the reason.
   claim every plan(_, _, _) returned planning {
-    if planning is :refused(reason) { result == :failed(reason) and @job is none }
+    match planning {
+      :planned(_) => true
+      :refused(reason) => result == :failed(reason) and @job is none
+      :offered(offer) => result == :offered(offer) and @job is none
+    }
   }
 
   claim if old @job is some(earlier) {
@@ -154,12 +167,18 @@ fn read_record(office: Office, screen: Grid) -> Reading {
   })
 }
 
-type Planning = planned(List<Entry>) | refused(Text)
+type Planning = planned(List<Entry>) | refused(Text) | offered(Offer)
 
 fn plan(office: Office, record: Record, corrections: Corrections) -> Planning {
   claim if result is :planned(entries) { office.is_planned(record, corrections, entries) }
 
-  :planned(office.plan(record, corrections) catch e { return :refused("{e}") })
+  :planned(office.plan(record, corrections) catch e {
+    return match e {
+      Unfit(unfit) if unfit.is_correctable() =>
+        :offered(Offer { reason: "{unfit}", record, fields: unfit.editable })
+      else => :refused("{e}")
+    }
+  })
 }
 
 fn Transfer.begin(edit self, office: Office, source: Observation) -> Outcome {
@@ -178,6 +197,7 @@ fn Transfer.begin(edit self, office: Office, source: Observation) -> Outcome {
   match plan(office, record, @corrections()) {
     :planned(entries) => @job = Job { record, filling: Filling.new(entries) }
     :refused(reason) => return :failed(reason)
+    :offered(offer) => return :offered(offer)
   }
 
   :progressed

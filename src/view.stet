@@ -1,15 +1,22 @@
-// Draws the window: the visible program's screen, and a bar below it.
+// Draws the window: the visible program's screen or the editor, and a bar below it.
+import unicode
 import extra/tui
+import ./editor { Editor }
+import ./form { Verdict }
+import ./office { Office }
 import ./switcher { Hint, Switcher }
 
 const plain_bar = tui.Style { reverse: true }
 const success_bar = tui.Style { color: :black, background: :green }
 const failure_bar = tui.Style { color: :numbered(15), background: :red, bold: true }
 const warning_bar = tui.Style { color: :black, background: :yellow }
+const heading = tui.Style { bold: true }
 
 data Bar { text: Text, style: tui.Style }
 
 pub fn draw(switcher: Switcher, size: (Int, Int)) -> tui.Frame {
+  if switcher.mode is :editing(editor) { return draw_editor(editor, switcher.office, size) }
+
   var frame = tui.Frame.new(size)
   screen = switcher.terminal(switcher.visible).pane.frame(0)
   frame.put_frame(0, 0, screen)
@@ -33,11 +40,21 @@ fn news(switcher: Switcher, frame: tui.Frame) -> Bar? {
       doing = if transfer.has_read_record() { "Filling in the form" } else { "Reading the record" }
       Bar { text: "{doing}. {stop} stops.", style: warning_bar }
     }
-    :failed(reason, has_typed) => {
-      result = if has_typed { "Don't submit this form as it is." } else { "Nothing was typed." }
-      Bar { text: "{result} {reason} Press {stop} to go on.", style: failure_bar }
+    :failed(reason, has_typed) => Bar { text: report(reason, has_typed, stop), style: failure_bar }
+    :offering(offer) => {
+      correct = key_name(switcher.office.copy_key)
+      Bar {
+        text: "{report(offer.reason, false, stop)} Press {correct} to correct it.",
+        style: failure_bar,
+      }
     }
+    :editing(_) => none
   }
+}
+
+fn report(reason: Str, has_typed: Bool, stop: Str) -> Text {
+  result = if has_typed { "Don't submit this form as it is." } else { "Nothing was typed." }
+  "{result} {reason} Press {stop} to go on."
 }
 
 fn hint_bar(switcher: Switcher, hint: Hint) -> Bar {
@@ -83,6 +100,36 @@ fn key_help(switcher: Switcher) -> Text {
     "{help} | {key_name(office.copy_key)}: copy this record"
   } else {
     help
+  }
+}
+
+fn draw_editor(editor: Editor, office: Office, size: (Int, Int)) -> tui.Frame {
+  var frame = tui.Frame.new(size)
+  place = editor.field(office.form).place.value
+  preview = editor.preview(office.form)
+  (text, (column, row)) = editor.draft.input.rows(frame.columns)
+
+  frame.put(0, 0, "Correct {place.caption()}:", heading)
+  for index, runs in text { frame.put_row(0, index + 1, runs) }
+  frame.cursor = (column, row + 1)
+
+  frame.put(0, text.size + 1, "In the form:", heading)
+  style = tui.Style { underline: true, dim: preview.verdict is not :fits }
+  for index, typed in preview.rows {
+    frame.put(0, text.size + 2 + index, unicode.pad_end(typed, place.width), style)
+  }
+
+  put_bar(edit frame, editor_bar(office, place.caption(), preview.verdict))
+  frame
+}
+
+fn editor_bar(office: Office, caption: Str, verdict: Verdict) -> Bar {
+  keys = "{key_name(office.copy_key)} accepts. {key_name(office.switch_key)} shows "
+    + "{office.source.name}. {stop_key_name(office.stop_key)} stops."
+  match verdict {
+    :fits => Bar { text: "It fits. {keys}", style: warning_bar }
+    :blank => Bar { text: "{caption} can't be blank. {keys}", style: failure_bar }
+    :refused(problem) => Bar { text: "{problem} {keys}", style: failure_bar }
   }
 }
 

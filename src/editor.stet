@@ -1,0 +1,37 @@
+// Takes the clerk through a record's refused fields, one at a time.
+import extra/tui
+import ./draft { Draft }
+import ./form { Field, FieldText, Form, Preview }
+import ./transfer { Amendment, Offer }
+
+// `draft` is for the first of the `remaining` fields, and `amendment` has those already accepted.
+pub type Editor {
+  pub readonly remaining: List<FieldText>,
+  pub readonly draft: Draft,
+  pub readonly amendment: Amendment,
+} where not remaining.is_empty()
+
+pub fn Editor.new(offer: Offer) -> Editor {
+  Editor {
+    remaining: offer.fields,
+    draft: Draft.new(offer.fields[0].text),
+    amendment: Amendment { record: offer.record, corrections: Map() },
+  }
+}
+
+pub fn Editor.field(self, form: Form) -> read Field { form.fields[@remaining[0].index] }
+
+pub fn Editor.preview(self, form: Form) -> Preview { form.preview(@field(form), @draft.text()) }
+
+pub fn Editor.handle_input(edit self, event: tui.Event) { @draft.handle_input(event) }
+
+// Accepts the draft if it fits, and moves on. Returns all of the corrections after the last field.
+pub fn Editor.accept(edit self, form: Form) -> Amendment? {
+  if @preview(form).verdict is not :fits { return none }
+  @amendment.corrections[@remaining[0].index] = @draft.text()
+  if @remaining.size == 1 { return @amendment }
+
+  _ = @remaining.remove(0)
+  @draft = Draft.new(@remaining[0].text)
+  none
+}
