@@ -330,6 +330,10 @@ const mould = Request {
   ],
 }
 
+fn copied_with(fields: Str) -> Text {
+  "Copied and checked, with your changes to {fields}. Look it over, and press ENTER to submit it."
+}
+
 // Returns a desk whose clerk has taken up the offer to correct this request.
 fn editing(request: Request, file: Str = demo_file) -> Desk {
   var desk = Desk.new(file, request)
@@ -383,7 +387,7 @@ test "a long description is shortened in the editor, and typed as it was shown" 
   expect desk.window()[1] == rows.join(" ") and desk.window()[3..] == rows
   expect desk.bar() == "It fits. {editor_keys}" and desk.has_sent_nothing()
 
-  expect desk.copy_record() == copied
+  expect desk.copy_record() == copied_with("Work")
   expect desk.job() == "R-1043|BIR-00-002|3|MS RUTH ADLER|020 7946 0987|{rows.join("|")}"
   expect not desk.jobs.received.has('\r') and desk.sent_to_source.is_empty()
 }
@@ -401,7 +405,7 @@ test "the editor takes the refused fields in the form's order" {
   desk.press_named("home ctrl+right ctrl+w 0")
   expect desk.window()[1] == "020 7946 0112" and desk.has_sent_nothing()
 
-  expect desk.copy_record() == copied
+  expect desk.copy_record() == copied_with("Contact, Tel")
   expect desk.job() == "R-1|ALD-03-012|3|LUKASZ JOSE|020 7946 0112|Tap drips.|||"
 }
 
@@ -441,7 +445,7 @@ test "nothing is typed if any of the record changes while the editor is open" {
 test "the source's clock can tick while the editor is open" {
   var desk = with_name_shortened()
   desk.switcher.handle_output(:source, "\u{1b}7\u{1b}[1;70H12:00:01\u{1b}8", desk.now)
-  expect desk.copy_record() == copied
+  expect desk.copy_record() == copied_with("Contact")
   expect desk.jobs.rows[3].text == "MRS P FEATHERSTONEHAUGH"
 }
 

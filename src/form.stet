@@ -98,6 +98,11 @@ pub spec fn rows_of<T: Exact>(fields: [Field], index: Int, rows: [T]) -> [T] {
 // Returns the names of all the values that it uses.
 pub fn Form.inputs(self) -> List<Text> { @fields.flat_map(field => field.value?.names() else []) }
 
+// Returns the corrected fields' names, in the order that they were corrected.
+pub fn Form.captions_of(self, corrections: Corrections) -> List<Text> {
+  corrections.map((index, _) => @fields[index].place.value.caption())
+}
+
 // Every field has its own rows, and they hold all of that field's text.
 pub spec fn Form.is_planned(
   self,

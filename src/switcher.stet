@@ -33,7 +33,7 @@ spec fn Terminal.is_observed_as(self, seen: Observation, now: MonotonicTime) -> 
 }
 
 // A message that goes away at the next key.
-pub type Hint = key_help | wrong_program | copied
+pub type Hint = key_help | wrong_program | copied(corrected: List<Text>)
 
 // The clerk's keys only reach a program while it's `idle`. So an Enter that's typed too soon can't
 // submit a form that's half filled in, or one that failed its check.
@@ -109,7 +109,7 @@ pub fn Switcher.handle_input(edit self, event: tui.Event, now: MonotonicTime) {
   }
 
   // No key makes a copy count as done, or starts one that skips reading the record.
-  claim @mode is not :idle(some(:copied))
+  claim @mode is not :idle(some(:copied(_)))
   claim if @mode is :copying(transfer) and old @mode is not :copying(_) {
     not transfer.has_read_record() and not transfer.has_typed
   }
@@ -234,7 +234,7 @@ pub fn Switcher.advance(edit self, now: MonotonicTime) {
     match outcome {
       :pending(_) | :progressed => {}
       :press(stroke) => @press(stroke, now)
-      :copied => @mode = :idle(:copied)
+      :copied => @mode = :idle(:copied(@office.form.captions_of(transfer.corrections())))
       :failed(reason) => @abandon_copy(reason)
       :offered(offer) => @mode = :offering(offer)
     }

@@ -145,7 +145,7 @@ test "however the programs behave, a copy is right or is reported" (
 
   expect not world.received.has('\r') and not world.received.has('\n')
   match world.switcher.mode {
-    :idle(hint) => expect hint == :copied and forms.has(world.rows)
+    :idle(hint) => expect hint == :copied([]) and forms.has(world.rows)
     :failed(_, has_typed) => expect has_typed == not world.received.is_empty()
     :copying(_) => panic("the copy is over")
     :offering(_) | :editing(_) => panic("no field is editable")
@@ -176,7 +176,7 @@ test "with programs that are only slow, the new record is copied" (
   world.run_one_tick()
   world.draw_record(number, 0, pause)
   world.copy_record()
-  expect world.switcher.mode is :idle(some(:copied)) and world.rows == forms[number]
+  expect world.switcher.mode is :idle(some(:copied([]))) and world.rows == forms[number]
 }
 
 test "an office file that's wrong about full rows stops the copy at the first one" {
@@ -221,7 +221,7 @@ test "the clerk's key restarts the wait, so the record that it calls up is the o
   expect world.switcher.take_requests() == [:send(:source, ['n'])]
   world.draw_record(1, 25, 0)
   world.copy_record()
-  expect world.switcher.mode is :idle(some(:copied)) and world.rows == forms[1]
+  expect world.switcher.mode is :idle(some(:copied([]))) and world.rows == forms[1]
 }
 
 test "a program's question to its terminal is answered, and the other program doesn't hear it" {

@@ -66,10 +66,16 @@ fn hint_bar(switcher: Switcher, hint: Hint) -> Bar {
         "To copy a record, first press {key_name(office.switch_key)} to show {office.source.name}."
       Bar { text, style: warning_bar }
     }
-    :copied => {
+    :copied(corrected) => {
+      changes = if corrected.is_empty() {
+        ""
+      } else {
+        ", with your changes to {corrected.join(", ")}"
+      }
+
       submit = key_name(switcher.office.form.keys.value.submit_key.key)
       Bar {
-        text: "Copied and checked. Look it over, and press {submit} to submit it.",
+        text: "Copied and checked{changes}. Look it over, and press {submit} to submit it.",
         style: success_bar,
       }
     }

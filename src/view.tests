@@ -30,8 +30,8 @@ test "a failure is reported in red, even in a window that's too small for the pr
 
 test "only a checked copy gets a green bar" {
   switcher = after_copying("Ann")
-  hint = each(Hint.all)
-  expect (hint_bar(switcher, hint).style.background is :green) == (hint is :copied)
+  hint = each(Hint.key_help, Hint.wrong_program, Hint.copied([]), Hint.copied(["Name"]))
+  expect (hint_bar(switcher, hint).style.background is :green) == (hint is :copied(_))
 }
 
 test "the stop key is named as it's printed on a keyboard" {
