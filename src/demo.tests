@@ -482,7 +482,62 @@ test "there's no offer if anything but an editable field's text is refused" {
 test "the copy fails if either program ends while the editor is open" {
   (side, name) = each((Side.source, "Tenancy"), (Side.destination, "Jobs"))
   var desk = editing(pounds)
+  desk.press_named(each("", "f8"))
   desk.switcher.handle_exit(side, "has ended")
   desk.wait()
   expect desk.bar() == "Nothing was typed. {name} has ended. Press Esc to go on."
+}
+
+test "the record can be consulted, and a copy that's stopped forgets its corrections" {
+  var desk = editing(lukasz)
+  desk.press_named("home delete l f9")
+  tel = desk.window()
+  desk.press_named("f8 n ctrl+w f9 enter")
+  desk.paste("n")
+  expect desk.window()[0] == "REPAIR REQUEST"
+    and desk.bar() == "F8 returns to the editor. Esc stops."
+  desk.press_named("f8")
+  expect desk.window() == tel and tel[0] == "Correct Tel:"
+
+  desk.press_named(each("escape", "f8 escape"))
+  stopped = "Nothing was typed. You stopped the copy. Press Esc to go on."
+  expect desk.bar() == stopped and desk.copy_record() == stopped
+
+  desk.press([escape])
+  expect desk.copy_record().ends_with(offer)
+  desk.press([copy_key])
+  expect desk.window()[..2] == ["Correct Contact:", "Łukasz José"] and desk.has_sent_nothing()
+}
+
+test "a copy that succeeds or fails forgets its corrections too" {
+  var desk = with_name_shortened()
+  desk.jobs.fault = each(Fault.none_at_all, Fault.loses_key(0))
+  _ = desk.copy_record()
+  desk.press([escape, ctrl_u, switch_key])
+  expect desk.copy_record().ends_with(offer)
+  desk.press([copy_key])
+  expect desk.window()[1] == philippa.tenant
+}
+
+test "it's the source that's consulted, even if the form was showing at the offer" {
+  var desk = Desk.new(request: pounds)
+  _ = desk.copy_record()
+  desk.press_named("f8 enter")
+  expect desk.window()[0] == "NEW JOB" and desk.bar().ends_with(offer)
+  desk.press_named("f9 f8")
+  expect desk.window()[0] == "REPAIR REQUEST" and desk.has_sent_nothing()
+}
+
+test "the office's own keys are named, and come before the editor's" {
+  settings = `"copy_key": "ctrl+w", "switch_key": "home", "stop_key": "ctrl+r", "codes"`
+  var desk = Desk.new(demo_file.replace(`"codes"`, settings), pounds)
+  desk.press_named("ctrl+w")
+  desk.wait()
+  expect desk.bar().ends_with("Press Ctrl-R to go on. Press CTRL+W to correct it.")
+
+  desk.press_named("ctrl+w ctrl+w home x home backspace backspace f9 f8 escape")
+  expect desk.window()[1] == "Tap"
+  expect desk.bar() == "It fits. CTRL+W accepts. HOME shows Tenancy. Ctrl-R stops."
+  desk.press_named("ctrl+r")
+  expect desk.bar() == "Nothing was typed. You stopped the copy. Press Ctrl-R to go on."
 }

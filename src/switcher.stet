@@ -43,6 +43,7 @@ pub type Mode =
   | failed(reason: Text, has_typed: Bool)
   | offering(Offer)
   | editing(Editor)
+  | consulting(Editor)  // The source's screen is shown in the editor's place.
 
 pub type Switcher {
   pub readonly office: Office,
@@ -120,10 +121,14 @@ pub fn Switcher.handle_input(edit self, event: tui.Event, now: MonotonicTime) {
     if tui.Keystroke.from_event(event) != @office.stop_key {
       match old @mode {
         :offering(_) if tui.Keystroke.from_event(event) == @office.copy_key => @mode is :editing(_)
+        :editing(editor) if tui.Keystroke.from_event(event) == @office.switch_key =>
+          identical(@mode, :consulting(editor))
+        :consulting(editor) if tui.Keystroke.from_event(event) == @office.switch_key =>
+          identical(@mode, :editing(editor))
         :editing(_) => @mode is :editing(_) | :copying(_)
         else => identical(@mode, old @mode)
       }
-    } else if old @mode is :copying(_) | :editing(_) {
+    } else if old @mode is :copying(_) | :editing(_) | :consulting(_) {
       @mode is :failed(..)
     } else {
       @mode is :idle(none)
@@ -133,9 +138,12 @@ pub fn Switcher.handle_input(edit self, event: tui.Event, now: MonotonicTime) {
   keystroke = tui.Keystroke.from_event(event)
   is_stop_key = keystroke == @office.stop_key
   match @mode {
-    :copying(_) | :editing(_) if is_stop_key => @abandon_copy("You stopped the copy.")
+    :copying(_) | :editing(_) | :consulting(_) if is_stop_key =>
+      @abandon_copy("You stopped the copy.")
     :copying(_) => {}
+    :editing(editor) if keystroke == @office.switch_key => @mode = :consulting(editor)
     :editing(_) => @pass_to_editor(event, now)
+    :consulting(editor) => if keystroke == @office.switch_key { @mode = :editing(editor) }
     :offering(offer) if keystroke == @office.copy_key => {
       @mode = :editing(Editor.new(offer))
       @visible = :source
@@ -205,7 +213,7 @@ pub fn Switcher.advance(edit self, now: MonotonicTime) {
   claim if old @mode is not :copying(_) {
     has_ended = @source.ending is not none or @destination.ending is not none
     @requests == old @requests
-      and if has_ended and old @mode is :editing(_) {
+      and if has_ended and old @mode is :editing(_) | :consulting(_) {
         @mode is :failed(_, false)
       } else {
         identical(@mode, old @mode)
@@ -249,7 +257,7 @@ fn Switcher.press(edit self, stroke: Stroke, now: MonotonicTime) {
 fn Switcher.abandon_copy(edit self, reason: Str) {
   match @mode {
     :copying(transfer) => @mode = :failed(reason, transfer.has_typed)
-    :editing(_) => @mode = :failed(reason, false)
+    :editing(_) | :consulting(_) => @mode = :failed(reason, false)
     :idle(_) | :failed(..) | :offering(_) => {}
   }
 }

@@ -148,7 +148,7 @@ test "however the programs behave, a copy is right or is reported" (
     :idle(hint) => expect hint == :copied([]) and forms.has(world.rows)
     :failed(_, has_typed) => expect has_typed == not world.received.is_empty()
     :copying(_) => panic("the copy is over")
-    :offering(_) | :editing(_) => panic("no field is editable")
+    :offering(_) | :editing(_) | :consulting(_) => panic("no field is editable")
   }
 
   // Even a copy that fails only ever sends the start of one tenant's details.

@@ -48,6 +48,10 @@ fn news(switcher: Switcher, frame: tui.Frame) -> Bar? {
         style: failure_bar,
       }
     }
+    :consulting(_) => {
+      back = key_name(switcher.office.switch_key)
+      Bar { text: "{back} returns to the editor. {stop} stops.", style: warning_bar }
+    }
     :editing(_) => none
   }
 }
