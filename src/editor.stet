@@ -23,6 +23,11 @@ pub fn Editor.field(self, form: Form) -> read Field { form.fields[@remaining[0].
 
 pub fn Editor.preview(self, form: Form) -> Preview { form.preview(@field(form), @draft.text()) }
 
+// Returns the form's row where the text before the cursor would end.
+pub fn Editor.row_at_cursor(self, form: Form) -> Size {
+  max(form.preview(@field(form), @draft.input.before_cursor).rows_in_use() - 1, 0)
+}
+
 pub fn Editor.handle_input(edit self, event: tui.Event) { @draft.handle_input(event) }
 
 // Accepts the draft if it fits, and moves on. Returns all of the corrections after the last field.

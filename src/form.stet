@@ -252,6 +252,8 @@ pub type Verdict = fits | blank | refused(Problem)
 // What a field would get for some text. If that's refused, `rows` has as much as there's room for.
 pub data Preview { rows: List<Text>, verdict: Verdict }
 
+pub fn Preview.rows_in_use(self) -> Size { @rows.count(row => not row.is_empty()) }
+
 pub fn Form.preview(self, field: Field, text: Str) -> Preview {
   rows = @rows_for(field, text) catch problem {
     first = first_rows(@reshape(text, field.upper), field.place.value)

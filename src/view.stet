@@ -2,7 +2,7 @@
 import unicode
 import extra/tui
 import ./editor { Editor }
-import ./form { Verdict }
+import ./form { Form, Preview, Verdict }
 import ./office { Office }
 import ./switcher { Hint, Switcher }
 
@@ -113,24 +113,49 @@ fn key_help(switcher: Switcher) -> Text {
   }
 }
 
+// From the top, it has the field's name, its text, the rows that would be typed, and the bar.
 fn draw_editor(editor: Editor, office: Office, size: (Int, Int)) -> tui.Frame {
   var frame = tui.Frame.new(size)
   place = editor.field(office.form).place.value
   preview = editor.preview(office.form)
-  (text, (column, row)) = editor.draft.input.rows(frame.columns)
+  bar = editor_bar(office, place.caption(), preview.verdict)
+  put_bar(edit frame, bar)
 
-  frame.put(0, 0, "Correct {place.caption()}:", heading)
-  for index, runs in text { frame.put_row(0, index + 1, runs) }
+  // In a very small window, the name and the cursor's row cover the start of the bar.
+  var page = tui.Frame.new((frame.columns, max(frame.rows - bar.rows(frame.columns).size, 2)))
+  page.put(0, 0, "Correct {place.caption()}:", heading)
+
+  // The text gives way if that lets all of the rows be seen. Otherwise each gets half.
+  used = preview.rows_in_use()
+  room = page.rows - 2
+  height = if used < room { room - used } else { max(room / 2, 1) }
+  (text, (column, row)) = editor.draft.input.visible_rows(page.columns, height)
+  for index, runs in text { page.put_row(0, index + 1, runs) }
+  put_preview(edit page, text.size + 1, editor, office.form, preview)
+
+  frame.put_frame(0, 0, page)
   frame.cursor = (column, row + 1)
+  frame
+}
 
-  frame.put(0, text.size + 1, "In the form:", heading)
-  style = tui.Style { underline: true, dim: preview.verdict is not :fits }
-  for index, typed in preview.rows {
-    frame.put(0, text.size + 2 + index, unicode.pad_end(typed, place.width), style)
+// Fills the page from `top` down. If the rows in use can't all be seen, they follow the cursor.
+fn put_preview(edit page: tui.Frame, top: Int, editor: Editor, form: Form, preview: Preview) {
+  height = page.rows - top - 1
+  if height < 1 { return }
+
+  used = preview.rows_in_use()
+  var first = 0, title = "In the form:"
+  if used > height {
+    first = (editor.row_at_cursor(form) - height / 2).clamp(0, used - height)
+    title = "In the form, rows {first + 1} to {first + height} of {used}:"
   }
 
-  put_bar(edit frame, editor_bar(office, place.caption(), preview.verdict))
-  frame
+  page.put(0, top, title, heading)
+  width = editor.field(form).place.value.width
+  style = tui.Style { underline: true, dim: preview.verdict is not :fits }
+  for index, typed in preview.rows[first..].first_items(height) {
+    page.put(0, top + 1 + index, unicode.pad_end(tui.truncate(typed, page.columns), width), style)
+  }
 }
 
 fn editor_bar(office: Office, caption: Str, verdict: Verdict) -> Bar {
@@ -159,9 +184,13 @@ fn stop_key_name(key: tui.Keystroke) -> Text {
   name
 }
 
+fn Bar.rows(self, columns: Size) -> List<List<tui.Run>> {
+  tui.wrap([tui.Run { text: @text, style: @style }], max(columns - 2, 1))
+}
+
 // Covers as many of the last rows as the text needs.
 fn put_bar(edit frame: tui.Frame, bar: Bar) {
-  rows = tui.wrap([tui.Run { text: bar.text, style: bar.style }], max(frame.columns - 2, 1))
+  rows = bar.rows(frame.columns)
   top = max(frame.rows - rows.size, 0)
   for index, row in rows {
     frame.put(0, top + index, " ".repeat(frame.columns), bar.style)
