@@ -344,3 +344,26 @@ test "only a record that the clerk can see is copied" {
     expect Exec.stdin_of(1) == ""
   })
 }
+
+const editable_office_file = office_file.replace(`"{tenant}"`, `"{tenant}", "editable": true`)
+
+// Leaves the editor open, with a name that fits.
+fn shorten_name(carry: HostProcess) {
+  press(carry, copy_key, "correct it.")
+  press(carry, copy_key, "Correct Name:\nAnn Okafor\n")
+  press(carry, "\u{17}\u{1b}[200~O\r\nK\u{1b}[201~\r", "In the form:\nAnn O K\n")
+}
+
+test "the editor has no time limit, and neither program gets a key until it closes" {
+  with_programs(showing("Ann Okafor"), echoing(["ALD", "Ann O K", "The tap", "drips"]), carry => {
+    shorten_name(carry)
+    carry.resize(1, 1)
+    _ = tasks.sleep(1m)
+    carry.resize(80, 24)
+    press(carry, "", "It fits.")
+    expect Exec.stdin_of(0) == "" and Exec.stdin_of(1) == ""
+
+    press(carry, "{copy_key}\r", "Copied and checked, with your changes to Name.")
+    expect Exec.stdin_of(0) == "" and Exec.stdin_of(1) == "ALD\tAnn O K\tThe tap\tdrips"
+  }, editable_office_file)
+}

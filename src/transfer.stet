@@ -140,7 +140,9 @@ pub fn Transfer.advance(
   }
 
   if outcome is :press(_) { @has_typed = true }
-  @deadline = now + office.timeout()
+
+  // At first, `now` may be from long before the key that began this Transfer.
+  @deadline = max(@deadline, now + office.timeout())
   outcome
 }
 

@@ -143,3 +143,11 @@ test "a correction waits for its own record to settle, and isn't typed with any 
     == :failed(changed)
   expect not transfer.has_read_record() and not transfer.has_typed
 }
+
+// The event loop first advances a copy to the time when its wait for the clerk's key began.
+test "time that the clerk spent in the editor doesn't count against the next step" {
+  record = test_office().record.read(request("Ann").screen)
+  var transfer = Transfer.new(test_office(), start + 1m, Amendment { record, corrections: Map() })
+  expect transfer.advance(test_office(), request("Ann"), job_form(), start) == :progressed
+  expect transfer.next(request("Ann"), job_form().after(10ms), 1m + 10ms) is :pending(_)
+}
