@@ -541,3 +541,69 @@ test "the office's own keys are named, and come before the editor's" {
   desk.press_named("ctrl+r")
   expect desk.bar() == "Nothing was typed. You stopped the copy. Press Ctrl-R to go on."
 }
+
+table EditorKey | pressed: Str {
+  accept        | "f9"
+  consult       | "f8"
+  enter         | "enter"
+  letter        | "a"
+  space         | "space"
+  accent        | "é"
+  pound         | "£"
+  left          | "ctrl+left"
+  backspace     | "backspace"
+  delete_word   | "ctrl+w"
+}
+
+type Happening = key(EditorKey) | paste(Text) | pause | redraw(is_same_record: Bool)
+
+// Presses the copy key, and notes the rows that were showing if the window said that they fit.
+fn Desk.accept(edit self, edit accepted: List<Text>) {
+  if @bar().starts_with("It fits.") {
+    window = @window()
+    accepted.extend(
+      window[(window.find_last_where(row => row == "In the form:") else panic("it's shown")) + 1..]
+    )
+  }
+
+  @press([copy_key])
+}
+
+test "whatever happens in the editor, the form gets the rows that it showed, or nothing" (
+  happenings: List<Happening>,
+) {
+  request = Request { ..pounds, tenant: philippa.tenant }
+  var desk = editing(request), accepted = List<Text>(), has_changed = false
+  for happening in happenings {
+    if desk.switcher.mode is :copying(_) { break }
+    match happening {
+      :key(:accept) => desk.accept(edit accepted)
+      :key(key) => desk.press_named(key.pressed)
+      :paste(text) => desk.paste(text)
+      :pause => desk.wait()
+      :redraw(is_same_record) => {
+        has_changed = not is_same_record
+        shown = if is_same_record { request } else { Request { ..request, phone: "" } }
+        desk.switcher.handle_output(:source, shown.screen(), desk.now)
+      }
+    }
+  }
+
+  // The clerk then cuts each field down until it fits.
+  if desk.switcher.mode is :consulting(_) { desk.press([switch_key]) }
+  while desk.switcher.mode is :editing(_) {
+    desk.accept(edit accepted)
+    desk.press_named(if desk.bar().contains("can't be blank. F9") { "a" } else { "end ctrl+w" })
+  }
+
+  expect desk.has_sent_nothing()
+  report = desk.copy_record()
+  if has_changed {
+    expect report.contains("The record changed") and desk.has_sent_nothing()
+  } else {
+    accepted.grow_to(5, "")
+    expect report == copied_with("Contact, Work")
+    expect desk.job() == "R-1|ALD-03-012|3|{accepted[0]}|020 7946 0112|{accepted[1..].join("|")}"
+    expect not desk.jobs.received.has('\r') and desk.sent_to_source.is_empty()
+  }
+}
