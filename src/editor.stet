@@ -30,8 +30,31 @@ pub fn Editor.row_at_cursor(self, form: Form) -> Size {
 
 pub fn Editor.handle_input(edit self, event: tui.Event) { @draft.handle_input(event) }
 
+// The draft fits, and is all that's been added to the corrections for this record.
+pub spec fn Editor.is_accepted_in(self, form: Form, amended: Amendment) -> Bool {
+  current = @remaining[0].index
+  @preview(form).verdict is :fits
+    and identical(amended.record, @amendment.record)
+    and amended.corrections.get(current) == @draft.text()
+    and every other: Size {
+      other == current or amended.corrections.get(other) == @amendment.corrections.get(other)
+    }
+}
+
+// A key either leaves the editor at the same field with nothing more accepted, or accepts that one.
+pub spec fn Editor.can_become(self, form: Form, next: Editor) -> Bool {
+  (next.remaining == @remaining and identical(next.amendment, @amendment))
+    or (next.remaining == @remaining[1..] and @is_accepted_in(form, next.amendment))
+}
+
 // Accepts the draft if it fits, and moves on. Returns all of the corrections after the last field.
 pub fn Editor.accept(edit self, form: Form) -> Amendment? {
+  claim if result is some(amended) {
+    (old @remaining).size == 1 and (old self).is_accepted_in(form, amended)
+  } else {
+    (old self).can_become(form, self)
+  }
+
   if @preview(form).verdict is not :fits { return none }
   @amendment.corrections[@remaining[0].index] = @draft.text()
   if @remaining.size == 1 { return @amendment }

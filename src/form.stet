@@ -153,7 +153,9 @@ spec fn Form.are_rows_for(
 ) -> Bool {
   template = field.value else return false
   text = correction else return @holds_all_of(fill(template, values), field, rows)
-  @holds_all_of(text, field, rows)
+
+  // These are the rows of the correction's preview.
+  @holds_all_of(text, field, rows) and @rows_for(field, text) returns shown and shown == rows
 }
 
 spec fn Form.holds_all_of(self, given: Str, field: Field, rows: [Printable]) -> Bool {
@@ -169,6 +171,29 @@ spec fn text_of(piece: Piece, values: Record) -> [u8] {
   }
 }
 
+spec fn Form.refusals_before(self, end: Int, values: Record, corrections: Corrections) -> Int {
+  range_list(0, end).count(index => {
+    @fields.get(index) is some(field)
+      and @entries_for(field, values, corrections.get(index)) fails _
+  })
+}
+
+spec fn Form.are_open_to_correction(
+  self,
+  items: [FieldText],
+  values: Record,
+  corrections: Corrections,
+) -> Bool {
+  every at, item in items {
+    (at == 0 or items[at - 1].index < item.index)
+      and @fields.get(item.index) is some(field)
+      and field.editable
+      and @entries_for(field, values, corrections.get(item.index)) fails _
+      and field.value is some(template)
+      and item.text == fill(template, values)
+  }
+}
+
 // Returns an entry for each row of each field, in order.
 pub fn Form.plan(self, values: Record, corrections: Corrections = Map()) -> List<Entry> {
   require @inputs().all(name => values.has(name))
@@ -176,15 +201,18 @@ pub fn Form.plan(self, values: Record, corrections: Corrections = Map()) -> List
 
   // It's only refused for a field that won't fit, and the report has a problem for each one.
   claim if fails Unfit(unfit) {
-    0
-      < unfit.problems.size
-      == range_list(0, @fields.size)
-        .count(index => @entries_for(@fields[index], values, corrections.get(index)) fails _)
+    0 < unfit.problems.size == @refusals_before(@fields.size, values, corrections)
   }
+
+  // The clerk is only given editable fields that were refused, in order, with the record's text.
+  claim if fails Unfit(unfit) { @are_open_to_correction(unfit.editable, values, corrections) }
 
   var parts = List<List<Entry>>(), problems = List<Problem>(), editable = List<FieldText>()
   for done, field in @fields {
     invariant parts.size + problems.size == done
+    invariant problems.size == @refusals_before(done, values, corrections)
+    invariant @are_open_to_correction(editable, values, corrections)
+    invariant every item in editable { item.index < done }
     invariant if problems.is_empty() {
       every index, part in parts {
         @is_entered(@fields[index], values, corrections.get(index), part)
@@ -255,6 +283,15 @@ pub data Preview { rows: List<Text>, verdict: Verdict }
 pub fn Preview.rows_in_use(self) -> Size { @rows.count(row => not row.is_empty()) }
 
 pub fn Form.preview(self, field: Field, text: Str) -> Preview {
+  // It has the rows that a plan would, and fits just if there are any and they aren't all empty.
+  claim if @rows_for(field, text) returns planned {
+    result.rows.size == planned.size
+      and (every index, row in planned { result.rows[index] == row })
+      and (result.verdict is :fits) == planned.any(row => not row.is_empty())
+  } else {
+    result.verdict is :refused(_)
+  }
+
   rows = @rows_for(field, text) catch problem {
     first = first_rows(@reshape(text, field.upper), field.place.value)
     return Preview { rows: first, verdict: :refused(problem) }

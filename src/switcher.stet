@@ -135,6 +135,27 @@ pub fn Switcher.handle_input(edit self, event: tui.Event, now: MonotonicTime) {
     }
   }
 
+  // The editor starts afresh, with the refused record and its fields.
+  claim if old @mode is :offering(offer) and @mode is :editing(editor) {
+    identical(editor.amendment.record, offer.record)
+      and editor.amendment.corrections.is_empty()
+      and editor.remaining == offer.fields
+  }
+
+  // A copy only goes on after the last field, with just what was accepted. A new one has nothing.
+  claim if old @mode is :editing(editor) {
+    match @mode {
+      :editing(next) => editor.can_become(@office.form, next)
+      :copying(transfer) => tui.Keystroke.from_event(event) == @office.copy_key
+        and editor.remaining.size == 1
+        and transfer.amendment is some(amended)
+        and editor.is_accepted_in(@office.form, amended)
+      else => true
+    }
+  }
+
+  claim if old @mode is :idle(_) and @mode is :copying(transfer) { transfer.amendment is none }
+
   keystroke = tui.Keystroke.from_event(event)
   is_stop_key = keystroke == @office.stop_key
   match @mode {
@@ -228,7 +249,7 @@ pub fn Switcher.advance(edit self, now: MonotonicTime) {
   }
 
   claim if last Transfer.advance returned :failed(_) { @mode is :failed(..) }
-  claim if last Transfer.advance returned :offered(_) { @mode is :offering(_) }
+  claim if last Transfer.advance returned :offered(offer) { identical(@mode, :offering(offer)) }
 
   for side in Side.all {
     if @terminal(side).ending is some(ending) {
@@ -250,6 +271,11 @@ pub fn Switcher.advance(edit self, now: MonotonicTime) {
 }
 
 fn Switcher.press(edit self, stroke: Stroke, now: MonotonicTime) {
+  claim every request in @requests {
+    (old @requests).has(request)
+      or (request is :send(:destination, sent) and @office.form.keys.value.cannot_submit(sent))
+  }
+
   bytes = @office.form.keys.value.encode(stroke, keys.has_application_arrows(@destination.pane))
   @send(:destination, bytes, now)
 }

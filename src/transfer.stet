@@ -64,6 +64,12 @@ pub fn Transfer.advance(
   }
 
   // Corrections are only planned with the record that they were made for.
+  claim if result is :offered(offer) {
+    old @job is none
+      and source.quiet_for >= office.settle_time()
+      and office.record.is_shown(source.screen, offer.record)
+  }
+
   claim identical(@amendment, old @amendment)
   claim if old @job is none and @job is some(job) and @amendment is some(amendment) {
     job.record == amendment.record
