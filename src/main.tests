@@ -359,6 +359,7 @@ test "the editor has no time limit, and neither program gets a key until it clos
     shorten_name(carry)
     carry.resize(1, 1)
     _ = tasks.sleep(1m)
+    expect not window(carry).contains("It fits.")
     carry.resize(80, 24)
     press(carry, "", "It fits.")
     expect Exec.stdin_of(0) == "" and Exec.stdin_of(1) == ""

@@ -27,6 +27,7 @@ type Session {
   keyboard: tui.InputParser,
   keyboard_deadline: MonotonicTime = MonotonicTime.distant_future(),
   display: tui.Display,
+  has_clerk_acted: Bool = false,  // There's been a key, a paste or a resize since the last draw.
 }
 
 // Runs until both programs have ended, the terminal closes or the task is canceled.
@@ -129,6 +130,10 @@ fn Session.carry_out_requests(edit self) -> List<Side> {
 
 // Returns false if the terminal has gone.
 fn Session.draw(edit self, screen: terminal.Screen) -> Bool {
+  // Only the clerk changes the editor, and a long text is too slow to divide again at every read.
+  if @switcher.mode is :editing(_) and not @has_clerk_acted { return true }
+  @has_clerk_acted = false
+
   changes = @display.draw(view.draw(@switcher, screen.size()))
   if changes.is_empty() { return true }
   io.write_stdout(changes) catch _ { return false }
@@ -176,7 +181,11 @@ fn Session.handle_next_events(edit self, screen: terminal.Screen, sent_to: [Side
 
   now = Clock.monotonic()
   for side in sent_to { @switcher.restart_silence(side, now) }
-  if was_resized { @display.invalidate() }
+  if was_resized {
+    @display.invalidate()
+    @has_clerk_acted = true
+  }
+
   while @programs.next() is some(event) {
     match event {
       :output(side, bytes) | :error(side, bytes) => @switcher.handle_output(side, bytes, now)
@@ -204,7 +213,11 @@ fn Session.handle_next_events(edit self, screen: terminal.Screen, sent_to: [Side
 }
 
 fn Session.handle_keys(edit self, now: MonotonicTime) {
-  while @keyboard.next() is some(event) { @switcher.handle_input(event, now) }
+  while @keyboard.next() is some(event) {
+    @switcher.handle_input(event, now)
+    @has_clerk_acted = true
+  }
+
   @keyboard_deadline =
     @keyboard.next_timeout().map(wait => now + wait) else MonotonicTime.distant_future()
 }
