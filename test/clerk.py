@@ -38,7 +38,10 @@ def at_window(office, columns=80, rows=25):
 
     pathlib.Path("office.json").write_text(json.dumps(office))
     program = shlex.quote(os.environ["PROGRAM"])
-    line = f"LC_ALL=C.UTF-8 timeout --foreground 120 {program} office.json; echo exit code $?; sleep 30"
+
+    # A development build may write a note to standard error, which would land in carry's window.
+    line = (f"LC_ALL=C.UTF-8 timeout --foreground 120 {program} office.json 2>errors; "
+            "echo exit code $?; cat errors; sleep 30")
     tmux("new-session", "-d", "-x", str(columns), "-y", str(rows), "sh", "-c", line)
     try:
         yield
@@ -48,6 +51,12 @@ def at_window(office, columns=80, rows=25):
 
 def press(*keys):
     tmux("send-keys", *keys)
+
+
+def paste(text):
+    pathlib.Path("pasted").write_text(text, encoding="utf-8")
+    tmux("load-buffer", "pasted")
+    tmux("paste-buffer", "-p")
 
 
 def window():

@@ -1,11 +1,11 @@
 #!/usr/bin/env python3
-"""Tries a very large record, a program that floods its terminal, and a window that's closed."""
+"""Tries a very large record and paste, a program that floods its terminal, and a window that's closed."""
 import pathlib
 import sys
 import textwrap
 import time
 
-from clerk import at_window, demo_office, press, wait_for
+from clerk import at_window, demo_office, paste, press, wait_for
 
 # A form that's only rows of text. It saves every byte that it's sent.
 FORM = r"""
@@ -18,25 +18,47 @@ with open("typed", "wb", buffering=0) as log:
         os.write(1, keys.replace(b"\t", b"\r\n      "))
 """
 
+LONG_TEXT = " ".join(f"word{number}" for number in range(2000))
 
-def copy_a_very_large_record():
-    text = " ".join(f"word{number}" for number in range(2000))
+
+def large_office(text):
     rows = textwrap.wrap(text, 200)
-    pathlib.Path("record").write_text("REPAIR\nText: " + "\n      ".join(rows) + "\nCommand:")
+    pathlib.Path("record").write_text("REPAIR\nText: " + "\n      ".join(rows) + "\nCommand:", "utf-8")
     size = {"columns": 250, "rows": 130}
-    office = {
+    return {
         "source": {"name": "A", "command": ["sh", "-c", "cat record; read line"], **size},
         "destination": {"name": "B", "command": [sys.executable, "-c", FORM], **size},
         "record": {"title": "REPAIR", "prompt": "Command:",
                    "fields": [{"name": "text", "label": "Text:", "width": 200, "rows": len(rows)}]},
         "form": {"title": "JOB", "submit_key": "enter", "moves_on_when_full": False,
-                 "fields": [{"label": "Work:", "width": 150, "rows": 125, "value": "{text}"}]},
+                 "fields": [{"label": "Work:", "width": 150, "rows": 125, "value": "{text}",
+                             "editable": True}]},
     }
-    with at_window(office, columns=250, rows=131):
+
+
+def copy_a_very_large_record():
+    with at_window(large_office(LONG_TEXT), columns=250, rows=131):
         wait_for("Command:")
         press("F9")
         wait_for("Copied and checked.", seconds=100)
-    assert pathlib.Path("typed").read_text().split("\t") == textwrap.wrap(text, 150)
+    assert pathlib.Path("typed").read_text().split("\t") == textwrap.wrap(LONG_TEXT, 150)
+
+
+def correct_a_very_large_record():
+    with at_window(large_office("£ " + LONG_TEXT), columns=250, rows=131):
+        wait_for("Command:")
+        press("F9")
+        wait_for("Press F9 to correct it.")
+        press("F9")
+
+        # This is more than carry holds of a paste at once.
+        paste(" more" * 300_000 + " the end")
+        wait_for("more the end", seconds=60)
+        press("C-r", "Home", "Delete")
+        wait_for(f"In the form: {LONG_TEXT} It fits.")
+        press("F9")
+        wait_for("Copied and checked, with your changes to Work.", seconds=100)
+    assert pathlib.Path("typed").read_text().split("\t") == textwrap.wrap(LONG_TEXT, 150)
 
 
 def work_beside_a_flood():
@@ -70,5 +92,6 @@ def close_the_window():
 
 
 copy_a_very_large_record()
+correct_a_very_large_record()
 work_beside_a_flood()
 close_the_window()
