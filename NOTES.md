@@ -32,8 +32,7 @@
   and so are CR, LF, a vertical tab, a form feed, U+0085, U+2028 and U+2029.
 - The editor takes Ctrl-H for Backspace, since some terminals send that.
 - While its text is refused, the editor shows the rows that the field has room for, dimmed.
-- If the window is too short for all of a field's rows, the editor shows those near the cursor, and says
-  which they are. A row that's wider than the window ends in "…".
+- In the editor, a row that's wider than the window ends in "…".
 - While the clerk consults the source, the bar says how to return, even in a window with no spare row.
 - After the last correction, a source that can't be read or doesn't settle counts as a changed record.
 - A copy only begins with the cursor at the start of the form's first listed field. It never clears a

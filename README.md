@@ -2,7 +2,7 @@
 
 Runs two terminal programs in one window, and at a hotkey copies the record on one's screen into the
 other's form. It converts codes by the office's rules, divides long text among short lines, types it
-in and reads it back. The clerk submits the form.
+in and reads it back. The clerk corrects any text that won't fit, and submits the form.
 
 ## Running it
 It needs Linux and a window of at least 80 by 24. The demo's two programs need Python 3.
@@ -20,8 +20,44 @@ To leave, end both programs, or close the window. A program that has ended can b
 Enter. If carry can't start, it says why and exits with 2.
 
 In the demo, press F9, and Enter to submit the job. Then F8, `n` and F9 copy the next request. The
-third is too long for the form, and the fourth is in a block that has no code. `q` ends the tenancy
-program, and Ctrl-X the job program.
+third has to be shortened, as below, and the fourth is in a block that has no code. `q` ends the
+tenancy program, and Ctrl-X the job program.
+
+## Correcting text that won't fit
+If a copy is refused only for the size or characters of fields that the office has made editable, the
+report ends with "Press F9 to correct it." F9 then opens an editor on each of those fields in turn.
+Below your text are the rows that would be typed, and the bar says whether they fit.
+
+Try it on the demo's third request. Press F9, wait for the report, and press F9 again. Press Ctrl-W 15
+times, and type a shorter ending:
+
+    Correct Work:
+    Black mould on the bedroom ceiling and behind the wardrobe, worse since the
+    gutter broke in November. Fan off, window stuck.
+    In the form:
+    Black mould on the bedroom
+    ceiling and behind the wardrobe,
+    worse since the gutter broke in
+    November. Fan off, window stuck.
+
+     It fits. F9 accepts. F8 shows Tenancy. Esc stops.
+
+| Key | What it does |
+|-|-|
+| A character, or a paste | Goes in at the cursor. A paste's line breaks and tabs become spaces |
+| Left, Right, Backspace, Delete | Move or delete by one character, with its accents |
+| Home, End | Go to the text's start or end |
+| Ctrl-Left, Ctrl-Right | Go to the nearest start of a word. Only spaces divide words |
+| Ctrl-W | Deletes back to where Ctrl-Left would go |
+| Ctrl-R | Restores the field's original text |
+| F8 | Shows the record, and then the editor again. Only F8 and Esc work at the record |
+| F9 | Accepts the text, if it fits and isn't blank |
+| Esc | Stops the copy |
+
+Other keys, including Enter, do nothing, and the office's own hotkeys and stop key come before the
+editor's. There's no time limit. Once you accept the last field, the copy goes on as usual if the source
+still shows the same record, and otherwise nothing is typed. Your changes only go into the form, and are
+forgotten when that copy ends.
 
 ## The office file
 [demo/office.json](demo/office.json) is a complete one. Defaults are in brackets.
@@ -62,6 +98,9 @@ has the names of fields and codes in braces, as in `"{site}-{level}"`, and `uppe
 capitals. `replace` gives stand-ins for single characters. Anything else outside ASCII is refused,
 unless you set `accepts_unicode`. The form has to show its cursor.
 
+Set `"editable": true` on a field to let the clerk correct its text when it's refused. The field needs a
+`value` that uses no code.
+
 A field with no `value` is stepped over. Give it `shows`: the text of its first row on a fresh form,
 with any other rows empty. If it shows anything else before the first key, nothing is typed, and if it
 does at the end, the copy fails. `shows` can't be beside a `value`, or wider than the field. Without
@@ -77,6 +116,8 @@ submits itself when its last field is full, give that field a `width` of one les
 - **The office file stands for the real programs.** It's all that carry knows of their screens, keys
   and codes, and the demo's are made up. If a screen doesn't match it as a copy begins, or any field's
   text won't fit, nothing at all is typed.
+- **The editor needs three rows more than the field's text fills,** besides the bar, to show all of it
+  at once. In a shorter window it shows the rows near the cursor, and says which those are.
 - **A record can look finished when it isn't,** if the source rests at its prompt halfway through
   drawing it, or `prompt` is `""`. Then set `settle_ms` above the program's longest pause. Otherwise
   two tenants can be mixed, and that's only reported if the rest is drawn before the copy ends.
@@ -104,14 +145,17 @@ The numbers are those of the rules in [NOTES.md](NOTES.md).
 
 | Rule | Proved | Where the proof stops, and only tests go on |
 |-|-|-|
-| 1. Tenants aren't mixed | All that will be typed is worked out before any key is pressed, from one settled screen of the source with its cursor at the prompt, and doesn't change afterward. Each value is made from the rows at its field's label, leaving out nothing but padding, and never a lone filler that counts as text. No key is pressed until the fields to be filled have been seen empty on a settled form, and each field with `shows` has been seen there to show it. | Refusing a value that runs past its field's edge, leaving out all of the padding, and making runs of spaces one. |
-| 2. It never submits | Nothing that a copy types is the submit key or the start of it, and it types nothing into the source. It only presses the next-field key while the screen shows the cursor in a listed row that isn't the last, and never in a full row that moves on by itself. While a copy or a failure's report is showing, none of the clerk's keys is passed on. At other times a key sends only itself. | Which bytes the submit key's name stands for, which mode the arrow keys are in, and what a terminal answers when its program asks it something. Which rows move on is taken from the office file. |
+| 1. Tenants aren't mixed | All that will be typed is worked out before any key is pressed, from one settled screen of the source with its cursor at the prompt, and any corrections, and doesn't change afterward. Each value is made from the rows at its field's label, leaving out nothing but padding, and never a lone filler that counts as text. No key is pressed until the fields to be filled have been seen empty on a settled form, and each field with `shows` has been seen there to show it. | Refusing a value that runs past its field's edge, leaving out all of the padding, and making runs of spaces one. |
+| 2. It never submits | Nothing that a copy types is the submit key or the start of it, and it types nothing into the source. It only presses the next-field key while the screen shows the cursor in a listed row that isn't the last, and never in a full row that moves on by itself. While a copy, the editor or a failure's report is showing, none of the clerk's keys is passed on. At other times a key sends only itself. | Which bytes the submit key's name stands for, which mode the arrow keys are in, and what a terminal answers when its program asks it something. Which rows move on is taken from the office file. |
 | 3. What won't fit is reported first | There's only a plan if every field's text is in that field's rows, and no row is too wide. Without a plan no key is pressed, and the copy fails at once. The report has a problem for each field that was refused. Text that fits on one row is never refused for its size. | Measuring characters, accepting all longer text that fits, and wording and drawing the report. |
-| 4. No text is lost | A field's `value` is filled in from the record and its codes, and then reshaped. Its planned rows are exactly that text, in order, less only spaces at the breaks. Unless `accepts_unicode` is set, it's all printable ASCII. | Reshaping (`replace`, `upper`, accents and spaces), and keeping words whole. |
+| 4. No text is lost | A field's `value` is filled in from the record and its codes, unless the clerk has put their own text in its place, and then reshaped. Its planned rows are exactly that text, in order, less only spaces at the breaks. Unless `accepts_unicode` is set, it's all printable ASCII. | Reshaping (`replace`, `upper`, accents and spaces), and keeping words whole. |
 | 5. No code is guessed | There's only a plan if every code has a value that one of its rules gives: the rule's `from` is the whole value, its `when` holds, the number is from `min` to `max`, and the code is its `to`. | That a rule which matches is never passed over, ignoring extra spaces, and reading the braces in `from`, `to` and `value`. |
-| 6. "Copied" is true | A copy only succeeds when each row to be filled shows its planned text and each field with `shows` shows that, with only spaces before it and padding after it, on one settled screen, and the source has settled on the same record. The clerk's keys can't make it succeed, and a failure stays until the stop key. | That a right form is accepted, and what the bar says. |
+| 6. "Copied" is true | A copy only succeeds when each row to be filled shows its planned text and each field with `shows` shows that, with only spaces before it and padding after it, on one settled screen, and the source has settled on the same record. The clerk's keys can't make it succeed, and a failure stays until the stop key, or until its offer is taken. | That a right form is accepted, and what the bar says. |
 | 7. Text goes in its own field | Text is only sent while the screen shows the cursor at the start of that text's own row, and the row empty. | What the program does with it. A row is sent whole, as the [limits](#limits) say. |
-| 8. Stopping never submits | The stop key, and no other, stops a copy or dismisses a report, and nothing is sent when it does. | That the bar names it. At other times it goes to the program, so an office file is refused if the form could take it for the submit key. That's checked as the file is read, and which keys could be is only tested. |
+| 8. Stopping never submits | The stop key, and no other, stops a copy or dismisses a report, and nothing is sent when it does. | That the bar names it. At other times it goes to the program, so an office file is refused if the form could take it for the submit key. That's checked as the file is read, and which keys could be is only tested. So is refusing the next-field key. |
+| 9. Corrections are typed as shown | Text is only accepted if its preview has rows that fit and aren't all empty. Accepting it records that text for that field, and changes no other. A field that has a correction is planned with its preview's rows, and any other from the record. A refusal only lists a field for correction if it's editable and was refused. | Drawing the preview, what each key does to the text, and making the offer just when every refused field is editable. |
+| 10. Nothing is sent while correcting | At the offer, in the editor and at the record from there, no key is passed on and nothing is typed. The copy only goes on when the copy key accepts the last field. If a program has ended while the editor is open, the copy fails. | That the editor closes when it should. A program that asks its terminal something is still answered. |
+| 11. Corrections keep to their record | The editor holds the record that was refused, and the corrections are only planned if the source has settled on that record again. A new copy and a new editor begin with none. | What the report says. Two records are the same if all of their listed fields are. |
 
 A screen is *settled* after `settle_ms` with no output and no key. It's proved that each program's
 silence is counted from its own last output, or from when its last key was written, and only up to a
