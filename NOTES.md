@@ -31,6 +31,7 @@
 - In the editor, only U+0020 with no accent on it divides words. In a paste, CR LF is one line break,
   and so are CR, LF, a vertical tab, a form feed, U+0085, U+2028 and U+2029.
 - The editor takes Ctrl-H for Backspace, since some terminals send that.
+- A correction is blank if it would be typed as nothing but spaces and characters that take no room.
 - While its text is refused, the editor shows the rows that the field has room for, dimmed.
 - In the editor, a row that's wider than the window ends in "…".
 - While the clerk consults the source, the bar says how to return, even in a window with no spare row.

@@ -283,21 +283,23 @@ pub data Preview { rows: List<Text>, verdict: Verdict }
 pub fn Preview.rows_in_use(self) -> Size { @rows.count(row => not row.is_empty()) }
 
 pub fn Form.preview(self, field: Field, text: Str) -> Preview {
-  // It has the rows that a plan would, and fits just if there are any and they aren't all empty.
+  // It has the rows that a plan would, and fits just if there are any and they aren't all blank.
   claim if @rows_for(field, text) returns planned {
     result.rows.size == planned.size
       and (every index, row in planned { result.rows[index] == row })
-      and (result.verdict is :fits) == planned.any(row => not row.is_empty())
+      and (result.verdict is :fits) == planned.any(row => not glyphs.is_blank(row))
   } else {
     result.verdict is :refused(_)
   }
+
+  claim if result.verdict is :fits { result.rows.any(row => not row.is_empty()) }
 
   rows = @rows_for(field, text) catch problem {
     first = first_rows(@reshape(text, field.upper), field.place.value)
     return Preview { rows: first, verdict: :refused(problem) }
   }
 
-  verdict: Verdict = if rows.all(row => row.is_empty()) { :blank } else { :fits }
+  verdict: Verdict = if rows.all(row => glyphs.is_blank(row)) { :blank } else { :fits }
   Preview { rows: rows.map(row => Text(row)), verdict }
 }
 

@@ -171,6 +171,12 @@ test "a preview has the rows that there's room for, and says whether they'd be t
     == Preview { rows: ["ANN"], verdict: :refused(:too_long("Who", "OKAFOR")) }
 }
 
+test "text that takes no room is blank, even where any character can be typed" {
+  form = json.decode_strict<Form>(unicode_job)
+  expect form.preview(form.fields[2], each("\u{200b}", "\u{feff} \u{200b}")).verdict is :blank
+  expect form.preview(form.fields[2], "a\u{200b}").verdict is :fits
+}
+
 test "a correction is planned or refused just as it was previewed" (text: Text) {
   form = json.decode_strict<Form>(each(job, unicode_job))
   values: Record = Map.of_pairs([("who", "Ann"), ("what", "it")])

@@ -35,6 +35,11 @@ pub fn to_text(glyphs: [Glyph]) -> Text {
   glyphs.map(glyph => copy glyph.text).join("")
 }
 
+// It has nothing but spaces and characters that take no room.
+pub fn is_blank(text: Str) -> Bool {
+  text.is_empty() or tui.display_width(text) == text.count(" ")
+}
+
 // Each run of spaces becomes one, and those at the ends go.
 pub fn single_spaced(text: Str) -> Text { unicode.words(text).join(" ") }
 
