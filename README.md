@@ -153,7 +153,7 @@ The numbers are those of the rules in [NOTES.md](NOTES.md).
 | 6. "Copied" is true | A copy only succeeds when each row to be filled shows its planned text and each field with `shows` shows that, with only spaces before it and padding after it, on one settled screen, and the source has settled on the same record. The clerk's keys can't make it succeed, and a failure stays until the stop key, or until its offer is taken. | That a right form is accepted, and what the bar says. |
 | 7. Text goes in its own field | Text is only sent while the screen shows the cursor at the start of that text's own row, and the row empty. | What the program does with it. A row is sent whole, as the [limits](#limits) say. |
 | 8. Stopping never submits | The stop key, and no other, stops a copy or dismisses a report, and nothing is sent when it does. | That the bar names it. At other times it goes to the program, so an office file is refused if the form could take it for the submit key. That's checked as the file is read, and which keys could be is only tested. So is refusing the next-field key. |
-| 9. Corrections are typed as shown | Text is only accepted if its preview has rows that fit and aren't all empty. Accepting it records that text for that field, and changes no other. A field that has a correction is planned with its preview's rows, and any other from the record. A refusal only lists a field for correction if it's editable and was refused. | Drawing the preview, what each key does to the text, and making the offer just when every refused field is editable. |
+| 9. Corrections are typed as shown | Text is only accepted if its preview has rows that fit and aren't all empty. Accepting it records that text for that field, and changes no other. A field that has a correction is planned with its preview's rows, and any other from the record. A refusal only lists a field for correction if it's editable and was refused. | Drawing the preview, what each key does to the text, passing a refusal's list to the offer, and making the offer just when every refused field is editable. |
 | 10. Nothing is sent while correcting | At the offer, in the editor and at the record from there, no key is passed on and nothing is typed. The copy only goes on when the copy key accepts the last field. If a program has ended while the editor is open, the copy fails. | That the editor closes when it should. A program that asks its terminal something is still answered. |
 | 11. Corrections keep to their record | The editor holds the record that was refused, and the corrections are only planned if the source has settled on that record again. A new copy and a new editor begin with none. | What the report says. Two records are the same if all of their listed fields are. |
 

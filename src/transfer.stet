@@ -45,7 +45,15 @@ pub fn Transfer.new(
   Transfer { amendment, deadline: now + office.timeout() }
 }
 
-pub fn Transfer.corrections(self) -> Corrections { @amendment?.corrections else Map() }
+pub fn Transfer.corrections(self) -> Corrections {
+  claim if @amendment is some(made) {
+    identical(result, made.corrections)
+  } else {
+    result.is_empty()
+  }
+
+  @amendment?.corrections else Map()
+}
 
 pub fn Transfer.has_read_record(self) -> Bool { @job is not none }
 
@@ -63,13 +71,14 @@ pub fn Transfer.advance(
       and is_planned_from(job, office, source.screen, @corrections())
   }
 
-  // Corrections are only planned with the record that they were made for.
+  // An offer is for a record that the source has settled on.
   claim if result is :offered(offer) {
     old @job is none
       and source.quiet_for >= office.settle_time()
       and office.record.is_shown(source.screen, offer.record)
   }
 
+  // Corrections are only planned with the record that they were made for.
   claim identical(@amendment, old @amendment)
   claim if old @job is none and @job is some(job) and @amendment is some(amendment) {
     job.record == amendment.record
