@@ -560,10 +560,8 @@ type Happening = key(EditorKey) | paste(Text) | pause | redraw(is_same_record: B
 // Presses the copy key, and notes the rows that were showing if the window said that they fit.
 fn Desk.accept(edit self, edit accepted: List<Text>) {
   if @bar().starts_with("It fits.") {
-    window = @window()
-    accepted.extend(
-      window[(window.find_last_where(row => row == "In the form:") else panic("it's shown")) + 1..]
-    )
+    below = copy @window()[2..]
+    accepted.extend(below[(below.find("In the form:") else panic("it's shown")) + 1..])
   }
 
   @press([copy_key])
