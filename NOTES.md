@@ -1,9 +1,11 @@
 # Notes
 
 ## Open questions
-- Alt with the form's `next_key`, such as `alt+tab`, is accepted as the stop key, since it isn't that
-  key under another name. But if it's pressed too late, a form may read it as Esc and then `next_key`.
-  Should it be refused too, as Alt with the submit key is?
+- Kept text "lasts until a copy succeeds". That's taken to mean any copy, so if I set one request aside
+  and copy another, the first one's text is gone. Should a success only drop its own record's text?
+- Kept text belongs to its record, by rule 11. So if any listed field of a request is changed between
+  two tries, even its phone number, the editor opens with the record's own text. Should the office be
+  able to name a field, such as the request's number, that says it's still the same request?
 
 ## Rules that must always hold
 1. Two tenants' details are never mixed. Every field comes from one settled screen, and goes into an
@@ -22,16 +24,23 @@
 10. From a refusal until I've accepted the last field, nothing is typed, and none of my keys reaches
     either program.
 11. My corrections are only typed with the record that I made them for.
+12. When I try a copy again, the text that I accepted is still there, until a copy succeeds or carry
+    exits.
+13. Kept text is never typed until I've seen it in the editor and accepted it again.
 
 ## Other rules
 - A stop key could be taken for the submit key if it's that key under any name, or with Alt. Ctrl-J
-  counts as Enter, Alt with a letter or Enter as Esc too, and Esc twice as Alt-Esc.
+  counts as Enter, Alt with a letter or Enter as Esc too, and Esc twice as Alt-Esc. Nor can it be the
+  form's `next_key`, under any name or with Alt.
 - The offer to correct comes last in its report, and works whichever program is showing. If a program
   ends at that report, the report stays, and taking the offer fails the copy.
 - In the editor, only U+0020 with no accent on it divides words. In a paste, CR LF is one line break,
   and so are CR, LF, a vertical tab, a form feed, U+0085, U+2028 and U+2029.
 - The editor takes Ctrl-H for Backspace, since some terminals send that.
 - A correction is blank if it would be typed as nothing but spaces and characters that take no room.
+- Each record has its own kept text, so a failed copy of another record leaves it alone.
+- The copy key does nothing at a field that opened with kept text until the editor has been drawn
+  there. So two presses that reach carry together only open it.
 - While its text is refused, the editor shows the rows that the field has room for, dimmed.
 - In the editor, a row that's wider than the window ends in "…".
 - While the clerk consults the source, the bar says how to return, even in a window with no spare row.
