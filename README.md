@@ -69,7 +69,7 @@ forgotten when that copy ends.
 | `codes` | How to convert values |
 | `form` | What to type into the destination |
 | `switch_key` [f8], `copy_key` [f9] | The hotkeys, such as `f2` or `ctrl+t`. Neither can be the form's `submit_key` |
-| `stop_key` [escape] | `escape`, or any key that could be a hotkey. It can't be either hotkey, the form's `next_key`, or a key that the form could take for its `submit_key`. If Esc submits, that's every key that's sent beginning with Esc, as `f5` is, so choose one such as `ctrl+g` |
+| `stop_key` [escape] | `escape`, or any key that could be a hotkey. It can't be either hotkey, the form's `next_key` or `submit_key` with or without Alt, or any other key that the form could take for its `submit_key`. If Esc submits, that's every key that's sent beginning with Esc, as `f5` is, so choose one such as `ctrl+g` |
 | `settle_ms` [300] | How long a program has to be silent before its screen is trusted |
 | `timeout_ms` [5000] | How long a copy waits for any one step |
 

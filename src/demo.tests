@@ -237,6 +237,7 @@ test "a stop key is only refused if it could submit, is a hotkey or couldn't be 
   is_usable = not ["ctrl+[", "alt+escape", "ctrl+m", "ctrl+shift+s", "f8", "f9"].has(stop_key)
     and not keys_read(twice).contains(keys_read(bytes_of(submit_key)))
     and not (escape_submits and twice.starts_with(escape))
+    and stop_key != "alt+{submit_key}"
   expect (json.decode_strict<Office>(demo_with_keys(submit_key, stop_key)) fails _) == not is_usable
 }
 

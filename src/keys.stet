@@ -40,14 +40,28 @@ pub fn SubmitKey.is_pressed_by(self, key: tui.Keystroke) -> Bool {
   // A key such as F5 is read whole, but a program that doesn't know it reads the Esc at its start.
   is_sequence = bytes.starts_with("\u{1b}[") or bytes.starts_with("\u{1b}O")
   if is_sequence {
-    bytes == @bytes or @bytes == "\u{1b}".bytes
+    is_read_as(key, @bytes) or @bytes == "\u{1b}".bytes
   } else {
     (bytes + bytes).contains(@bytes)
   }
 }
 
-// Whether it's this key, under any name.
-pub fn NextKey.is_same_as(self, key: tui.Keystroke) -> Bool { bytes_read_for(key) == @normal.bytes }
+pub fn NextKey.is_pressed_by(self, key: tui.Keystroke) -> Bool { is_read_as(key, @normal.bytes) }
+
+// Whether it's the key with these bytes, under any name, either alone or with Alt.
+fn is_read_as(key: tui.Keystroke, bytes: [u8]) -> Bool {
+  bytes_read_for(key) == bytes
+    or bytes_read_for(tui.Keystroke { key: key.key, mods: without_alt(key.mods) }) == bytes
+}
+
+// A key with Super sends nothing, with Alt or without.
+table without_alt(mods: tui.Mods) -> tui.Mods {
+  :alt            => :plain
+  :alt_shift      => :shift
+  :ctrl_alt       => :ctrl
+  :ctrl_alt_shift => :ctrl_shift
+  else            => mods
+}
 
 // A terminal usually turns Enter into a line feed, so a program can't tell it from Ctrl-J.
 fn bytes_read_for(key: tui.Keystroke) -> List<u8> { bytes_sent_for(key).replace("\n", "\r") }

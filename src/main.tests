@@ -119,10 +119,17 @@ test "a stop key that could submit or is a hotkey is refused before the window o
     ("ctrl+s", "ctrl+s", `"stop_key" could be taken for "submit_key"`),
     ("escape", "f5", `"stop_key" could be taken for "submit_key"`),
     ("enter", "tab", `"stop_key" is also the form's "next_key"`),
+    ("enter", "alt+tab", `"stop_key" is also the form's "next_key"`),
+    ("f10", "alt+f10", `"stop_key" could be taken for "submit_key"`),
     ("enter", "f9", `"stop_key" is also a hotkey`),
   )
 
   expect refusal_of(demo_with_keys(submit_key, stop_key)).contains(clash)
+}
+
+test "Alt-Down is refused as the stop key where Down moves to the next field" {
+  file = demo_with_keys("enter", "alt+down").replace(`"tab"`, `"down"`)
+  expect refusal_of(file).contains(`"stop_key" is also the form's "next_key", with or without Alt`)
 }
 
 test "what a field shows can't be beside a value, or wider than the field" {

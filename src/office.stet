@@ -54,8 +54,8 @@ pub data Office is Json {
     stop_key != switch_key and stop_key != copy_key, "\"stop_key\" is also a hotkey",
     not form.keys.value.submit_key.is_pressed_by(stop_key),
     "\"stop_key\" could be taken for \"submit_key\", so choose another. By default, it's escape",
-    not form.keys.value.next_key.is_same_as(stop_key),
-    "\"stop_key\" is also the form's \"next_key\", so choose another",
+    not form.keys.value.next_key.is_pressed_by(stop_key),
+    "\"stop_key\" is also the form's \"next_key\", with or without Alt, so choose another",
     settle_ms < timeout_ms, "\"timeout_ms\" has to be above \"settle_ms\""
 
 // A hotkey never reaches a program, so the clerk couldn't submit with one.

@@ -58,7 +58,7 @@ test "an office is accepted just if pressing its submit key doesn't press a hotk
   }
 }
 
-test "the stop key can't be the next-field key, under any of its names" {
+test "the stop key can't be the next-field key, under any of its names or with Alt" {
   next_key = each("tab", "enter", "down")
   (stop_key, same_as) = each(
     ("tab", "tab"),
@@ -66,6 +66,12 @@ test "the stop key can't be the next-field key, under any of its names" {
     ("ctrl+j", "enter"),
     ("down", "down"),
     ("shift+tab", ""),
+    ("alt+tab", "tab"),
+    ("alt+enter", "enter"),
+    ("ctrl+alt+j", "enter"),
+    ("alt+down", "down"),
+    ("ctrl+alt+down", ""),
+    ("alt+x", ""),
   )
   file =
     demo_with_keys("f10", stop_key).replace(`"next_key": "tab"`, "\"next_key\": \"{next_key}\"")
@@ -73,8 +79,23 @@ test "the stop key can't be the next-field key, under any of its names" {
   expect json.decode_strict<Office>(demo_with_keys("f10", "ctrl+i")) fails json.Error { .. }
 }
 
-test "F5 can stop a copy where Enter submits, and Ctrl-G where Esc does" {
-  (submit_key, stop_key) = each(("enter", "f5"), ("escape", "ctrl+g"))
+test "the stop key can't be Alt with the submit key, whichever key that is" {
+  held = each("", "shift+", "ctrl+", "ctrl+shift+")
+  key = each("f1", "f3", "f10", "up", "home", "delete", "pageup", "backspace")
+  file = demo_with_keys("{held}{key}", "alt+{held}{key}")
+  expect json.decode_strict<Office>(file) fails json.Error { .. }
+  _ = json.decode_strict<Office>(demo_with_keys("{held}{key}", "alt+f5"))
+}
+
+test "a key that's neither of the form's can stop a copy, as Ctrl-G can where Esc submits" {
+  (submit_key, stop_key) = each(
+    ("enter", "f5"),
+    ("escape", "ctrl+g"),
+    ("enter", "alt+down"),
+    ("enter", "alt+x"),
+    ("alt+f10", "f10"),
+  )
+
   expect json.decode_strict<Office>(demo_with_keys(submit_key, stop_key)).stop_key.text()
     == stop_key
 }
