@@ -335,6 +335,8 @@ fn copied_with(fields: Str) -> Text {
   "Copied and checked, with your changes to {fields}. Look it over, and press ENTER to submit it."
 }
 
+fn earlier(field: Str) -> Text { "Correct {field} (your earlier text):" }
+
 // Returns a desk whose clerk has taken up the offer to correct this request.
 fn editing(request: Request, file: Str = demo_file) -> Desk {
   var desk = Desk.new(file, request)
@@ -489,7 +491,7 @@ test "the copy fails if either program ends while the editor is open" {
   expect desk.bar() == "Nothing was typed. {name} has ended. Press Esc to go on."
 }
 
-test "the record can be consulted, and a copy that's stopped forgets its corrections" {
+test "the record can be consulted, and a copy that's stopped keeps what was accepted" {
   var desk = editing(lukasz)
   desk.press_named("home delete l f9")
   tel = desk.window()
@@ -507,17 +509,20 @@ test "the record can be consulted, and a copy that's stopped forgets its correct
   desk.press([escape])
   expect desk.copy_record().ends_with(offer)
   desk.press([copy_key])
-  expect desk.window()[..2] == ["Correct Contact:", "Łukasz José"] and desk.has_sent_nothing()
+  expect desk.window()[..2] == [earlier("Contact"), "lukasz José"] and desk.has_sent_nothing()
 }
 
-test "a copy that succeeds or fails forgets its corrections too" {
+test "a copy that succeeds forgets its corrections, and one that fails doesn't" {
+  (fault, opened) =
+    each((Fault.none_at_all, philippa.tenant), (Fault.loses_key(0), "Mrs P Featherstonehaugh"))
+
   var desk = with_name_shortened()
-  desk.jobs.fault = each(Fault.none_at_all, Fault.loses_key(0))
+  desk.jobs.fault = fault
   _ = desk.copy_record()
   desk.press([escape, ctrl_u, switch_key])
   expect desk.copy_record().ends_with(offer)
   desk.press([copy_key])
-  expect desk.window()[1] == philippa.tenant
+  expect desk.window()[1] == opened
 }
 
 test "it's the source that's consulted, even if the form was showing at the offer" {
@@ -605,4 +610,148 @@ test "whatever happens in the editor, the form gets the rows that it showed, or 
     expect desk.job() == "R-1|ALD-03-012|3|{accepted[0]}|020 7946 0112|{accepted[1..].join("|")}"
     expect not desk.jobs.received.has('\r') and desk.sent_to_source.is_empty()
   }
+}
+
+// Stops any copy, dismisses its report, clears the form and shows this request.
+fn Desk.call_up(edit self, request: Request) {
+  while @switcher.mode is not :idle(_) { @press([escape]) }
+  if @switcher.visible is :source { @press([switch_key]) }
+  @press([ctrl_u, switch_key])
+  @jobs.received.clear()
+  @switcher.handle_output(:source, request.screen(), @now)
+}
+
+// Leaves the editor open on the request's first refused field.
+fn Desk.try_again(edit self, request: Request) {
+  @call_up(request)
+  expect @copy_record().ends_with(offer)
+  @press([copy_key])
+}
+
+fn Desk.spell_out_pounds(edit self) {
+  @press_named("ctrl+w")
+  @type_text("5 pounds")
+}
+
+// Returns a desk where "Tap 5 pounds" was accepted, but the form had a stray letter in it.
+fn after_stray_letter() -> Desk {
+  var desk = Desk.new(request: pounds)
+  desk.press_named("f8 x f8")
+  desk.jobs.received.clear()
+  expect desk.copy_record().ends_with(offer)
+  desk.press([copy_key])
+  desk.spell_out_pounds()
+  expect desk.copy_record() == "Nothing was typed. Your ref isn't empty. Press Esc to go on."
+  desk
+}
+
+test "the next try opens with the accepted text, which is kept until a copy succeeds" {
+  var desk = after_stray_letter()
+  desk.call_up(pounds)
+  expect desk.copy_record() == "Nothing was typed. Work can't take the character \"£\". {offer}"
+  desk.press([copy_key])
+  expect desk.window()[..2] == [earlier("Work"), "Tap 5 pounds"]
+  expect desk.bar() == "It fits. {editor_keys}"
+
+  desk.type_text(".")
+  expect desk.window()[..2] == ["Correct Work:", "Tap 5 pounds."]
+  expect desk.copy_record() == copied_with("Work")
+  expect desk.job() == "R-1|ALD-03-012|3|ANN LEE|020 7946 0112|Tap 5 pounds.|||"
+
+  desk.press_named("enter")
+  desk.try_again(pounds)
+  expect desk.window()[..2] == ["Correct Work:", "Tap £5"]
+}
+
+test "the heading says so whenever the text is the kept text, however it got there" {
+  var desk = after_stray_letter()
+  desk.try_again(pounds)
+  desk.press_named(each("home", "a backspace", "f8 f8", "ctrl+w p o u n d s"))
+  expect desk.window()[0] == earlier("Work")
+  desk.press_named("end space")
+  expect desk.window()[0] == "Correct Work:"
+}
+
+test "text that was kept when the form lost a key isn't typed until it's accepted again" {
+  var desk = editing(pounds)
+  desk.jobs.fault = :loses_key(5)
+  desk.spell_out_pounds()
+  expect desk.copy_record().contains(`Location shows "AD-03-012"`)
+
+  desk.jobs.fault = :none_at_all
+  desk.try_again(pounds)
+  for _ in 0..10 { desk.wait() }
+  expect desk.window()[1] == "Tap 5 pounds" and desk.has_sent_nothing()
+  expect desk.copy_record() == copied_with("Work") and desk.jobs.rows[5].text == "Tap 5 pounds"
+}
+
+test "changes that weren't accepted aren't kept" {
+  var desk = editing(lukasz)
+  desk.press_named("home delete l f9 ctrl+w escape")
+  desk.try_again(lukasz)
+  expect desk.window() == [earlier("Contact"), "lukasz José", "In the form:", "LUKASZ JOSE"]
+  desk.press([copy_key])
+  expect desk.window()[..2] == ["Correct Tel:", "+44 20 7946 0112"]
+}
+
+test "Ctrl-R restores the record's own text, and only accepting replaces the kept text" {
+  var desk = after_stray_letter()
+  desk.try_again(pounds)
+  desk.press_named("ctrl+r")
+  expect desk.window()[..2] == ["Correct Work:", "Tap £5"]
+  desk.press_named(each("escape", "f9 escape"))
+
+  desk.try_again(pounds)
+  expect desk.window()[1] == "Tap 5 pounds"
+  desk.press_named("ctrl+left ctrl+w f i v e space")
+  desk.jobs.fault = :loses_key(5)
+  expect desk.copy_record().starts_with("Don't submit this form as it is.")
+
+  desk.try_again(pounds)
+  expect desk.window()[..2] == [earlier("Work"), "Tap five pounds"]
+}
+
+test "kept text outlasts a program, and a try that doesn't accept it" {
+  var desk = editing(lukasz)
+  desk.press_named("home delete l f9 home ctrl+right ctrl+w 0 f9")
+  while desk.jobs.received.is_empty() { desk.wait() }
+  desk.switcher.handle_exit(:destination, "has ended")
+  desk.wait()
+  expect desk.bar() == "Don't submit this form as it is. Jobs has ended. Press Esc to go on."
+
+  desk.press_named("escape enter")
+  desk.try_again(lukasz)
+  desk.press_named(each("escape", "f9 escape"))
+  desk.try_again(lukasz)
+  expect desk.window()[..2] == [earlier("Contact"), "lukasz José"]
+  desk.press([copy_key])
+  expect desk.window()[..2] == [earlier("Tel"), "020 7946 0112"]
+  expect desk.copy_record() == copied_with("Contact, Tel")
+  expect desk.job() == "R-1|ALD-03-012|3|LUKASZ JOSE|020 7946 0112|Tap drips.|||"
+}
+
+test "another record doesn't get the kept text, and its own failed copy doesn't replace it" {
+  other = each(
+    Request { number: "R-2", tenant: "Bob Ray", details: ["Door £5"] },
+    Request { ..pounds, number: "R-2" },
+    Request { ..pounds, phone: "" },
+  )
+
+  var desk = after_stray_letter()
+  desk.try_again(other)
+  expect desk.window()[..2] == ["Correct Work:", other.details[0]]
+  desk.press_named("ctrl+w ctrl+w x f9 escape")
+
+  desk.try_again(pounds)
+  expect desk.window()[..2] == [earlier("Work"), "Tap 5 pounds"]
+  desk.try_again(other)
+  expect desk.window()[..2] == [earlier("Work"), "x"]
+}
+
+test "a record that fits is copied as it stands, and its success ends all kept text" {
+  var desk = after_stray_letter()
+  desk.call_up(Request {})
+  expect desk.copy_record() == copied and desk.jobs.rows[5].text == "Tap drips."
+  desk.try_again(pounds)
+  expect desk.window()[..2] == ["Correct Work:", "Tap £5"]
 }

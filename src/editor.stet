@@ -1,27 +1,38 @@
 // Takes the clerk through a record's refused fields, one at a time.
 import extra/tui
 import ./draft { Draft }
-import ./form { Field, FieldText, Form, Preview }
+import ./form { Corrections, Field, FieldText, Form, Preview }
 import ./transfer { Amendment, Offer }
 
 // `draft` is for the first of the `remaining` fields, and `amendment` has those already accepted.
+// `earlier` is the text that was kept from this record's earlier tries.
 pub type Editor {
   pub readonly remaining: List<FieldText>,
   pub readonly draft: Draft,
   pub readonly amendment: Amendment,
+  pub readonly earlier: Corrections,
 } where not remaining.is_empty()
 
-pub fn Editor.new(offer: Offer) -> Editor {
+pub fn Editor.new(offer: Offer, take earlier: Corrections = Map()) -> Editor {
   Editor {
     remaining: offer.fields,
-    draft: Draft.new(offer.fields[0].text),
+    draft: draft_for(offer.fields[0], earlier),
     amendment: Amendment { record: offer.record, corrections: Map() },
+    earlier,
   }
+}
+
+fn draft_for(field: FieldText, earlier: Corrections) -> Draft {
+  Draft.new(field.text, earlier.get(field.index))
 }
 
 pub fn Editor.field(self, form: Form) -> read Field { form.fields[@remaining[0].index] }
 
 pub fn Editor.preview(self, form: Form) -> Preview { form.preview(@field(form), @draft.text()) }
+
+pub fn Editor.shows_earlier_text(self) -> Bool {
+  @earlier.get(@remaining[0].index) == @draft.text()
+}
 
 // Returns the form's row where the text before the cursor would end.
 pub fn Editor.row_at_cursor(self, form: Form) -> Size {
@@ -60,6 +71,6 @@ pub fn Editor.accept(edit self, form: Form) -> Amendment? {
   if @remaining.size == 1 { return @amendment }
 
   _ = @remaining.remove(0)
-  @draft = Draft.new(@remaining[0].text)
+  @draft = draft_for(@remaining[0], @earlier)
   none
 }

@@ -3,6 +3,7 @@
 import extra/tui
 import ./editor { Editor }
 import ./grid { Grid }
+import ./kept { Kept }
 import ./keys { Stroke }
 import ./office { Office, Program, Side }
 import ./transfer { Observation, Offer, Transfer }
@@ -51,6 +52,7 @@ pub type Switcher {
   pub readonly mode: Mode = :idle(:key_help),
   source: Terminal,
   destination: Terminal,
+  kept: Kept = Kept.new(),
   requests: List<Request> = [:start(:source), :start(:destination)],
 }
 
@@ -166,7 +168,7 @@ pub fn Switcher.handle_input(edit self, event: tui.Event, now: MonotonicTime) {
     :editing(_) => @pass_to_editor(event, now)
     :consulting(editor) => if keystroke == @office.switch_key { @mode = :editing(editor) }
     :offering(offer) if keystroke == @office.copy_key => {
-      @mode = :editing(Editor.new(offer))
+      @mode = :editing(Editor.new(offer, @kept.for_record(offer.record)))
       @visible = :source
     }
     :failed(..) | :offering(_) if is_stop_key => @mode = :idle(none)
@@ -187,9 +189,13 @@ fn Switcher.pass_to_editor(edit self, event: tui.Event, now: MonotonicTime) {
   if edit @mode is :editing(editor) {
     if tui.Keystroke.from_event(event) != @office.copy_key {
       editor.handle_input(event)
-    } else if editor.accept(@office.form) is some(amendment) {
-      @mode = :copying(Transfer.new(@office, now, amendment))
+      return
     }
+
+    // Text is kept as soon as it's accepted, so it doesn't matter how the copy then fails.
+    finished = editor.accept(@office.form)
+    @kept.add(editor.amendment)
+    if finished is some(amendment) { @mode = :copying(Transfer.new(@office, now, amendment)) }
   }
 }
 
@@ -263,7 +269,10 @@ pub fn Switcher.advance(edit self, now: MonotonicTime) {
     match outcome {
       :pending(_) | :progressed => {}
       :press(stroke) => @press(stroke, now)
-      :copied => @mode = :idle(:copied(@office.form.captions_of(transfer.corrections())))
+      :copied => {
+        @mode = :idle(:copied(@office.form.captions_of(transfer.corrections())))
+        @kept = Kept.new()
+      }
       :failed(reason) => @abandon_copy(reason)
       :offered(offer) => @mode = :offering(offer)
     }
