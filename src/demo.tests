@@ -119,7 +119,7 @@ fn Desk.deliver(edit self) {
   }
 }
 
-// Takes the bytes that the clerk's terminal sends for each key.
+// Takes the bytes that the clerk's terminal sends for each key. The window is drawn after each.
 fn Desk.press(edit self, keys: [[u8]]) {
   for key in keys {
     var keyboard = tui.InputParser.new(64)
@@ -127,6 +127,7 @@ fn Desk.press(edit self, keys: [[u8]]) {
     keyboard.flush()
     @switcher.handle_input(keyboard.next() else panic("it's a whole key"), @now)
     @deliver()
+    @switcher.mark_drawn()
   }
 }
 
@@ -754,4 +755,33 @@ test "a record that fits is copied as it stands, and its success ends all kept t
   expect desk.copy_record() == copied and desk.jobs.rows[5].text == "Tap drips."
   desk.try_again(pounds)
   expect desk.window()[..2] == ["Correct Work:", "Tap £5"]
+}
+
+// Presses the copy key several times, with no drawing between them.
+fn Desk.press_ahead(edit self, times: Int) {
+  for _ in 0..times { @switcher.handle_input(:key(:function(9), :plain), @now) }
+  @switcher.mark_drawn()
+}
+
+test "each field's kept text has to be drawn before it can be accepted" {
+  var desk = editing(lukasz)
+  desk.press_named("home delete l f9 home ctrl+right ctrl+w 0 f9")
+  desk.call_up(lukasz)
+  expect desk.copy_record().ends_with(offer)
+
+  for field in ["Contact", "Tel"] {
+    desk.press_ahead(3)
+    for _ in 0..10 { desk.wait() }
+    expect desk.window()[0] == earlier(field) and desk.has_sent_nothing()
+  }
+
+  expect desk.copy_record() == copied_with("Contact, Tel")
+}
+
+test "at a field with no kept text, the clerk can type ahead of the window" {
+  var desk = Desk.new(request: pounds)
+  _ = desk.copy_record()
+  events: List<tui.Event> = [:key(:function(9), :plain), :key(:char('w'), :ctrl)]
+  for event in events { desk.switcher.handle_input(event, desk.now) }
+  expect desk.copy_record() == copied_with("Work") and desk.jobs.rows[5].text == "Tap"
 }

@@ -11,6 +11,7 @@ pub type Editor {
   pub readonly draft: Draft,
   pub readonly amendment: Amendment,
   pub readonly earlier: Corrections,
+  pub readonly has_been_drawn: Bool = false,  // The window has shown the editor at this field.
 } where not remaining.is_empty()
 
 pub fn Editor.new(offer: Offer, take earlier: Corrections = Map()) -> Editor {
@@ -41,6 +42,13 @@ pub fn Editor.row_at_cursor(self, form: Form) -> Size {
 
 pub fn Editor.handle_input(edit self, event: tui.Event) { @draft.handle_input(event) }
 
+pub fn Editor.mark_drawn(edit self) { @has_been_drawn = true }
+
+// Kept text already fits, so a key that was pressed ahead could accept it before it's ever shown.
+fn Editor.has_unseen_text(self) -> Bool {
+  @earlier.has(@remaining[0].index) and not @has_been_drawn
+}
+
 // The draft fits, and is all that's been added to the corrections for this record.
 pub spec fn Editor.is_accepted_in(self, form: Form, amended: Amendment) -> Bool {
   current = @remaining[0].index
@@ -66,11 +74,12 @@ pub fn Editor.accept(edit self, form: Form) -> Amendment? {
     (old self).can_become(form, self)
   }
 
-  if @preview(form).verdict is not :fits { return none }
+  if @has_unseen_text() or @preview(form).verdict is not :fits { return none }
   @amendment.corrections[@remaining[0].index] = @draft.text()
   if @remaining.size == 1 { return @amendment }
 
   _ = @remaining.remove(0)
   @draft = draft_for(@remaining[0], @earlier)
+  @has_been_drawn = false
   none
 }

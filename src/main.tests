@@ -375,3 +375,27 @@ test "the editor has no time limit, and neither program gets a key until it clos
     expect Exec.stdin_of(0) == "" and Exec.stdin_of(1) == "ALD\tAnn O K\tThe tap\tdrips"
   }, editable_office_file)
 }
+
+test "two presses that arrive together only open the kept text, and don't accept it unseen" {
+  // Unlike Esc, this is read at once.
+  file = editable_office_file.replace(`"codes"`, `"stop_key": "ctrl+g", "codes"`)
+  with_programs(showing("Ann Okafor"), echoing(["ALD", "Ann O K", "The tap", "drips"]), carry => {
+    shorten_name(carry)
+    press(carry, "{copy_key}\u{7}", "Nothing was typed. You stopped the copy.")
+    press(carry, "\u{7}{copy_key}", "correct it.")
+
+    // The clerk may also go straight to the record, so that it's drawn in the editor's place.
+    if each(false, true) {
+      press(carry, "{copy_key}{switch_key}", "F8 returns to the editor.")
+      carry.type_text("{switch_key}{copy_key}")
+    } else {
+      carry.type_text("{copy_key}{copy_key}")
+    }
+
+    _ = tasks.sleep(10s)
+    expect Exec.stdin_of(1) == ""
+    expect window(carry).starts_with("Correct Name (your earlier text):\nAnn O K\n")
+    press(carry, copy_key, "Copied and checked, with your changes to Name.")
+    expect Exec.stdin_of(1) == "ALD\tAnn O K\tThe tap\tdrips"
+  }, file)
+}

@@ -135,8 +135,11 @@ fn Session.draw(edit self, screen: terminal.Screen) -> Bool {
   @has_clerk_acted = false
 
   changes = @display.draw(view.draw(@switcher, screen.size()))
-  if changes.is_empty() { return true }
-  io.write_stdout(changes) catch _ { return false }
+  if not changes.is_empty() {
+    io.write_stdout(changes) catch _ { return false }
+  }
+
+  @switcher.mark_drawn()
   true
 }
 

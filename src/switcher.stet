@@ -96,6 +96,11 @@ pub fn Switcher.restart_silence(edit self, side: Side, now: MonotonicTime) {
   @terminal(side).last_activity = now
 }
 
+// Call this once the window shows the Switcher as it is now.
+pub fn Switcher.mark_drawn(edit self) {
+  if edit @mode is :editing(editor) { editor.mark_drawn() }
+}
+
 pub fn Switcher.handle_exit(edit self, side: Side, ending: Str) { @terminal(side).ending = ending }
 
 pub fn Switcher.handle_input(edit self, event: tui.Event, now: MonotonicTime) {
