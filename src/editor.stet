@@ -44,15 +44,21 @@ pub fn Editor.handle_input(edit self, event: tui.Event) { @draft.handle_input(ev
 
 pub fn Editor.mark_drawn(edit self) { @has_been_drawn = true }
 
+pub spec fn Editor.is_drawn_as(self, drawn: Editor) -> Bool {
+  identical(drawn, Editor { ..self, has_been_drawn: true })
+}
+
 // Kept text already fits, so a key that was pressed ahead could accept it before it's ever shown.
 fn Editor.has_unseen_text(self) -> Bool {
   @earlier.has(@remaining[0].index) and not @has_been_drawn
 }
 
-// The draft fits, and is all that's been added to the corrections for this record.
+// The draft fits, and is all that's been added to the corrections for this record. If the field
+// had kept text, the editor has been drawn there.
 pub spec fn Editor.is_accepted_in(self, form: Form, amended: Amendment) -> Bool {
   current = @remaining[0].index
   @preview(form).verdict is :fits
+    and (@has_been_drawn or @earlier.get(current) is none)
     and identical(amended.record, @amendment.record)
     and amended.corrections.get(current) == @draft.text()
     and every other: Size {
@@ -61,15 +67,24 @@ pub spec fn Editor.is_accepted_in(self, form: Form, amended: Amendment) -> Bool 
 }
 
 // A key either leaves the editor at the same field with nothing more accepted, or accepts that one.
+// It never counts as drawing the editor.
 pub spec fn Editor.can_become(self, form: Form, next: Editor) -> Bool {
-  (next.remaining == @remaining and identical(next.amendment, @amendment))
-    or (next.remaining == @remaining[1..] and @is_accepted_in(form, next.amendment))
+  identical(next.earlier, @earlier)
+    and if next.remaining == @remaining {
+      identical(next.amendment, @amendment) and next.has_been_drawn == @has_been_drawn
+    } else {
+      next.remaining == @remaining[1..]
+        and @is_accepted_in(form, next.amendment)
+        and not next.has_been_drawn
+    }
 }
 
 // Accepts the draft if it fits, and moves on. Returns all of the corrections after the last field.
 pub fn Editor.accept(edit self, form: Form) -> Amendment? {
   claim if result is some(amended) {
-    (old @remaining).size == 1 and (old self).is_accepted_in(form, amended)
+    (old @remaining).size == 1
+      and (old self).is_accepted_in(form, amended)
+      and identical(amended, @amendment)
   } else {
     (old self).can_become(form, self)
   }

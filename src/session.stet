@@ -33,6 +33,7 @@ type Session {
 // Runs until both programs have ended, the terminal closes or the task is canceled.
 pub fn run(office: Office, screen: terminal.Screen) {
   claim never uses Children.send except [Session.carry_out_requests]
+  claim never uses Switcher.mark_drawn except [Session.draw]
   claim before Session.handle_next_events(_, _, sides) {
     last Session.carry_out_requests returned written and written == sides
   }
@@ -130,6 +131,13 @@ fn Session.carry_out_requests(edit self) -> List<Side> {
 
 // Returns false if the terminal has gone.
 fn Session.draw(edit self, screen: terminal.Screen) -> Bool {
+  // The editor only counts as drawn once the window has been sent all that changed.
+  claim before Switcher.mark_drawn(_) {
+    view.draw called
+      and last tui.Display.draw returned drawn
+      and (drawn.is_empty() or io.write_stdout returned _)
+  }
+
   // Only the clerk changes the editor, and a long text is too slow to divide again at every read.
   if @switcher.mode is :editing(_) and not @has_clerk_acted { return true }
   @has_clerk_acted = false

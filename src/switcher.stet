@@ -83,6 +83,8 @@ pub fn Switcher.handle_output(edit self, side: Side, bytes: [u8], now: Monotonic
     (old @requests).has(request) or (request is :send(to, _) and to == side)
   }
 
+  claim identical(@kept, old @kept)
+
   edit terminal = @terminal(side)
   terminal.last_activity = now
   replies = terminal.pane.push(bytes)
@@ -98,10 +100,21 @@ pub fn Switcher.restart_silence(edit self, side: Side, now: MonotonicTime) {
 
 // Call this once the window shows the Switcher as it is now.
 pub fn Switcher.mark_drawn(edit self) {
+  claim identical(self, Switcher { ..old self, mode: @mode })
+  claim if old @mode is :editing(editor) {
+    @mode is :editing(drawn) and editor.is_drawn_as(drawn)
+  } else {
+    identical(@mode, old @mode)
+  }
+
   if edit @mode is :editing(editor) { editor.mark_drawn() }
 }
 
-pub fn Switcher.handle_exit(edit self, side: Side, ending: Str) { @terminal(side).ending = ending }
+pub fn Switcher.handle_exit(edit self, side: Side, ending: Str) {
+  claim identical(@kept, old @kept)
+
+  @terminal(side).ending = ending
+}
 
 pub fn Switcher.handle_input(edit self, event: tui.Event, now: MonotonicTime) {
   claim if old @mode is not :idle(_) { @requests == old @requests }
@@ -142,11 +155,13 @@ pub fn Switcher.handle_input(edit self, event: tui.Event, now: MonotonicTime) {
     }
   }
 
-  // The editor starts afresh, with the refused record and its fields.
+  // The editor starts with nothing accepted, and the refused record's own fields and kept text.
   claim if old @mode is :offering(offer) and @mode is :editing(editor) {
     identical(editor.amendment.record, offer.record)
       and editor.amendment.corrections.is_empty()
       and editor.remaining == offer.fields
+      and identical(editor.earlier, (old @kept).for_record(offer.record))
+      and not editor.has_been_drawn
   }
 
   // A copy only goes on after the last field, with just what was accepted. A new one has nothing.
@@ -162,6 +177,18 @@ pub fn Switcher.handle_input(edit self, event: tui.Event, now: MonotonicTime) {
   }
 
   claim if old @mode is :idle(_) and @mode is :copying(transfer) { transfer.amendment is none }
+
+  // All that's been accepted is kept for its record. No other key changes what's kept.
+  claim if old @mode is :editing(_) and tui.Keystroke.from_event(event) == @office.copy_key {
+    match @mode {
+      :editing(next) => @kept.adds_to(old @kept, next.amendment)
+      :copying(transfer) =>
+        transfer.amendment is some(amended) and @kept.adds_to(old @kept, amended)
+      else => false
+    }
+  } else {
+    identical(@kept, old @kept)
+  }
 
   keystroke = tui.Keystroke.from_event(event)
   is_stop_key = keystroke == @office.stop_key
@@ -261,6 +288,13 @@ pub fn Switcher.advance(edit self, now: MonotonicTime) {
 
   claim if last Transfer.advance returned :failed(_) { @mode is :failed(..) }
   claim if last Transfer.advance returned :offered(offer) { identical(@mode, :offering(offer)) }
+
+  // Kept text outlasts every failure, and ends with a success.
+  claim if last Transfer.advance returned :copied {
+    @kept.is_empty()
+  } else {
+    identical(@kept, old @kept)
+  }
 
   for side in Side.all {
     if @terminal(side).ending is some(ending) {
