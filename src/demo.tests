@@ -785,3 +785,60 @@ test "at a field with no kept text, the clerk can type ahead of the window" {
   for event in events { desk.switcher.handle_input(event, desk.now) }
   expect desk.copy_record() == copied_with("Work") and desk.jobs.rows[5].text == "Tap"
 }
+
+// How a try ends once its last field has been accepted.
+type Ending = success | stop | stray_letter | lost_key | record_changes | program_ends
+
+// The clerk gives the fields new text in turn, and accepts this many of the two.
+data Try { is_other_record: Bool, accepted: AcceptedCount, ending: Ending }
+
+type AcceptedCount = Int where 0 <= it <= 2
+type Tries = List<Try> where it.size <= 8
+
+fn Desk.end_try(edit self, ending: Ending) {
+  match ending {
+    :success => {}
+    :stop => @press([escape])
+    :stray_letter => @jobs.obey('x')
+    :lost_key => @jobs.fault = :loses_key(5)
+    :record_changes => @switcher.handle_output(:source, pounds.screen(), @now)
+    :program_ends => @switcher.handle_exit(:destination, "has ended")
+  }
+
+  @draw_form()
+  expect (@copy_record() == copied_with("Contact, Tel")) == (ending is :success)
+  @jobs.fault = :none_at_all
+  if ending is :program_ends { @press_named("escape f8 enter") }
+}
+
+test "over any run of tries, a field opens with what was last accepted for its own record" (
+  tries: Tries,
+) {
+  var desk = Desk.new(), kept = Map<(Text, Text), Text>()
+  for number, attempt in tries {
+    request = if attempt.is_other_record { Request { ..lukasz, number: "R-2" } } else { lukasz }
+    desk.try_again(request)
+    fields: List<(Text, Text)> = [("Contact", request.tenant), ("Tel", request.phone)]
+    for position, (field, original) in fields {
+      expected: List<Text> = if kept.get((request.number, field)) is some(text) {
+        [earlier(field), text]
+      } else {
+        ["Correct {field}:", original]
+      }
+
+      expect desk.window()[..2] == expected and desk.has_sent_nothing()
+      desk.press_named("ctrl+w ".repeat(4))
+      desk.type_text("{position}.{number}")
+      if position == attempt.accepted { break }
+      desk.press([copy_key])
+      kept[(request.number, field)] = "{position}.{number}"
+    }
+
+    if attempt.accepted < 2 { continue }
+    desk.end_try(attempt.ending)
+    if attempt.ending is :success {
+      expect desk.job() == "{request.number}|ALD-03-012|3|0.{number}|1.{number}|Tap drips.|||"
+      kept.clear()
+    }
+  }
+}
