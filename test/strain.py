@@ -7,13 +7,13 @@ import time
 
 from clerk import at_window, demo_office, paste, press, wait_for
 
-# A form that's only rows of text. It saves every byte that it's sent.
+# A form that's only rows of text. It saves every byte that it's sent, and ends at Ctrl-X.
 FORM = r"""
 import os, tty
 tty.setraw(0)
 os.write(1, b"JOB\r\nWork: ")
 with open("typed", "wb", buffering=0) as log:
-    while keys := os.read(0, 4096):
+    while (keys := os.read(0, 4096)) not in (b"", b"\x18"):
         log.write(keys)
         os.write(1, keys.replace(b"\t", b"\r\n      "))
 """
@@ -47,7 +47,9 @@ def copy_a_very_large_record():
 def correct_a_very_large_record():
     with at_window(large_office("£ " + LONG_TEXT), columns=250, rows=131):
         wait_for("Command:")
-        press("F9")
+        press("F8")
+        wait_for("JOB Work:")
+        press("x", "F8", "F9")
         wait_for("Press F9 to correct it.")
         press("F9")
 
@@ -56,6 +58,20 @@ def correct_a_very_large_record():
         wait_for("more the end", seconds=60)
         press("C-r", "Home", "Delete")
         wait_for(f"In the form: {LONG_TEXT} It fits.")
+        press("F9")
+        wait_for("Nothing was typed. Work line 1 isn't empty.")
+
+        # The next try has all of that text, and a fresh form.
+        press("Escape")
+        wait_for("B | F8")
+        press("C-x")
+        wait_for("B has ended.")
+        press("Enter")
+        wait_for("JOB Work: B | F8")
+        press("F8", "F9")
+        wait_for("Press F9 to correct it.")
+        press("F9")
+        wait_for("Correct Work (your earlier text):")
         press("F9")
         wait_for("Copied and checked, with your changes to Work.", seconds=100)
     assert pathlib.Path("typed").read_text().split("\t") == textwrap.wrap(LONG_TEXT, 150)
