@@ -49,15 +49,30 @@ times, and type a shorter ending:
 | Home, End | Go to the text's start or end |
 | Ctrl-Left, Ctrl-Right | Go to the nearest start of a word. Only spaces divide words |
 | Ctrl-W | Deletes back to where Ctrl-Left would go |
-| Ctrl-R | Restores the field's original text |
+| Ctrl-R | Restores the record's own text |
 | F8 | Shows the record, and then the editor again. Only F8 and Esc work at the record |
 | F9 | Accepts the text, if it fits and isn't blank |
 | Esc | Stops the copy |
 
 Other keys, including Enter, do nothing, and the office's own hotkeys and stop key come before the
 editor's. There's no time limit. Once you accept the last field, the copy goes on as usual if the source
-still shows the same record, and otherwise nothing is typed. Your changes only go into the form, and are
-forgotten when that copy ends.
+still shows the same record, and otherwise nothing is typed. Your changes only go into the form.
+
+**If the copy then fails, or you stop it,** carry keeps the text that you accepted for each field.
+Dismiss the report, clear the form, show the same record and press F9. It's refused as before, and F9
+opens the editor on your own wording, with the cursor at the end:
+
+    Correct Work (your earlier text):
+    Black mould on the bedroom ceiling and behind the wardrobe, worse since the
+    gutter broke in November. Fan off, window stuck.
+
+Read it, change it if you like, and press F9. Each field has to be accepted again, and what you accept
+replaces what was kept. Changes that you didn't accept are dropped, and a field that you don't accept
+keeps what it had. The heading only says "your earlier text" while the text is just what was kept.
+
+Kept text only comes back for its own record, and only if none of that record's fields has changed. It
+lasts until any copy succeeds or carry exits, even if a program is started again. It's never saved to
+disk.
 
 ## The office file
 [demo/office.json](demo/office.json) is a complete one. Defaults are in brackets.
@@ -118,6 +133,8 @@ submits itself when its last field is full, give that field a `width` of one les
   text won't fit, nothing at all is typed.
 - **The editor needs three rows more than the field's text fills,** besides the bar, to show all of it
   at once. In a shorter window it shows the rows near the cursor, and says which those are.
+- **carry can't tell whether you've read kept text.** It ignores an F9 that it reads before it has drawn
+  that text, but takes the next one. So don't hold F9 down.
 - **A record can look finished when it isn't,** if the source rests at its prompt halfway through
   drawing it, or `prompt` is `""`. Then set `settle_ms` above the program's longest pause. Otherwise
   two tenants can be mixed, and that's only reported if the rest is drawn before the copy ends.
@@ -152,10 +169,12 @@ The numbers are those of the rules in [NOTES.md](NOTES.md).
 | 5. No code is guessed | There's only a plan if every code has a value that one of its rules gives: the rule's `from` is the whole value, its `when` holds, the number is from `min` to `max`, and the code is its `to`. | That a rule which matches is never passed over, ignoring extra spaces, and reading the braces in `from`, `to` and `value`. |
 | 6. "Copied" is true | A copy only succeeds when each row to be filled shows its planned text and each field with `shows` shows that, with only spaces before it and padding after it, on one settled screen, and the source has settled on the same record. The clerk's keys can't make it succeed, and a failure stays until the stop key, or until its offer is taken. | That a right form is accepted, and what the bar says. |
 | 7. Text goes in its own field | Text is only sent while the screen shows the cursor at the start of that text's own row, and the row empty. | What the program does with it. A row is sent whole, as the [limits](#limits) say. |
-| 8. Stopping never submits | The stop key, and no other, stops a copy or dismisses a report, and nothing is sent when it does. | That the bar names it. At other times it goes to the program, so an office file is refused if the form could take it for the submit key. That's checked as the file is read, and which keys could be is only tested. So is refusing the next-field key. |
+| 8. Stopping never submits | The stop key, and no other, stops a copy or dismisses a report, and nothing is sent when it does. | That the bar names it. At other times it goes to the program, so an office file is refused if the form could take it for the submit key. That's checked as the file is read, and which keys could be is only tested. So is refusing the next-field key, and Alt with either. |
 | 9. Corrections are typed as shown | Text is only accepted if its preview has rows that fit and aren't all empty. Accepting it records that text for that field, and changes no other. A field that has a correction is planned with its preview's rows, and any other from the record. A refusal only lists a field for correction if it's editable and was refused. | Drawing the preview, what each key does to the text, passing a refusal's list to the offer, and making the offer just when every refused field is editable. |
 | 10. Nothing is sent while correcting | At the offer, in the editor and at the record from there, no key is passed on and nothing is typed. The copy only goes on when the copy key accepts the last field. If a program has ended while the editor is open, the copy fails. | That the editor closes when it should. A program that asks its terminal something is still answered. |
-| 11. Corrections keep to their record | The editor holds the record that was refused, and the corrections are only planned if the source has settled on that record again. A new copy and a new editor begin with none. | What the report says. Two records are the same if all of their listed fields are. |
+| 11. Corrections keep to their record | The editor holds the record that was refused, and the corrections are only planned if the source has settled on that record again. A new copy and a new editor begin with none accepted. An editor is only given the text that was kept for its own record. | What the report says. Two records are the same if all of their listed fields are. |
+| 12. Accepted text is kept | Accepting a field keeps its text for that record. Fields that this try hasn't accepted, and all other records, keep what they had. No other key changes what's kept, and nor does a program's output, its end or a failed copy. A success drops all of it. | Putting that text in the editor when a field opens, the cursor, the heading and Ctrl-R. |
+| 13. Kept text is accepted again | A copy only plans with text that was accepted in that try. A field that has kept text can't be accepted until the editor has been drawn and sent to the window at that field. | What that drawing shows. |
 
 A screen is *settled* after `settle_ms` with no output and no key. It's proved that each program's
 silence is counted from its own last output, or from when its last key was written, and only up to a
