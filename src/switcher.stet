@@ -324,6 +324,13 @@ fn Switcher.press(edit self, stroke: Stroke, now: MonotonicTime) {
       or (request is :send(:destination, sent) and @office.form.keys.value.cannot_submit(sent))
   }
 
+  claim @requests == old @requests or @destination.last_activity == now
+  claim identical(@destination.pane, old @destination.pane) and identical(@office, old @office)
+  claim {
+    sent = @office.form.keys.value.encode(stroke, keys.has_application_arrows(@destination.pane))
+    sent.is_empty() or @requests == old @requests + [:send(:destination, sent)]
+  }
+
   bytes = @office.form.keys.value.encode(stroke, keys.has_application_arrows(@destination.pane))
   @send(:destination, bytes, now)
 }
