@@ -154,39 +154,45 @@ submits itself when its last field is full, give that field a `width` of one les
 - **Fields that touch can stop a copy.** On a form that doesn't move on by itself, the cursor after a
   full field looks as if it has moved into one that begins in the very next column. If there's more to
   type, the copy stops there.
-- **A skin tone that's drawn apart from its emoji** is read as part of it, so the rest of that row is
-  read two columns to the left of where it's shown.
+- **Some emoji can mix two requests,** such as ⚠️, ❤️ or one with a skin tone. The rest of their row is
+  misplaced, and part of it can stay in the next record that's drawn there, and be copied with no
+  warning. That's an open bug in [REVIEWS.md](REVIEWS.md).
 
 ## How far it's checked
-The numbers are those of the rules in [NOTES.md](NOTES.md).
+**The proofs are about carry's own picture of each screen.** Building that from a program's output is
+only tested, and it's wrong for some emoji. A screen can also look finished while it shows parts of two
+records. The [limits](#limits) have both, and either can mix two tenants though every proof holds.
 
-| Rule | Proved | Where the proof stops, and only tests go on |
+A screen is *settled* after `settle_ms` with no output and no key. The numbers are those of the rules in
+[NOTES.md](NOTES.md).
+
+| Rule | Proved | Only tested |
 |-|-|-|
-| 1. Tenants aren't mixed | All that will be typed is worked out before any key is pressed, from one settled screen of the source with its cursor at the prompt, and any corrections, and doesn't change afterward. Each value is made from the rows at its field's label, leaving out nothing but padding, and never a lone filler that counts as text. No key is pressed until the fields to be filled have been seen empty on a settled form, and each field with `shows` has been seen there to show it. | Refusing a value that runs past its field's edge, leaving out all of the padding, and making runs of spaces one. |
-| 2. It never submits | Nothing that a copy types is the submit key or the start of it, and it types nothing into the source. It only presses the next-field key while the screen shows the cursor in a listed row that isn't the last, and never in a full row that moves on by itself. While a copy, the editor or a failure's report is showing, none of the clerk's keys is passed on. At other times a key sends only itself. | Which bytes the submit key's name stands for, which mode the arrow keys are in, and what a terminal answers when its program asks it something. Which rows move on is taken from the office file. |
-| 3. What won't fit is reported first | There's only a plan if every field's text is in that field's rows, and no row is too wide. Without a plan no key is pressed, and the copy fails at once. The report has a problem for each field that was refused. Text that fits on one row is never refused for its size. | Measuring characters, accepting all longer text that fits, and wording and drawing the report. |
-| 4. No text is lost | A field's `value` is filled in from the record and its codes, unless the clerk has put their own text in its place, and then reshaped. Its planned rows are exactly that text, in order, less only spaces at the breaks. Unless `accepts_unicode` is set, it's all printable ASCII. | Reshaping (`replace`, `upper`, accents and spaces), and keeping words whole. |
-| 5. No code is guessed | There's only a plan if every code has a value that one of its rules gives: the rule's `from` is the whole value, its `when` holds, the number is from `min` to `max`, and the code is its `to`. | That a rule which matches is never passed over, ignoring extra spaces, and reading the braces in `from`, `to` and `value`. |
-| 6. "Copied" is true | A copy only succeeds when each row to be filled shows its planned text and each field with `shows` shows that, with only spaces before it and padding after it, on one settled screen, and the source has settled on the same record. The clerk's keys can't make it succeed, and a failure stays until the stop key, or until its offer is taken. | That a right form is accepted, and what the bar says. |
-| 7. Text goes in its own field | Text is only sent while the screen shows the cursor at the start of that text's own row, and the row empty. | What the program does with it. A row is sent whole, as the [limits](#limits) say. |
-| 8. Stopping never submits | The stop key, and no other, stops a copy or dismisses a report, and nothing is sent when it does. | That the bar names it. At other times it goes to the program, so an office file is refused if the form could take it for the submit key. That's checked as the file is read, and which keys could be is only tested. So is refusing the next-field key, and Alt with either. |
-| 9. Corrections are typed as shown | Text is only accepted if its preview has rows that fit and aren't all empty. Accepting it records that text for that field, and changes no other. A field that has a correction is planned with its preview's rows, and any other from the record. A refusal only lists a field for correction if it's editable and was refused. | Drawing the preview, what each key does to the text, passing a refusal's list to the offer, and making the offer just when every refused field is editable. |
-| 10. Nothing is sent while correcting | At the offer, in the editor and at the record from there, no key is passed on and nothing is typed. The copy only goes on when the copy key accepts the last field. If a program has ended while the editor is open, the copy fails. | That the editor closes when it should. A program that asks its terminal something is still answered. |
-| 11. Corrections keep to their record | The editor holds the record that was refused, and the corrections are only planned if the source has settled on that record again. A new copy and a new editor begin with none accepted. An editor is only given the text that was kept for its own record. | What the report says. Two records are the same if all of their listed fields are. |
-| 12. Accepted text is kept | Accepting a field keeps its text for that record. Fields that this try hasn't accepted, and all other records, keep what they had. No other key changes what's kept, and nor does a program's output, its end or a failed copy. A success drops all of it. | Putting that text in the editor when a field opens, the cursor, the heading and Ctrl-R. |
-| 13. Kept text is accepted again | A copy only plans with text that was accepted in that try. A field that has kept text can't be accepted until the editor has been drawn and sent to the window at that field. | What that drawing shows. |
+| 1. Tenants aren't mixed | Everything to be typed is worked out before the first key, and doesn't change. It comes from your corrections and one settled screen, with its cursor at the prompt. Only padding is left out of a field's rows. Typing waits for a settled form whose fields to be filled are empty, and whose `shows` are right. | Refusing a value that runs past its field's edge, which misses a leading + or - ([REVIEWS.md](REVIEWS.md)). Removing all of the padding. |
+| 2. It never submits | A copy never types the submit key or the start of it, and types nothing into the source. It only presses the next-field key in a listed row, and never in the last one, or in a full one that the office says moves on by itself. None of your keys is passed on during a copy or a failure's report. At other times a key sends only itself. | What a terminal sends for each key, and what it answers when its program asks it something. |
+| 3. What won't fit is reported first | If any field's text won't fit its rows, the copy is refused at once and no key is pressed. Text that fits on one row is never refused for its size. | Measuring characters, accepting all longer text that fits, and that the report names every refused field. |
+| 4. No text is lost | A field's text is its `value`, filled in from the record and its codes, or else your correction. Once it's reshaped, its rows hold exactly that text, in order, less only spaces at the breaks. Unless `accepts_unicode` is set, it's all printable ASCII. | Reshaping (`replace`, `upper` and accents), and keeping words whole. |
+| 5. No code is guessed | Nothing is typed unless every code is the `to` of one of its rules. That rule's `from` is the whole value, its `when` holds, and the number is from `min` to `max`. | That a rule which matches is never passed over, and that a field with a code can't be editable. |
+| 6. "Copied" is true | A copy only succeeds when one settled screen shows every filled row's text and every `shows`, with only spaces before and padding after. The source has to have settled on the same record again. None of your keys can make it succeed. | That a right form is accepted. |
+| 7. Text goes in its own field | Text is only sent while its own row is empty, with the cursor at the start. | What the program does with it. A row is sent whole, as the limits say. |
+| 8. Stopping never submits | The stop key stops a copy or dismisses a report, and nothing is sent when it does. No other key does either, except that the copy key takes up an offer to correct. | That the stop key can't submit at other times, when it goes to the program. That depends on refusing an office file whose stop key could be taken for its `submit_key` or `next_key`. |
+| 9. Corrections are typed as shown | Text is only accepted if it fits and isn't empty. Accepting it changes that field alone, which then gets the rows of that text's preview. The other fields come from the record. | That the editor shows that preview, and what each key does to the text. Offering the editor just when every refused field is editable, and on just those fields. |
+| 10. Nothing is sent while correcting | At the offer, in the editor and while you look at the record from there, no key is passed on and nothing is typed. The copy only goes on when the copy key accepts the last field. If a program has ended while the editor is open, the copy fails. | That the editor closes when it should. |
+| 11. Corrections keep to their record | Corrections are only used if the source has settled again on the record that was refused. The editor is only given text that was kept for that record. Two records count as the same if all of their listed fields are. | Just what the rules share, below. |
+| 12. Accepted text is kept | Accepting a field keeps its text for that record. Fields that you haven't accepted in this try, and all other records, keep what they had. No other key changes what's kept, and nor does a program's output, its end or a failed copy. A success drops all of it. | That a field opens with its kept text, and the cursor, the heading and Ctrl-R. |
+| 13. Kept text is accepted again | A copy only uses corrections that you accepted in that try. A field with kept text can't be accepted until the editor has been drawn at that field. | That the drawing shows the text. Nothing checks that you had time to read it. |
 
-A screen is *settled* after `settle_ms` with no output and no key. It's proved that each program's
-silence is counted from its own last output, or from when its last key was written, and only up to a
-time before the programs were last polled. So a pause of carry's own doesn't count. Turning `settle_ms`
-into a time, and passing keys and output between the terminals and the switcher, are only tested.
-Nothing sees a change that a program makes after a longer pause, once the copy is over.
-
-Rules 1, 6 and 7 are about fields that are found by their labels. It's proved that a field's rows are
-measured from a place where its label is shown, from the title on. Choosing the right place is only
-tested: refusing a label that shows twice, and ignoring one that's inside a field or a longer word.
-So is turning a program's output into rows and columns. Nothing checks a stepped-over field that has
-no `shows`, or the parts of the form that lie outside the widths in the office file.
+Several rules share these:
+- **Finding fields.** It's proved that a field is measured from a place where its label is shown, from
+  the title on. Choosing the right place is only tested: refusing a label that shows twice, and ignoring
+  one that's inside a field or a longer word.
+- **Waiting for a screen to settle.** It's proved that a silence is counted from that program's own last
+  output or key, and that a pause of carry's own isn't taken for one. Turning `settle_ms` into a time is
+  only tested.
+- **Also only tested:** passing keys and output to and from the programs, noticing that one has ended,
+  making runs of spaces one, reading the braces in `from`, `to` and `value`, and all that the bar says.
+- **Not checked at all:** a stepped-over field with no `shows`, the parts of the form outside the office
+  file's widths, and a change that a program makes once the copy is over.
 
 Few of the proofs would object to a carry that refused every copy. Tests show that good ones go
 through. They include generated programs that pause while drawing or before they leave a row, lag, and
