@@ -1,12 +1,5 @@
 # Notes
 
-## Open questions
-- Kept text "lasts until a copy succeeds". That's taken to mean any copy, so if I set one request aside
-  and copy another, the first one's text is gone. Should a success only drop its own record's text?
-- Kept text belongs to its record, by rule 11. So if any listed field of a request is changed between
-  two tries, even its phone number, the editor opens with the record's own text. Should the office be
-  able to name a field, such as the request's number, that says it's still the same request?
-
 ## Rules that must always hold
 1. Two tenants' details are never mixed. Every field comes from one settled screen, and goes into an
    empty form.

@@ -138,6 +138,9 @@ submits itself when its last field is full, give that field a `width` of one les
 - **A record can look finished when it isn't,** if the source rests at its prompt halfway through
   drawing it, or `prompt` is `""`. Then set `settle_ms` above the program's longest pause. Otherwise
   two tenants can be mixed, and that's only reported if the rest is drawn before the copy ends.
+- **With a clock in each program, a long `settle_ms` can fail every copy.** A copy only succeeds at a
+  moment when both programs have been silent for that long, and clocks that tick in turn may leave none.
+- **A word that's wrapped at its hyphen gains a space,** so Smith-Jones can be copied as "Smith- Jones".
 - **A row is typed whole,** and then read back. So a form that doubles a key can misplace text. That's
   reported, unless all that's wrong is in a stepped-over field with no `shows`. In the last field, an
   extra character could submit a form that submits itself when that's full.
@@ -151,6 +154,9 @@ submits itself when its last field is full, give that field a `width` of one les
   noticing.
 - **A stop key that's pressed too late goes to the form.** It's never the `submit_key` or the
   `next_key`, but carry knows of no other way to submit. So choose a key that the form ignores.
+- **A second Esc dismisses a stopped copy's warning,** however soon it comes. Enter would then submit
+  the half-filled form.
+- **A second Enter, after starting a program again, goes to that program.**
 - **Fields that touch can stop a copy.** On a form that doesn't move on by itself, the cursor after a
   full field looks as if it has moved into one that begins in the very next column. If there's more to
   type, the copy stops there.
