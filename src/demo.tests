@@ -314,6 +314,11 @@ test "a form that moves on against its office file stops the copy, whichever row
   expect desk.jobs.received.ends_with(last_typed)
 }
 
+test "a prompt can be empty, or end in a space" {
+  var desk = Desk.new(demo_file.replace(`"Command:"`, each(`""`, `"Command: "`)))
+  expect desk.copy_record() == copied
+}
+
 const offer = "Press Esc to go on. Press F9 to correct it."
 const editor_keys = "F9 accepts. F8 shows Tenancy. Esc stops."
 const pounds = Request { details: ["Tap £5"] }

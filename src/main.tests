@@ -161,6 +161,11 @@ test "a field with no value, or with a code anywhere in it, can't be editable" {
   expect refusal_of(demo_file.replace(setting, changed)) == "carry: {mistake}\n"
 }
 
+test "a prompt of only spaces is refused before the window opens" {
+  file = demo_file.replace(`"Command:"`, each(`" "`, `"   "`))
+  expect refusal_of(file).contains("prompt")
+}
+
 fn showing(tenant: Str) -> List<ScriptStep> {
   record = "REPAIR\r\nTenant: {tenant}\r\nBlock: Alder\r\nDetails: The tap drips\r\nCommand: "
   [:stdout(record), :read_to_end]
