@@ -147,3 +147,15 @@ test "the prompt can't be left out, and a misspelled option isn't ignored" {
   expect read_lines([], repair.replace(`"prompt": "Command:",`, "")) fails json.Error { .. }
   expect read_lines([], repair.replace(`"rows"`, `"row"`)) fails json.Error { .. }
 }
+
+test "no prompt but an empty one lets a record be read while it's being drawn" {
+  pieces = ["", " ", `\t`, `\n`, `\u000b`, `\u00a0`, `\u3000`, `\u200b`, "Command:"]
+  prompt = "{each(pieces)}{each(pieces)}"
+  description = repair.replace("Command:", prompt)
+  if prompt.is_empty() { return }
+
+  // The program has paused at the start of a row, after a value, or in an empty row.
+  for cursor in ["3;1", "2;12", "8;20"] {
+    expect read_notes("tap", "", "Command: \u{1b}[{cursor}H", description) fails _
+  }
+}
