@@ -95,7 +95,7 @@ from its label's first character.
 
 **`record`** also needs a `prompt`: the text that the cursor rests after once a record has been drawn.
 That's how a program that has paused halfway through a record is told from one that has finished.
-Write `""` only if there's no such place.
+It can't be only white space. Write `""` only if there's no such place.
 Each field has a `name`, and can't be blank unless it's `optional`. Set `breaks_words` if its rows may
 end in the middle of a word.
 

@@ -1,6 +1,7 @@
 // Reads the record that the source program is showing.
 import format
 import json { Json }
+import unicode
 import ./glyphs
 import ./grid { Grid, Position, Slot }
 import ./layout { Filler, Label, Place }
@@ -20,11 +21,15 @@ pub data Field is Json {
   breaks_words: Bool = false,
 }
 
-// `prompt` is the text that the cursor rests after once the program has drawn a record. It has no
-// default, so that an office only goes without that check by writing "".
+// The text that the cursor rests after once the program has drawn a record. Spaces at its end are
+// ignored, so one with nothing else would be found anywhere.
+pub type Prompt = Text
+  where it.is_empty() or not unicode.trim(it).is_empty(), "can't be only white space"
+
+// `prompt` has no default, so that an office only goes without that check by writing "".
 pub data RecordScreen is Json {
   title: Label,
-  prompt: Text,
+  prompt: Prompt,
   filler: Filler = " ",
   fields: List<Field>,
 }
