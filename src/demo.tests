@@ -319,6 +319,51 @@ test "a prompt can be empty, or end in a space" {
   expect desk.copy_record() == copied
 }
 
+const floor_place = `"Floor:", "width": 4`
+
+// Returns a desk whose source shows Ann's request, with one change.
+fn showing_instead(usual: Str, shown: Str, file: Str) -> Desk {
+  var desk = Desk.new(file)
+  desk.switcher.handle_output(:source, Request {}.screen().replace(usual, shown), desk.now)
+  desk
+}
+
+test "a sign just outside its field stops the copy" {
+  (caption, usual, shown) =
+    each(("Floor", "Floor: 3 ", "Floor: -1"), ("Phone", "020 7946 0112", "+44 2079460112"))
+  file = if caption == "Floor" {
+    demo_file.replace(floor_place, `"Floor:", "right": 8, "width": 3`)
+  } else {
+    demo_file.replace(`"Phone:", "width": 16`, `"Phone:", "right": 8, "width": 15`)
+  }
+
+  var desk = showing_instead(usual, shown, file)
+  expect desk.copy_record()
+    == "Nothing was typed. {caption} runs past the edge that the office file gives it. "
+      + "Press Esc to go on."
+  expect desk.has_sent_nothing()
+}
+
+test "a sign inside its field is read" {
+  var desk = showing_instead("Floor: 3 ", "Floor: -1", demo_file)
+  expect desk.copy_record()
+    == `Nothing was typed. No rule gives the level for floor "-1". Press Esc to go on.`
+}
+
+test "a label's hyphen isn't a sign" {
+  file = demo_file.replace(floor_place, `"Floor -", "right": 7, "width": 4`)
+  var desk = showing_instead("Floor: 3", "Floor -3", file)
+  expect desk.copy_record() == copied and desk.jobs.rows[1].text == "ALD-03-012"
+}
+
+test "a hyphen between two fields isn't a sign" {
+  file = demo_file
+    .replace(floor_place, `"Floor:", "width": 1`)
+    .replace(`"Apartment:", "width": 5`, `"Floor:", "right": 9, "width": 2`)
+  var desk = showing_instead("Floor: 3    Apartment: 12", "Floor: 3-12", file)
+  expect desk.copy_record() == copied and desk.jobs.rows[1].text == "ALD-03-012"
+}
+
 const offer = "Press Esc to go on. Press F9 to correct it."
 const editor_keys = "F9 accepts. F8 shows Tenancy. Esc stops."
 const pounds = Request { details: ["Tap £5"] }
