@@ -97,8 +97,22 @@ test "a name with a hyphen or an apostrophe at the edge isn't cut short" {
 }
 
 test "wherever a word is, it's read whole, left out whole or refused" {
-  word =
-    each("Okafor", "Al-Amin", "O'Neill", "O’Neill", "12/3", "2.5", "1,000", "2:30", "a@b.uk", "B&Q")
+  word = each(
+    "Okafor",
+    "Al-Amin",
+    "O'Neill",
+    "O’Neill",
+    "12/3",
+    "2.5",
+    "1,000",
+    "2:30",
+    "a@b.uk",
+    "B&Q",
+    "-1",
+    "+44",
+    "−2.5",
+    "-٣",
+  )
   column = each(0..20)
   lines = [
     "REPAIR",
@@ -135,6 +149,37 @@ test "a mark only separates a field from a label or from another field" {
     ["REPAIR", "Flat:12/07/3 Block", "             A"],
     description,
   ) fails Problem.cut_off("Flat")
+}
+
+test "whatever is before a signed number, the sign is only left out if the office accounts for it" {
+  (sign, before) = (each("+", "-", "−"), each("", " ", "3", "A", "3 ", "3_", "(3)"))
+  mark = "Flat".size + before.size
+  for label in ["Flat", "Flat{before}{sign}"] {
+    // Another field may begin after "Flat", and end anywhere up to the number.
+    for other_width in 0..=before.size + 1 {
+      var fields: List<Text> = [`"name": "door", "width": 2, "right": ` + "{mark + 1}"]
+      if other_width > 0 {
+        fields.push(`"name": "other", "optional": true, "right": 4, "width": ` + "{other_width}")
+      }
+
+      listed = fields.map(field => "\{ \"label\": \"{label}\", {field} }").join(", ")
+      description = `{ "title": "REPAIR", "prompt": "", "filler": "_", "fields": [` + listed + "] }"
+      line = "Flat{before}{sign}12"
+      is_listed = label != "Flat" or other_width > before.size
+      separates = other_width == before.size and ["3", "A", "(3)"].has(before)
+      if is_listed or separates {
+        expect read_lines(["REPAIR", line], description)[0] == "12"
+      } else {
+        expect read_lines(["REPAIR", line], description) fails Problem.cut_off("Flat")
+      }
+    }
+  }
+}
+
+test "a dash that isn't directly before a digit is no sign" {
+  for note in ["Notes:-tap", "Notes:- 5 taps", "Notes: tap    - 5"] {
+    expect read_lines(["REPAIR", "Tenant: Ann        Phone:", note, "", "Command:"]) succeeds
+  }
 }
 
 test "nothing is read until the cursor is back at the prompt" {
