@@ -1,5 +1,10 @@
 # Notes
 
+## Open questions
+- A mark that "only separates two listed fields" is no sign. That's taken to mean that it touches the
+  text of both, as in "3-12". In "3 -12" it could be a sign, so the copy stops, even if the space is the
+  first field's padding. Should that be copied as 3 and 12?
+
 ## Rules that must always hold
 1. Two tenants' details are never mixed. Every field comes from one settled screen, and goes into an
    empty form.
@@ -20,6 +25,7 @@
 12. When I try a copy again, the text that I accepted is still there, until a copy succeeds or carry
     exits.
 13. Kept text is never typed until I've seen it in the editor and accepted it again.
+14. A number is never copied without its sign.
 
 ## Other rules
 - A stop key could be taken for the submit key if it's that key under any name, or with Alt. Ctrl-J
@@ -49,6 +55,8 @@
   shows twice stops the copy.
 - A value whose first or last word runs past its field's edge stops the copy. O'Neill and 12/3 are
   each one word, so to read just one part of a code like that, list the part beside it as a field too.
+- A +, - or − directly before a digit is part of that word, unless it's in a listed label or another
+  listed field, it only separates two listed fields, or the digit begins a listed label.
 - A filler in a row's last column is lone unless another comes right before it, so "of ." and "5 mm"
   are read as "of .5 mm".
 - Runs of spaces become one, and a word is only split if it's wider than a whole line.

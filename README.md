@@ -174,7 +174,7 @@ A screen is *settled* after `settle_ms` with no output and no key. The numbers a
 
 | Rule | Proved | Only tested |
 |-|-|-|
-| 1. Tenants aren't mixed | Everything to be typed is worked out before the first key, and doesn't change. It comes from your corrections and one settled screen, with its cursor at the prompt. Only padding is left out of a field's rows. Typing waits for a settled form whose fields to be filled are empty, and whose `shows` are right. | Refusing a value that runs past its field's edge, which misses a leading + or - ([REVIEWS.md](REVIEWS.md)). Removing all of the padding. |
+| 1. Tenants aren't mixed | Everything to be typed is worked out before the first key, and doesn't change. It comes from your corrections and one settled screen, with its cursor at the prompt. Only padding is left out of a field's rows. Typing waits for a settled form whose fields to be filled are empty, and whose `shows` are right. | Refusing a value that runs past its field's edge. Removing all of the padding. |
 | 2. It never submits | A copy never types the submit key or the start of it, and types nothing into the source. It only presses the next-field key in a listed row, and never in the last one, or in a full one that the office says moves on by itself. None of your keys is passed on during a copy or a failure's report. At other times a key sends only itself. | What a terminal sends for each key, and what it answers when its program asks it something. |
 | 3. What won't fit is reported first | If any field's text won't fit its rows, the copy is refused at once and no key is pressed. Text that fits on one row is never refused for its size. | Measuring characters, accepting all longer text that fits, and that the report names every refused field. |
 | 4. No text is lost | A field's text is its `value`, filled in from the record and its codes, or else your correction. Once it's reshaped, its rows hold exactly that text, in order, less only spaces at the breaks. Unless `accepts_unicode` is set, it's all printable ASCII. | Reshaping (`replace`, `upper` and accents), and keeping words whole. |
@@ -187,6 +187,7 @@ A screen is *settled* after `settle_ms` with no output and no key. The numbers a
 | 11. Corrections keep to their record | Corrections are only used if the source has settled again on the record that was refused. The editor is only given text that was kept for that record. Two records count as the same if all of their listed fields are. | Just what the rules share, below. |
 | 12. Accepted text is kept | Accepting a field keeps its text for that record. Fields that you haven't accepted in this try, and all other records, keep what they had. No other key changes what's kept, and nor does a program's output, its end or a failed copy. A success drops all of it. | That a field opens with its kept text, and the cursor, the heading and Ctrl-R. |
 | 13. Kept text is accepted again | A copy only uses corrections that you accepted in that try. A field with kept text can't be accepted until the editor has been drawn at that field. | That the drawing shows the text. Nothing checks that you had time to read it. |
+| 14. A number keeps its sign | Nothing beyond rules 1, 4 and 5, which cover a sign that's inside its field. | Refusing a number whose sign is across its field's edge. |
 
 Several rules share these:
 - **Finding fields.** It's proved that a field is measured from a place where its label is shown, from

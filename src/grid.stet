@@ -67,6 +67,15 @@ pub fn Grid.joins_word(self, row: Size, column: Int) -> Bool {
     and is_word_part(cells[column + 1])
 }
 
+// Returns whether this column has a plus or a minus that's directly before a digit.
+pub fn Grid.has_sign(self, row: Size, column: Int) -> Bool {
+  cells = @rows[row]
+  0 <= column < cells.size - 1
+    and cells[column].chars.first() is some('+' | '-' | '−')
+    and cells[column + 1].chars.first() is some(next)
+    and unicode.is_digit(next)
+}
+
 fn is_word_part(cell: Str) -> Bool {
   first = cell.chars.first() else return true
   unicode.is_letter(first) or unicode.is_digit(first)

@@ -124,8 +124,10 @@ pub fn RecordScreen.read(self, screen: Grid) -> Record {
   located = layout.locate(screen, @title, @fields.map(field => copy field.place.value))
   if not @is_at_prompt(screen) { fail Problem.not_at_prompt(@prompt) }
 
-  var listed = located.flat_map(slots => copy slots)
-  for index, field in @fields { listed.push(field.place.value.label_slot(located[index][0])) }
+  var listed = Listed { fields: located.flat_map(slots => copy slots), labels: [] }
+  for index, field in @fields {
+    listed.labels.push(field.place.value.label_slot(located[index][0]))
+  }
 
   var record = Map<Text, Text>()
   for index, field in @fields {
@@ -150,18 +152,38 @@ pub fn RecordScreen.is_at_prompt(self, screen: Grid) -> Bool {
   grid.text_of(screen.rows[cursor.row][..cursor.column]).trim_end().ends_with(@prompt.trim_end())
 }
 
-// Returns whether a word runs past either edge. `listed` has every field and label, since a mark
-// between two of those only separates them, as in "Flat:12/07".
-fn is_cut_off(screen: Grid, slot: Slot, listed: [Slot]) -> Bool {
+// Where the office file's fields and labels are on a screen.
+data Listed { fields: List<Slot>, labels: List<Slot> }
+
+fn Listed.has_field_at(self, row: Size, column: Size) -> Bool {
+  @fields.any(slot => slot.contains(Position { row, column }))
+}
+
+fn Listed.covers(self, row: Size, column: Size) -> Bool {
+  @has_field_at(row, column) or @labels.any(slot => slot.contains(Position { row, column }))
+}
+
+// Returns whether a word runs past either edge. A mark between two listed fields or labels only
+// separates them, as in "Flat:12/07".
+fn is_cut_off(screen: Grid, slot: Slot, filler: Filler, listed: Listed) -> Bool {
   (row, start, end) = (slot.row, slot.column, slot.end())
   if screen.cuts_word(row, start) or screen.cuts_word(row, end) { return true }
+  if cuts_off_sign(screen, slot, filler, listed) { return true }
 
   // The mark may be on either side of the edge, and the rest of the word is beyond it.
   marks = [(start - 1, start - 2), (start, start - 1), (end - 1, end), (end, end + 1)]
-  marks.any(((mark, rest)) => {
-    screen.joins_word(row, mark)
-      and not listed.any(other => other.contains(Position { row, column: rest }))
-  })
+  marks.any(((mark, rest)) => screen.joins_word(row, mark) and not listed.covers(row, rest))
+}
+
+// Returns whether either edge comes between a number and its sign.
+fn cuts_off_sign(screen: Grid, slot: Slot, filler: Filler, listed: Listed) -> Bool {
+  (row, mark, end) = (slot.row, slot.column - 1, slot.end())
+  if screen.has_sign(row, end - 1) and not listed.covers(row, end) { return true }
+  if not screen.has_sign(row, mark) or listed.covers(row, mark) { return false }
+
+  // The mark in 3-12 only separates two fields. After a label or padding, it could be a sign.
+  follows_field = mark > 0 and listed.has_field_at(row, mark - 1)
+  not follows_field or layout.without_padding(screen.rows[row][mark - 1], filler).is_empty()
 }
 
 // A lone filler in a row's last column is taken for text if the next row has some, as in 12.5
@@ -173,11 +195,11 @@ fn ends_in_text(screen: Grid, slots: [Slot], row: Size, filler: Filler) -> Bool 
   not rest.ends_with(filler) and not layout.without_padding(screen.text_in(next), filler).is_empty()
 }
 
-fn Field.read(self, screen: Grid, slots: [Slot], filler: Filler, listed: [Slot]) -> Text {
+fn Field.read(self, screen: Grid, slots: [Slot], filler: Filler, listed: Listed) -> Text {
   claim if succeeds { @has_value(screen, slots, filler, result) }
 
   caption = @place.value.caption()
-  if slots.any(slot => is_cut_off(screen, slot, listed)) { fail Problem.cut_off(caption) }
+  if slots.any(slot => is_cut_off(screen, slot, filler, listed)) { fail Problem.cut_off(caption) }
 
   var joined = ""
   for done, slot in slots {

@@ -153,19 +153,19 @@ test "a mark only separates a field from a label or from another field" {
 
 test "whatever is before a signed number, the sign is only left out if the office accounts for it" {
   (sign, before) = (each("+", "-", "−"), each("", " ", "3", "A", "3 ", "3_", "(3)"))
-  mark = "Flat".size + before.size
-  for label in ["Flat", "Flat{before}{sign}"] {
-    // Another field may begin after "Flat", and end anywhere up to the number.
+  mark = "Flat:".size + before.size
+  for label in ["Flat:", "Flat:{before}{sign}"] {
+    // Another field may begin after "Flat:", and end anywhere up to the number.
     for other_width in 0..=before.size + 1 {
       var fields: List<Text> = [`"name": "door", "width": 2, "right": ` + "{mark + 1}"]
       if other_width > 0 {
-        fields.push(`"name": "other", "optional": true, "right": 4, "width": ` + "{other_width}")
+        fields.push(`"name": "other", "optional": true, "right": 5, "width": ` + "{other_width}")
       }
 
       listed = fields.map(field => "\{ \"label\": \"{label}\", {field} }").join(", ")
       description = `{ "title": "REPAIR", "prompt": "", "filler": "_", "fields": [` + listed + "] }"
-      line = "Flat{before}{sign}12"
-      is_listed = label != "Flat" or other_width > before.size
+      line = "Flat:{before}{sign}12"
+      is_listed = label != "Flat:" or other_width > before.size
       separates = other_width == before.size and ["3", "A", "(3)"].has(before)
       if is_listed or separates {
         expect read_lines(["REPAIR", line], description)[0] == "12"
@@ -174,6 +174,11 @@ test "whatever is before a signed number, the sign is only left out if the offic
       }
     }
   }
+}
+
+test "a mark between a label and its number is a sign" {
+  lines = ["REPAIR", "Tenant: Ann        Phone+44", "Notes: tap", "", "Command:"]
+  expect read_lines(lines, repair.replace("Phone:", "Phone")) fails Problem.cut_off("Phone")
 }
 
 test "a dash that isn't directly before a digit is no sign" {
