@@ -16,10 +16,11 @@ fn with_programs(
   jobs: [ScriptStep],
   scene: fn(HostProcess),
   file: Str = office_file,
+  codes: (Int, Int) = (0, 0),
 ) {
   scenarios.run(main, autostart: false, files: [("office.json", file)], () => {
-    Exec.register("tenancy", Script { steps: copy tenancy })
-    Exec.register("jobs", Script { steps: copy jobs })
+    Exec.register("tenancy", Script { steps: copy tenancy, code: codes.0 })
+    Exec.register("jobs", Script { steps: copy jobs, code: codes.1 })
     scene(start_command("office.json", has_terminal: true))
   })
 }
@@ -61,6 +62,20 @@ test "a program that ends can be started again, and carry ends once both have" {
     carry.type_text("{switch_key}q")
     expect carry.wait_for_exit(5s) == 0
   })
+}
+
+test "if both programs fail as they start, carry says how each ended and what it showed" {
+  with_programs(
+    [:stdout("no database\r\n")],
+    [:stdout("\r\nno licence\r\n\r\n  ring us")],
+    carry => {
+      expect carry.wait_for_exit(5s) == 2
+      expect window(carry).trim_end()
+        == "Tenancy ended with exit code 3.\nno database\n"
+          + "Jobs ended with exit code 4.\nno licence\n  ring us"
+    },
+    codes: (3, 4),
+  )
 }
 
 test "a window that's too small says so" {

@@ -1,6 +1,6 @@
 #!/usr/bin/env python3
 """Runs the demo's two programs on real pseudo-terminals, and switches between them."""
-from clerk import at_window, demo_office, press, wait_for
+from clerk import at_window, demo_office, press, wait_for, window
 
 with at_window(demo_office()):
     wait_for("Block: Alder House")
@@ -17,6 +17,15 @@ with at_window(demo_office()):
     wait_for("Your ref: abc_______")
     press("C-x")
     wait_for("exit code 0")
+    assert "ended" not in window()
+
+# The exit code is followed by what carry wrote to standard error.
+office = demo_office()
+office["source"]["command"] = ["sh", "-c", "echo no database; exit 3"]
+office["destination"]["command"] = ["sh", "-c", "echo no licence >&2; exit 4"]
+with at_window(office):
+    wait_for("exit code 2")
+    wait_for("Tenancy ended with exit code 3. no database Jobs ended with exit code 4. no licence")
 
 # Each program is told its own size from the office file, or it would draw its fields elsewhere.
 office = demo_office()
