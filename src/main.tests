@@ -78,6 +78,38 @@ test "if both programs fail as they start, carry says how each ended and what it
   )
 }
 
+// What the clerk does once the source has ended, and whether that gets a key to the other program.
+table Reaction       | keys: Str                           | reaches_program: Bool {
+  nothing            | ""                                  | false
+  types_at_source    | "x"                                 | false
+  restarts_source    | "\r"                                | false
+  switches           | "\u{1b}[19~"                        | false
+  types_at_report    | "\u{1b}[20~\u{1b}[19~x"             | false
+  types_at_form      | "\u{1b}[19~x"                       | true
+  pastes_at_form     | "\u{1b}[19~\u{1b}[200~x\u{1b}[201~" | true
+  types_and_restarts | "\u{1b}[19~x\u{1b}[19~\r"           | true
+}
+
+test "however both programs end, carry only leaves in silence if a key has reached one" {
+  (reaction, code) = (each(Reaction.all), each(0, 1))
+
+  // The answer to a program's question isn't a key.
+  jobs: List<ScriptStep> = [:stdout("no licence\u{1b}[6n"), :sleep(3s)]
+  with_programs([:stdout("no database")], jobs, carry => {
+    press(carry, "", "Enter starts it again.")
+    carry.type_text(reaction.keys)
+    exit_code = carry.wait_for_exit(10s)
+    ending = if code == 0 { "has ended" } else { "ended with exit code 1" }
+    if reaction.reaches_program {
+      expect exit_code == 0 and window(carry).is_blank()
+    } else {
+      expect exit_code == 2
+      expect window(carry).trim_end()
+        == "Tenancy {ending}.\nno database\nJobs {ending}.\nno licence"
+    }
+  }, codes: (code, code))
+}
+
 test "a window that's too small says so" {
   with_programs([:read_to_end], [:read_to_end], carry => {
     press(carry, "", "Tenancy | F8")
