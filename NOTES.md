@@ -26,6 +26,7 @@
     exits.
 13. Kept text is never typed until I've seen it in the editor and accepted it again.
 14. A number is never copied without its sign.
+15. If neither program starts, I'm told why.
 
 ## Other rules
 - A stop key could be taken for the submit key if it's that key under any name, or with Alt. Ctrl-J
@@ -69,5 +70,7 @@
   the bar covers the last rows only while it has something to say.
 - The mouse, the bell and keys that carry doesn't know, such as the keypad's middle key, aren't
   passed on.
+- Programs that end before any key has reached them count as not starting, even with exit code 0. A
+  paste counts as a key. The hotkeys, what a copy types and the Enter that starts a program again don't.
 - When the window closes or carry is signaled, both programs get SIGHUP, and 2 seconds to exit.
 - Nothing is saved or logged, so nothing stops a clerk from copying the same request twice.

@@ -17,7 +17,8 @@ It needs Linux and a window of at least 80 by 24. The demo's two programs need P
   program.
 
 To leave, end both programs, or close the window. A program that has ended can be started again with
-Enter. If carry can't start, it says why and exits with 2.
+Enter. If carry can't start, it says why and exits with 2. So it does if both programs end before any of
+your keys has reached either: it prints how each one ended, and the text on its screen.
 
 In the demo, press F9, and Enter to submit the job. Then F8, `n` and F9 copy the next request. The
 third has to be shortened, as below, and the fourth is in a block that has no code. `q` ends the
@@ -188,6 +189,7 @@ A screen is *settled* after `settle_ms` with no output and no key. The numbers a
 | 12. Accepted text is kept | Accepting a field keeps its text for that record. Fields that you haven't accepted in this try, and all other records, keep what they had. No other key changes what's kept, and nor does a program's output, its end or a failed copy. A success drops all of it. | That a field opens with its kept text, and the cursor, the heading and Ctrl-R. |
 | 13. Kept text is accepted again | A copy only uses corrections that you accepted in that try. A field with kept text can't be accepted until the editor has been drawn at that field. | That the drawing shows the text. Nothing checks that you had time to read it. |
 | 14. A number keeps its sign | Nothing beyond rules 1, 4 and 5, which cover a sign that's inside its field. | Refusing a number whose sign is across its field's edge. |
+| 15. A failed start is reported | Nothing. | All of it. |
 
 Several rules share these:
 - **Finding fields.** It's proved that a field is measured from a place where its label is shown, from

@@ -25,10 +25,14 @@ fn read_office(file: Path) -> Office {
 fn main() -> u8 {
   options = cli.read<Options>("carry") catch e { return cli.report(e) }
   office = read_office(options.office_file.path()) catch e { return io.report(2, "carry: {e}") }
-  (_, received) = terminal.full_screen(5s, screen => session.run(office, screen)) catch e {
+  var failure: Text? = none
+  (_, received) = terminal.full_screen(5s, screen => {
+    failure = session.run(office, screen)
+  }) catch e {
     return io.report(2, "carry: {e}")
   }
 
   if received is some(signal) { Signals.exit_with_signal(signal) }
-  0
+  io.print_error(failure else return 0)
+  2
 }

@@ -30,8 +30,9 @@ type Session {
   has_clerk_acted: Bool = false,  // There's been a key, a paste or a resize since the last draw.
 }
 
-// Runs until both programs have ended, the terminal closes or the task is canceled.
-pub fn run(office: Office, screen: terminal.Screen) {
+// Runs until both programs have ended, the terminal closes or the task is canceled. If neither
+// program started, it returns the reasons.
+pub fn run(office: Office, screen: terminal.Screen) -> Text? {
   claim never uses Children.send except [Session.carry_out_requests]
   claim never uses Switcher.mark_drawn except [Session.draw]
   claim before Session.handle_next_events(_, _, sides) {
@@ -51,6 +52,7 @@ pub fn run(office: Office, screen: terminal.Screen) {
   }
 
   session.programs.stop_all()
+  view.start_failure(session.switcher)
 }
 
 // Fails unless both programs can be found, so that a mistake shows before the window opens.

@@ -53,6 +53,7 @@ pub type Switcher {
   source: Terminal,
   destination: Terminal,
   kept: Kept = Kept.new(),
+  has_passed_on_key: Bool = false,
   requests: List<Request> = [:start(:source), :start(:destination)],
 }
 
@@ -75,6 +76,9 @@ pub fn Switcher.take_requests(edit self) -> List<Request> { replace(edit @reques
 pub fn Switcher.is_finished(self) -> Bool {
   @source.ending is not none and @destination.ending is not none
 }
+
+// Both programs have ended, and it wasn't the clerk who ended them.
+pub fn Switcher.has_failed_to_start(self) -> Bool { @is_finished() and not @has_passed_on_key }
 
 pub fn Switcher.handle_output(edit self, side: Side, bytes: [u8], now: MonotonicTime) {
   // Any output ends that program's silence, and only that program is sent its terminal's replies.
@@ -233,7 +237,9 @@ fn Switcher.pass_to_editor(edit self, event: tui.Event, now: MonotonicTime) {
 
 fn Switcher.pass_on(edit self, event: tui.Event, now: MonotonicTime) {
   if @terminal(@visible).ending is none {
-    @send(@visible, @terminal(@visible).pane.encode_event(event, 0, 0), now)
+    bytes = @terminal(@visible).pane.encode_event(event, 0, 0)
+    if not bytes.is_empty() { @has_passed_on_key = true }
+    @send(@visible, bytes, now)
   } else if event is :key(:enter, :plain) {
     @restart(@visible)
   }

@@ -3,7 +3,7 @@ import unicode
 import extra/tui
 import ./editor { Editor }
 import ./form { Form, Preview, Verdict }
-import ./office { Office }
+import ./office { Office, Side }
 import ./switcher { Hint, Switcher }
 
 const plain_bar = tui.Style { reverse: true }
@@ -30,6 +30,23 @@ pub fn draw(switcher: Switcher, size: (Int, Int)) -> tui.Frame {
   }
 
   frame
+}
+
+// What's printed once the window has closed, if neither program started.
+pub fn start_failure(switcher: Switcher) -> Text? {
+  if not switcher.has_failed_to_start() { return none }
+
+  var lines = List<Text>()
+  for side in Side.all {
+    terminal = switcher.terminal(side)
+    ending = terminal.ending else panic("both programs have ended")
+    lines.push("{switcher.office.program(side).name} {ending}.")
+    for row in terminal.pane.frame(0).text().lines() {
+      if not row.is_blank() { lines.push(row) }
+    }
+  }
+
+  lines.join("\n")
 }
 
 fn news(switcher: Switcher, frame: tui.Frame) -> Bar? {
