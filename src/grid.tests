@@ -31,6 +31,41 @@ test "a label is in the column where the terminal put it, whatever comes before 
   expect screen.rows[0][cursor.column - 5..cursor.column].join("") == "Flat:"
 }
 
+// The parts that emoji are made of, and the columns that the demo's programs count for each.
+table Part     | text: Str                     | width: Size {
+  letter       | "a"                           | 1
+  warning      | "\u{26a0}\u{fe0f}"            | 1
+  keycap       | "1\u{fe0f}\u{20e3}"           | 1
+  finger       | "\u{261d}"                    | 1
+  thumb        | "\u{1f44d}"                   | 2
+  skin_tone    | "\u{1f3fd}"                   | 2
+  joined_face  | "\u{1f469}\u{200d}"           | 2
+  joined_heart | "\u{2764}\u{fe0f}\u{200d}"    | 1
+  plain_watch  | "\u{231a}\u{fe0e}"            | 2
+  flag_letter  | "\u{1f1ec}"                   | 1
+  tagged_flag  | "\u{1f3f4}\u{e0067}\u{e007f}" | 2
+}
+
+fn spelled(parts: [Part]) -> Text { parts.map(part => part.text).join("") }
+
+test "wherever a program draws over emoji, the row has just what it meant, in its columns" (
+  earlier: [Part; 4],
+  later: [Part; 2],
+) {
+  for count in 0..=earlier.size {
+    // Like curses, it only sends what has changed.
+    (kept, covered) = (earlier[..count], earlier[count..])
+    column = kept.sum(part => part.width)
+    padding = " ".repeat(max(covered.sum(part => part.width) - later.sum(part => part.width), 0))
+    first = "{spelled(earlier)}1\u{1b}[30GFlat:"
+    row = screen_of(["{first}\u{1b}[{column + 1}G{spelled(later)}2{padding}"]).rows[0]
+
+    end = column + later.sum(part => part.width)
+    expect text_of(row[..end]) == spelled(kept) + spelled(later)
+    expect text_of(row[end..29]).trim_end() == "2" and text_of(row[29..34]) == "Flat:"
+  }
+}
+
 type Row = Int where 0 <= it < 12
 type Column = Int where 0 <= it < 79
 
