@@ -60,6 +60,7 @@
   listed field, it only separates two listed fields, or the digit begins a listed label.
 - A filler in a row's last column is lone unless another comes right before it, so "of ." and "5 mm"
   are read as "of .5 mm".
+- U+2063, an invisible separator, is left out of what's read from a screen.
 - Runs of spaces become one, and a word is only split if it's wider than a whole line.
 - A field in capitals uses a letter's own stand-in, or else its capital's.
 - The first code that has no rule is reported alone. Otherwise every field that won't fit is

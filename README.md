@@ -161,14 +161,15 @@ submits itself when its last field is full, give that field a `width` of one les
 - **Fields that touch can stop a copy.** On a form that doesn't move on by itself, the cursor after a
   full field looks as if it has moved into one that begins in the very next column. If there's more to
   type, the copy stops there.
-- **Some emoji can mix two requests,** such as ⚠️, ❤️ or one with a skin tone. The rest of their row is
-  misplaced, and part of it can stay in the next record that's drawn there, and be copied with no
-  warning. That's an open bug in [REVIEWS.md](REVIEWS.md).
+- **Each code point takes its own columns,** as in the demo's programs, so ⚠️ takes one and 👍🏽 four. The
+  widths are those of Unicode 17. If a program counts a character differently, the rest of its row is
+  misplaced, and part of it can stay in the next record and be copied with no warning. An emoji may look
+  plainer in the window, or be shown as its parts, but it's read whole.
 
 ## How far it's checked
 **The proofs are about carry's own picture of each screen.** Building that from a program's output is
-only tested, and it's wrong for some emoji. A screen can also look finished while it shows parts of two
-records. The [limits](#limits) have both, and either can mix two tenants though every proof holds.
+only tested, and depends on how the program counts columns. A screen can also look finished while it
+shows parts of two records. The [limits](#limits) have both, and either can mix two tenants though every proof holds.
 
 A screen is *settled* after `settle_ms` with no output and no key. The numbers are those of the rules in
 [NOTES.md](NOTES.md).

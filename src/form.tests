@@ -107,7 +107,7 @@ test "any text is either refused or planned in full" (what: Text) {
   }
 
   planned = entries[2..].filter_map(entry => copy entry.text)
-  expect planned.all(line => unicode.display_width(line) <= 10)
+  expect planned.all(line => line.char_list().sum(character => unicode.char_width(character)) <= 10)
   expect planned.join("").replace(" ", "")
     == unicode.words(unicode.nfc("Fix {what}")).list().join("")
 }

@@ -18,7 +18,7 @@ pub fn of(text: Str) -> List<Glyph> {
     invariant spelling(glyphs) + graphemes.rest == text
 
     grapheme = graphemes.next() else panic("any text begins with a grapheme")
-    width = tui.display_width(grapheme)
+    width = width_of(grapheme)
     if width == 0 and edit glyphs.last() is some(previous) {
       previous.text.add(grapheme)
     } else {
@@ -27,6 +27,13 @@ pub fn of(text: Str) -> List<Glyph> {
   }
 
   glyphs
+}
+
+// Each code point counts by itself, even in an emoji that's made of several.
+pub fn width_of(text: Str) -> Size {
+  var width: Size = 0
+  for character in text.chars { width += unicode.char_width(character) }
+  width
 }
 
 pub fn to_text(glyphs: [Glyph]) -> Text {
@@ -57,3 +64,4 @@ pub fn cells(text: Str) -> List<Text> {
 expect single_spaced(" the  tap\u{a0}\tdrips ") == "the tap drips"
 expect cells("e\u{301}王x") == ["e\u{301}", "王", "", "x"]
 expect cells("a\u{200b}b") == ["a\u{200b}", "b"]
+expect cells("\u{26a0}\u{fe0f}👍🏽x") == ["\u{26a0}\u{fe0f}", "👍🏽", "", "", "", "x"]

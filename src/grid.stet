@@ -1,6 +1,7 @@
 // A copy of one program's screen at one instant, as plain text in rows and columns.
 import unicode
 import extra/tui
+import ./emulator { Emulator }
 import ./glyphs
 
 pub data Position { row: Size, column: Size }
@@ -17,13 +18,13 @@ pub fn Slot.contains(self, position: Position) -> Bool {
 // `cursor` is none while the program hides it.
 pub type Grid { pub readonly rows: List<List<Text>>, pub readonly cursor: Position? }
 
-pub fn Grid.of(pane: tui.Pane) -> Grid {
-  frame = pane.frame(0)
-  var rows = frame.text().lines().map(line => glyphs.cells(line))
+pub fn Grid.of(screen: Emulator) -> Grid {
+  pane = screen.pane
+  var rows = screen.lines().map(line => glyphs.cells(line))
   rows.grow_to(pane.rows, [])
   for edit row in rows { row.grow_to(pane.columns, " ") }
 
-  Grid { rows, cursor: frame.cursor.map(((column, row)) => Position { row, column }) }
+  Grid { rows, cursor: pane.frame(0).cursor.map(((column, row)) => Position { row, column }) }
 }
 
 pub fn Grid.has_room_for(self, slot: Slot) -> Bool {

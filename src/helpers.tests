@@ -1,4 +1,4 @@
-import extra/tui
+import ./emulator { Emulator }
 import ./grid { Grid }
 
 pub const office_file: Str = embed "../test/office.json"
@@ -24,7 +24,7 @@ pub fn demo_with_priority(settings: Str) -> Text {
 
 // Returns the screen of a program that has printed these lines. Its cursor is after the last one.
 pub fn screen_of(lines: [Str]) -> Grid {
-  var pane = tui.Pane.new(80, 12, 0)
-  _ = pane.push(lines.join("\r\n").bytes)
-  Grid.of(pane)
+  var screen = Emulator.new(80, 12)
+  _ = screen.push(lines.join("\r\n").bytes)
+  Grid.of(screen)
 }

@@ -39,7 +39,7 @@ fn Place.slots(self, label_at: Position) -> List<Slot> {
   List.filled_by(@rows, line => Slot { row: label_at.row + @down + line, column, width: @width })
 }
 
-fn Place.columns_from_label(self) -> Int { @right else tui.display_width(@label) + 1 }
+fn Place.columns_from_label(self) -> Int { @right else glyphs.width_of(@label) + 1 }
 
 // Returns where the label is, given the field's first row.
 pub fn Place.label_slot(self, first: Slot) -> Slot {
@@ -73,7 +73,7 @@ pub spec fn Place.is_at(self, screen: Grid, title: Str, slots: [Slot]) -> Bool {
 spec fn Place.is_measured_from(self, label_at: Position, slots: [Slot]) -> Bool {
   slots.size == @rows and every line, slot in slots {
     slot.row == label_at.row + @down + line
-      and slot.column == label_at.column + (@right else tui.display_width(@label) + 1)
+      and slot.column == label_at.column + (@right else glyphs.width_of(@label) + 1)
       and slot.width == @width
   }
 }

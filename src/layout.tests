@@ -22,6 +22,11 @@ test "wide characters and accents don't shift the fields after them" {
   expect read_places(["REPAIR", "王 Jose\u{301} Flat: 王1 x"], [flat]) == ["王1"]
 }
 
+test "a label can have an emoji" {
+  label: Label = each("\u{26a0}\u{fe0f} Flat:", "👍🏽 Flat:")
+  expect read_places(["REPAIR", "{label} 12A"], [Place { ..flat, label }]) == ["12A"]
+}
+
 test "a tenant's words aren't taken for a label or the title" {
   lines = ["REPAIR", "Notes:", " Flat: 9 REPAIR", " Notes:", "Flat: 12"]
   expect read_places(lines, [flat, notes])[0] == "12 "

@@ -2,6 +2,7 @@
 // and leaves requests for the session to carry out, so it uses no ports.
 import extra/tui
 import ./editor { Editor }
+import ./emulator { Emulator }
 import ./grid { Grid }
 import ./kept { Kept }
 import ./keys { Stroke }
@@ -12,25 +13,25 @@ pub type Request = send(Side, List<u8>) | start(Side)
 
 // `ending` says how the program ended, and is none while it runs.
 pub type Terminal {
-  pub readonly pane: tui.Pane,
+  pub readonly screen: Emulator,
   pub readonly ending: Text? = none,
   last_activity: MonotonicTime = MonotonicTime.distant_past(),
 }
 
 fn Terminal.new(program: Program) -> Terminal {
-  Terminal { pane: tui.Pane.new(program.columns, program.rows, 0) }
+  Terminal { screen: Emulator.new(program.columns, program.rows) }
 }
 
 fn Terminal.observe(self, now: MonotonicTime) -> Observation {
-  quiet_for = if @pane.is_updating() { 0s } else { now - @last_activity }
-  Observation { screen: Grid.of(@pane), quiet_for }
+  quiet_for = if @screen.pane.is_updating() { 0s } else { now - @last_activity }
+  Observation { screen: Grid.of(@screen), quiet_for }
 }
 
 // It's this terminal's screen, and any silence is counted from its last activity.
 spec fn Terminal.is_observed_as(self, seen: Observation, now: MonotonicTime) -> Bool {
-  seen.screen == Grid.of(@pane)
+  seen.screen == Grid.of(@screen)
     and (seen.quiet_for == 0s
-      or (seen.quiet_for == now - @last_activity and not @pane.is_updating()))
+      or (seen.quiet_for == now - @last_activity and not @screen.pane.is_updating()))
 }
 
 // A message that goes away at the next key.
@@ -91,7 +92,7 @@ pub fn Switcher.handle_output(edit self, side: Side, bytes: [u8], now: Monotonic
 
   edit terminal = @terminal(side)
   terminal.last_activity = now
-  replies = terminal.pane.push(bytes)
+  replies = terminal.screen.push(bytes)
   @send(side, replies.bytes, now)
 }
 
@@ -130,7 +131,7 @@ pub fn Switcher.handle_input(edit self, event: tui.Event, now: MonotonicTime) {
       or (request is :send(side, bytes)
         and side == old @visible
         and @terminal(side).last_activity == now
-        and bytes == (old self).terminal(side).pane.encode_event(event, 0, 0))
+        and bytes == (old self).terminal(side).screen.pane.encode_event(event, 0, 0))
   }
 
   // No key makes a copy count as done, or starts one that skips reading the record.
@@ -237,7 +238,7 @@ fn Switcher.pass_to_editor(edit self, event: tui.Event, now: MonotonicTime) {
 
 fn Switcher.pass_on(edit self, event: tui.Event, now: MonotonicTime) {
   if @terminal(@visible).ending is none {
-    bytes = @terminal(@visible).pane.encode_event(event, 0, 0)
+    bytes = @terminal(@visible).screen.pane.encode_event(event, 0, 0)
     if not bytes.is_empty() { @has_passed_on_key = true }
     @send(@visible, bytes, now)
   } else if event is :key(:enter, :plain) {
@@ -265,7 +266,10 @@ pub fn Switcher.advance(edit self, now: MonotonicTime) {
   claim @requests == old @requests or last Transfer.advance returned :press(_)
   claim every Transfer.advance(_, _, _, _, _) returned outcome {
     if outcome is :press(stroke) {
-      bytes = @office.form.keys.value.encode(stroke, keys.has_application_arrows(@destination.pane))
+      bytes = @office.form.keys.value.encode(
+        stroke,
+        keys.has_application_arrows(@destination.screen.pane),
+      )
       bytes.is_empty() or @requests == old @requests + [:send(:destination, bytes)]
     }
   }
@@ -331,13 +335,16 @@ fn Switcher.press(edit self, stroke: Stroke, now: MonotonicTime) {
   }
 
   claim @requests == old @requests or @destination.last_activity == now
-  claim identical(@destination.pane, old @destination.pane) and identical(@office, old @office)
+  claim identical(@destination.screen.pane, old @destination.screen.pane)
+    and identical(@office, old @office)
   claim {
-    sent = @office.form.keys.value.encode(stroke, keys.has_application_arrows(@destination.pane))
+    sent =
+      @office.form.keys.value.encode(stroke, keys.has_application_arrows(@destination.screen.pane))
     sent.is_empty() or @requests == old @requests + [:send(:destination, sent)]
   }
 
-  bytes = @office.form.keys.value.encode(stroke, keys.has_application_arrows(@destination.pane))
+  bytes =
+    @office.form.keys.value.encode(stroke, keys.has_application_arrows(@destination.screen.pane))
   @send(:destination, bytes, now)
 }
 

@@ -18,7 +18,7 @@ pub fn draw(switcher: Switcher, size: (Int, Int)) -> tui.Frame {
   if switcher.mode is :editing(editor) { return draw_editor(editor, switcher.office, size) }
 
   var frame = tui.Frame.new(size)
-  screen = switcher.terminal(switcher.visible).pane.frame(0)
+  screen = switcher.terminal(switcher.visible).screen.pane.frame(0)
   frame.put_frame(0, 0, screen)
   frame.cursor = screen.cursor
 
@@ -41,7 +41,7 @@ pub fn start_failure(switcher: Switcher) -> Text? {
     terminal = switcher.terminal(side)
     ending = terminal.ending else panic("both programs have ended")
     lines.push("{switcher.office.program(side).name} {ending}.")
-    for row in terminal.pane.frame(0).text().lines() {
+    for row in terminal.screen.lines() {
       if not row.is_blank() { lines.push(row) }
     }
   }
