@@ -892,3 +892,126 @@ test "over any run of tries, a field opens with what was last accepted for its o
     }
   }
 }
+
+fn cannot_follow(name: Str) -> Text {
+  "Nothing was typed. {name} draws its screen in a way that carry can't follow. Press Esc to go on."
+}
+
+// In the output, ^ stands for Esc.
+fn Desk.output(edit self, side: Side, output: Str, piece_size: Int = 4096) {
+  for piece in output.replace("^", escape).bytes.chunks(piece_size) {
+    @switcher.handle_output(side, piece, @now)
+  }
+}
+
+const protected_labels = `^[1"q^[HREPAIR REQUEST^[2HRequest no:^[3HTenant:^[3;44HPhone:^[4HBlock:`
+  + `^[4;34HFloor:^[4;46HApartment:^[5HDetails:^[9HCommand:^[0"q`
+
+// Each value's row, column and width, counted from 1.
+const value_places = [
+  (2, 13, 10),
+  (3, 13, 30),
+  (3, 51, 16),
+  (4, 13, 20),
+  (4, 41, 4),
+  (4, 57, 5),
+  (5, 13, 60),
+]
+
+const anns_values = "R-1|Ann Lee|020 7946 0112|Alder House|3|12|Tap drips. Key is under the mat"
+const bobs_values = "R-2|Bob Ray||Alder House|3|7|Door stuck"
+const bobs_job = "R-2|ALD-03-007|3|BOB RAY||Door stuck|||"
+const to_prompt = "^[9;10H"
+
+// Writes the values with no padding.
+fn writing(values: Str) -> Text {
+  var output = ""
+  for index, value in values.split('|').list() {
+    (row, column, _) = value_places[index]
+    output.add("^[{row};{column}H{value}")
+  }
+
+  output + to_prompt
+}
+
+// Sends the control at the start of each value.
+fn at_each_value(control: Str) -> Text {
+  value_places
+    .map(((row, column, width)) => {
+      area = "{row};{column};{row};{column + width - 1}"
+      "^[{row};{column}H" + control.replace("AREA", area).replace("WIDTH", "{width}")
+    })
+    .join("")
+}
+
+fn showing_ann() -> Desk {
+  var desk = Desk.new()
+  desk.output(:source, "^[2J{protected_labels}{writing(anns_values)}")
+  desk
+}
+
+test "a record isn't copied after a selective erase, or one of a rectangle" {
+  erasing = each("^[?2J", "^[?K", "^[AREA$z", `^[AREA${`, "^[32;AREA$x")
+  var desk = showing_ann()
+  desk.output(:source, at_each_value(erasing) + writing(bobs_values), each(1, 4096))
+  expect desk.copy_record() == cannot_follow("Tenancy") and desk.has_sent_nothing()
+}
+
+test "a pound sign in the British character set isn't copied as #" {
+  var desk = showing_ann()
+  desk.output(:source, "^[5;13H^[KTap ^(A#^(B5{to_prompt}", each(1, 4096))
+  expect desk.copy_record() == `Nothing was typed. Work can't take the character "£". ` + offer
+}
+
+test "a record is copied once it's been cleared in the ordinary way" {
+  clearing = each(
+    "^[?2J^[2J{protected_labels}",
+    at_each_value("^[1;31m^]0;Bob’s request\u{7}\u{7}^[5 q^[WIDTHX^[m"),
+  )
+
+  var desk = showing_ann()
+  desk.output(:source, clearing + writing(bobs_values), each(1, 4096))
+  expect desk.copy_record() == copied and desk.job() == bobs_job
+}
+
+test "a form that can't be followed is refused until it's cleared or started again" {
+  var desk = Desk.new()
+  desk.output(:destination, "^[?K")
+  desk.draw_form()
+  expect desk.copy_record() == cannot_follow("Jobs") and desk.has_sent_nothing()
+  desk.press([escape])
+  expect desk.copy_record() == cannot_follow("Jobs") and desk.has_sent_nothing()
+
+  desk.press([escape])
+  if each(false, true) {
+    desk.switcher.handle_exit(:destination, "has ended")
+    desk.press([switch_key, "\r", switch_key])
+  } else {
+    desk.output(:destination, "^[2J")
+  }
+
+  desk.draw_form()
+  expect desk.copy_record() == copied
+}
+
+test "a copy stops typing once either screen can't be followed" {
+  (side, name) = each((Side.source, "Tenancy"), (Side.destination, "Jobs"))
+  var desk = Desk.new()
+  desk.press([copy_key])
+  while desk.jobs.received.is_empty() { desk.wait() }
+
+  desk.output(side, "^[?K")
+  desk.wait()
+  expect desk.jobs.received == "R-1".bytes
+  expect desk.bar()
+    == cannot_follow(name).replace("Nothing was typed.", "Don't submit this form as it is.")
+}
+
+test "a screen that's cleared before it has settled isn't refused" {
+  var desk = showing_ann()
+  desk.output(:source, "^[?2J")
+  desk.press([copy_key])
+  desk.switcher.advance(desk.now)
+  desk.output(:source, "^[2J{protected_labels}{writing(bobs_values)}")
+  expect desk.copy_record() == copied and desk.job() == bobs_job
+}
