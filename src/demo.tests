@@ -1015,3 +1015,121 @@ test "a screen that's cleared before it has settled isn't refused" {
   desk.output(:source, "^[2J{protected_labels}{writing(bobs_values)}")
   expect desk.copy_record() == copied and desk.job() == bobs_job
 }
+
+// Output that begins at Ann's details, and the details that an xterm then shows. LABELS stands for
+// drawing the rest of her request again.
+const redrawings: List<(Text, Text)> = [
+  ("^[?KLeak", "Leak"),
+  ("^[?JLeak^[9HCommand:", "Leak"),
+  ("\u{9b}KLeak", "Leak"),
+  ("^[?\u{0}0\u{7f}KLeak", "Leak"),
+  ("^]0;title^[?KLeak", "Leak"),
+  ("^]0;title\u{9c}Leak^[K", "Leak"),
+  ("^[K^Pzz\u{7}no^\\Leak", "Leak"),
+  ("^[5;16;5;80$z", "Tap"),
+  ("^[6;16;6;80;1;5;16;1$v", "Tap"),
+  ("^[5;6r^[5;13H^[11'~^[r", "Key is under the mat"),
+  ("^[5;6r^[5;16H^[70'}^[r", "Tap"),
+  ("^[5;6r^[11 @^[r^[5HDetails:    ", "Key is under the mat"),
+  ("^[5;6r^[70 A^[r^[5H^[12XDetails:^[5;13HLeak^[5;70H^[K", "Leak"),
+  ("^[?69h^[13;22s^[5;13H^[10P^[?69l^[5;13HLeak.", "Leak. Key is under the mat"),
+  ("^[?45h^[6H\u{8}^[64D^[K", "Tap"),
+  ("^[?1048h^[7H^[?1048l^[KLeak", "Leak"),
+  ("^7^[7H^[?1049l^[KLeak", "Leak"),
+  ("^[?1049hLABELSold text^[?1049hLABELSLeak", "Leak"),
+  ("^[?40h^[?3lLABELSLeak", "Leak"),
+  ("^[?6s^[3;20r^[?6h^[?6r^[5;13H^[KLeak^[?6l", "Leak"),
+  ("^[?2l^KLeak^<", "Leak"),
+  ("^[5iPrinted^[4i", "Tap drips. Key is under the mat"),
+  ("^[K^)A\u{e}#\u{f}5", "£5"),
+  ("^[K^*A^N#5", "£5"),
+  ("^[K^+A^o#\u{f}5", "£5"),
+
+  // What one screen lost isn't made good by clearing the other.
+  ("^[?KLeak^[?1049h^[2J^[?1049l", "Leak"),
+  ("^[?47hLABELSLeak^[?47l^[2J^[?47hLABELS^[5;18Hhere", "Leak here"),
+
+  // Nor does clearing the screen end a mode.
+  ("^(A^[2JLABELS#5", "£5"),
+  ("^(K^[2JLABELST}r", "Tür"),
+  ("^(A^7^(B^[2JLABELS^8#5", "£5"),
+  ("^(A^[?1049h^(B^7^[?1049l^[2JLABELS#5", "£5"),
+  ("^%@^[2JLABELS£5", "Â£5"),
+  ("^[?69h^[1;70s^[2JLABELSTap^[5;71H12^[5;16H^[99P", "Tap 12"),
+  ("^[?45h^[2JLABELSTap drips^[6H\u{8}^[64D^[K", "Tap"),
+]
+
+test "however the details are drawn again, they're read as an xterm shows them or refused" {
+  (output, details) = each(redrawings)
+  labels = protected_labels + writing("R-1|Ann Lee|020 7946 0112|Alder House|3|12") + "^[5;13H"
+  var desk = showing_ann(), plain = Desk.new(request: Request { details: [details] })
+  desk.output(:source, "^[5;13H{output.replace("LABELS", labels)}{to_prompt}", each(1, 4096))
+
+  report = desk.copy_record()
+  if report == cannot_follow("Tenancy") {
+    expect desk.has_sent_nothing()
+  } else {
+    expect report == plain.copy_record() and desk.job() == plain.job()
+  }
+}
+
+const textless_controls: List<Text> = [
+  "\u{7}",
+  "\u{0}",
+  "\u{e}\u{f}",
+  "\u{99}",
+  "^[38;5;8m",
+  "^[38:2::1:2:3;4:3;5m",
+  "^(B^[m",
+  "^[3 q",
+  "^]2;Über [?2J\u{7}",
+  "^]8;;link^\\",
+  "^]4;1;rgb:ff/00/00^\\",
+  "^P$qm^\\",
+  "^P+q544e^\\",
+  "^_x^\\",
+  "^[22;0;0t",
+  "^[?5h^[?5l",
+  "^[?25l^[?12;25h",
+  "^[?1h^=",
+  "^[?1l^>",
+  "^[?1006;1000h",
+  "^[?2004h",
+  "^[?1001s^[?1001r",
+  "^[?2026h^[?2026l",
+  "^[!p^[?3;4l^[4l",
+  "^[>4;2m",
+  "^[>1u",
+  "^[<u",
+  "^[?u",
+  "^[c",
+  "^[>c",
+  "^[6n",
+  "^[?7$p",
+  `^[1"q`,
+  `^[62;1"p`,
+  "^[1;1;5;80;7$r",
+  "^[2*x",
+  "^[3J",
+  "^[1q",
+  "^)0",
+  "^)K",
+  "^*A",
+  "^(K^(B",
+  "^%G",
+  "^ F",
+  "^#5",
+  "^[?40h",
+  "^[?45h",
+  "^[?69h",
+  "^[?69l",
+  "^[i",
+  "^[1;2;3;4;5T",
+  "^[?2\u{18}",
+]
+
+test "a control that changes no text never causes a refusal" {
+  var desk = showing_ann()
+  desk.output(:source, at_each_value("^[WIDTHX") + each(textless_controls) + writing(bobs_values))
+  expect desk.copy_record() == copied and desk.job() == bobs_job
+}
