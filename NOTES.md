@@ -27,6 +27,8 @@
 13. Kept text is never typed until I've seen it in the editor and accepted it again.
 14. A number is never copied without its sign.
 15. If neither program starts, I'm told why.
+16. Nothing that the tenancy program has erased or written over gets into a job, within the limits that
+    README.md gives.
 
 ## Other rules
 - A stop key could be taken for the submit key if it's that key under any name, or with Alt. Ctrl-J
@@ -45,6 +47,8 @@
 - In the editor, a row that's wider than the window ends in "…".
 - While the clerk consults the source, the bar says how to return, even in a window with no spare row.
 - After the last correction, a source that can't be read or doesn't settle counts as a changed record.
+- A screen that can't be followed is reported before any other problem, the source's first, at any stage
+  of a copy. Its program has until the screen settles to clear it.
 - A copy only begins with the cursor at the start of the form's first listed field. It never clears a
   form, so after a copy that stopped partway, the clerk corrects or clears what was typed.
 - To require that a field is empty, give it `"shows": ""` or `"value": ""`.

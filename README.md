@@ -128,6 +128,27 @@ waits for that, and presses no key. A field that differs from the rest can have 
 submits itself when its last field is full, give that field a `width` of one less, and
 `"moves_on_when_full": false`.
 
+## Screens that carry can't follow
+carry tells each program that it's on an xterm, and follows what curses sends to one: moving the cursor,
+erasing, inserting, deleting, scrolling and the alternate screen, in UTF-8, line drawing or the British
+character set. If a program draws in one of the ways below, a copy is refused, or stopped, with "Tenancy
+draws its screen in a way that carry can't follow.". The window may then be showing wrong text too.
+- Erasing selectively (`ESC [ ? J` and `ESC [ ? K`), or erasing, filling or copying a rectangle.
+- Inserting or deleting columns, scrolling sideways, left and right margins, and locked rows.
+- Text in any other character set or encoding, from the G2 or G3 set, or in a guarded area (`ESC V`).
+- Double-size rows, the alignment pattern and pictures, and switching between 80 and 132 columns once the
+  program has enabled that.
+- Moving left while reverse wrapping is on, and a tab in mode 41.
+- Repeating (`ESC [ b`) anything but the plain character just before.
+- Going back to the alternate screen without clearing it.
+- VT52 or Tektronix mode, and output to a printer or a status line.
+- A control that's garbled, or that carry doesn't know to be harmless.
+
+A refusal lasts until that program is started again or clears its whole screen, as `ESC [ 2 J`, `ESC [ J`
+from the top left and `ESC c` do. It comes back if the program then draws in a mode or a character set that
+it left on, or returns from the alternate screen to a main one that was refused. Controls that change no
+text, such as colours, titles, the bell, the cursor's shape and queries, never cause one.
+
 ## Limits
 - **The office file stands for the real programs.** It's all that carry knows of their screens, keys
   and codes, and the demo's are made up. If a screen doesn't match it as a copy begins, or any field's
@@ -162,9 +183,16 @@ submits itself when its last field is full, give that field a `width` of one les
   full field looks as if it has moved into one that begins in the very next column. If there's more to
   type, the copy stops there.
 - **Each code point takes its own columns,** as in the demo's programs, so ⚠️ takes one and 👍🏽 four. The
-  widths are those of Unicode 17. If a program counts a character differently, the rest of its row is
-  misplaced, and part of it can stay in the next record and be copied with no warning. An emoji may look
-  plainer in the window, or be shown as its parts, but it's read whole.
+  widths are those of Unicode 17. If a program counts a character differently, as one that joins emoji
+  does, or an older system does for ☰, the rest of that row is misplaced. Part of it can then stay in the
+  next record, and be copied with no warning. An emoji may look plainer in the window, or be shown as its
+  parts, but it's read whole.
+- **carry's picture differs from an xterm's in a few ways that aren't refused.** Straight after a row's
+  last column has been written, erasing the rest of the row leaves that column, and the next character
+  starts a new row despite an erase or a scroll. Once the alternate screen has been used, restoring a
+  cursor that wasn't just saved on the same screen can misplace it. A character with more than 13 accents
+  can lose some, and shift its row. Concealed text is read as spaces, and a request to resize the terminal
+  is ignored.
 
 ## How far it's checked
 **The proofs are about carry's own picture of each screen.** Building that from a program's output is
@@ -191,6 +219,7 @@ A screen is *settled* after `settle_ms` with no output and no key. The numbers a
 | 13. Kept text is accepted again | A copy only uses corrections that you accepted in that try. A field with kept text can't be accepted until the editor has been drawn at that field. | That the drawing shows the text. Nothing checks that you had time to read it. |
 | 14. A number keeps its sign | Nothing beyond rules 1, 4 and 5, which cover a sign that's inside its field. | Refusing a number whose sign is across its field's edge. |
 | 15. A failed start is reported | Nothing. | All of it. |
+| 16. Erased text isn't copied | While either screen is marked as one that carry can't follow, a copy reads no record, types nothing and doesn't succeed. | Marking the right screens, and following the rest. The tests' answers were worked out by hand, and not taken from a real xterm. |
 
 Several rules share these:
 - **Finding fields.** It's proved that a field is measured from a place where its label is shown, from

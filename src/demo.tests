@@ -1037,6 +1037,7 @@ const redrawings: List<(Text, Text)> = [
   ("^[?1048h^[7H^[?1048l^[KLeak", "Leak"),
   ("^7^[7H^[?1049l^[KLeak", "Leak"),
   ("^[?1049hLABELSold text^[?1049hLABELSLeak", "Leak"),
+  ("^[7H^[?47h^[5;13H^[?47l^[KLeak", "Leak"),
   ("^[?40h^[?3lLABELSLeak", "Leak"),
   ("^[?6s^[3;20r^[?6h^[?6r^[5;13H^[KLeak^[?6l", "Leak"),
   ("^[?2l^KLeak^<", "Leak"),
@@ -1110,6 +1111,7 @@ const textless_controls: List<Text> = [
   `^[62;1"p`,
   "^[1;1;5;80;7$r",
   "^[2*x",
+  "^V^W",
   "^[3J",
   "^[1q",
   "^)0",

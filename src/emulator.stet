@@ -1,9 +1,52 @@
-// Builds the picture of one program's screen from its output. tui's Pane does the drawing, and this
-// makes up for where a Pane differs from what the program expects.
+// Builds the picture of one program's screen from its output. tui's Pane does the drawing, but it
+// silently drops what it doesn't know. So this makes up for that, or notes that it couldn't.
 import extra/tui
+import ./controls { Diversion }
+import ./escapes { Control, Lexer }
 
-// `unfinished` is the start of a character whose other bytes haven't come yet.
-pub type Emulator { pub readonly pane: tui.Pane, unfinished: List<u8> = [] }
+// A Pane has both `known` sets, which are ASCII and line drawing.
+type Charset = known | british | unknown
+
+// A program puts a character set in each of four slots, and shifts among them.
+data Charsets { slots: [Charset; 4] = [:known, :known, :unknown, :unknown], current: Size = 0 }
+
+// What has to be remembered of the main screen while the alternate one is shown.
+data MainScreen { is_followed: Bool, charsets: Charsets }
+
+// The numbers of xterm's private modes.
+const application_arrows = 1
+const ansi = 2
+const wide_screen = 3
+const origin = 6
+const wrap = 7
+const visible_cursor = 25
+const tektronix = 38
+const allow_wide_screen = 40
+const wrap_at_tab = 41
+const reverse_wrap = 45
+const alternate = 47
+const allow_margins = 69
+const extended_reverse_wrap = 1045
+const alternate_cleared_after = 1047
+const saved_cursor = 1048
+const alternate_cleared_first = 1049
+
+pub type Emulator {
+  pub readonly pane: tui.Pane,
+  pub readonly is_followed: Bool = true,  // If not, an xterm may be showing other text.
+  unfinished: List<u8> = [],  // The start of a character whose other bytes haven't come yet.
+  lexer: Lexer = Lexer.new(),
+  replies: Text = "",
+  can_repeat: Bool = false,
+  is_utf8: Bool = true,
+  charsets: Charsets = Charsets {},
+  saved_charsets: Charsets = Charsets {},
+  modes: Set<Int> = Set.of([ansi, wrap, visible_cursor]),
+  saved_modes: Map<Int, Bool> = Map(),
+  diversions: Set<Diversion> = Set(),
+  main_screen: MainScreen? = none,
+  has_hidden_text: Bool = false,  // An xterm keeps the alternate screen's text, and a Pane doesn't.
+}
 
 pub fn Emulator.new(columns: tui.Dimension, rows: tui.Dimension) -> Emulator {
   Emulator { pane: tui.Pane.new(columns, rows, 0) }
@@ -13,11 +56,19 @@ pub fn Emulator.new(columns: tui.Dimension, rows: tui.Dimension) -> Emulator {
 pub fn Emulator.push(edit self, bytes: [u8]) -> Text {
   output = concat([@unfinished, bytes])
   whole = output.trim_partial_char()
-  @unfinished = copy output[whole.size..]
+  for character in whole.utf8_lossy().chars {
+    token = @lexer.read(character) else continue
+    match token {
+      :character(plain) => if plain < ' ' { @obey_character(plain) } else { @print(plain) }
+      :control(control) => @obey(control)
+      :garbled => @lose_track()
+    }
 
-  var drawing = ""
-  for character in whole.utf8_lossy().chars { add_unjoined(edit drawing, character) }
-  @pane.push(drawing.bytes)
+    @can_repeat = token is :character(last) and last >= ' ' and not is_emoji_part(last)
+  }
+
+  @unfinished = copy output[whole.size..]
+  replace(edit @replies, "")
 }
 
 // Returns the text of each row, as the program wrote it.
@@ -25,16 +76,197 @@ pub fn Emulator.lines(self) -> List<Text> {
   @pane.frame(0).text().lines().map(line => line.replace(separator, ""))
 }
 
-// It's invisible and takes no room.
+// The Pane is only given whole controls, so it can't divide the output in another way.
+fn Emulator.draw(edit self, output: Str) { @replies.add(@pane.push(output.bytes)) }
+fn Emulator.send_control(edit self, text: Str) { @draw("\u{1b}{text}") }
+
+fn Emulator.lose_track(edit self) { @is_followed = false }
+
+fn Emulator.print(edit self, character: Char) {
+  charset = @charsets.slots[@charsets.current]
+  if charset is :unknown or not @diversions.is_empty() or (character > '~' and not @is_utf8) {
+    @lose_track()
+  }
+
+  if joins_previous(character) { @draw(separator) }
+  if charset is :british and character == '#' { @draw("£") } else { @draw("{character}") }
+  if joins_next(character) { @draw(separator) }
+}
+
+fn Emulator.obey_character(edit self, character: Char) {
+  match character {
+    '\u{e}' => @charsets.current = 1
+    '\u{f}' => @charsets.current = 0
+    '\u{8}' if @wraps_backward() => @lose_track()
+    '\t' if @modes.has(wrap_at_tab) => @lose_track()
+    else => {}
+  }
+
+  @draw("{character}")
+}
+
+fn Emulator.wraps_backward(self) -> Bool {
+  @modes.has(reverse_wrap) or @modes.has(extended_reverse_wrap)
+}
+
+fn Emulator.obey(edit self, control: Control) {
+  name = control.name()
+  effect = controls.effect_of(name)
+  if effect is :textless {
+    // The rest of a string is dropped, so its header has to be too.
+    if not name.starts_with("P") { @send_control(control.text) }
+    return
+  }
+
+  numbers = control.numbers() else return @lose_track()
+  match effect {
+    :ordinary if name == "[D" and @wraps_backward() => {
+      @send_control(control.text)
+      @lose_track()
+    }
+    :textless | :ordinary => @send_control(control.text)
+    :erase => @erase(numbers[0])
+    // With more parameters, it's about the mouse.
+    :scroll_down => if numbers.size == 1 { @send_control(control.text) }
+    :repeat => if @can_repeat { @send_control(control.text) } else { @lose_track() }
+    :save_cursor_or_set_margins if @modes.has(allow_margins) => @divert(:margins, true)
+    :save_cursor | :save_cursor_or_set_margins => @save_cursor()
+    :restore_cursor => @restore_cursor()
+    :set_modes(is_on) => for mode in numbers { @set_mode(mode, is_on) }
+    :save_modes => for mode in numbers { @saved_modes[mode] = @modes.has(mode) }
+    :restore_modes => for mode in numbers { @restore_mode(mode) }
+    :designate(slot) => @designate(slot, name)
+    :shift(slot) => @charsets.current = slot
+    :set_utf8(is_on) => @is_utf8 = is_on
+    :divert(diversion, is_on) => @divert(diversion, is_on)
+    :control_printer => if numbers[0] is 4 | 5 { @divert(:printer, numbers[0] == 5) }
+    :choose_display => @divert(:status_line, numbers[0] != 0)
+    :soft_reset => @soft_reset()
+    :reset => {
+      @send_control(control.text)
+      self = Emulator { pane: @pane, replies: @replies }
+    }
+    :unfollowed => @lose_track()
+  }
+}
+
+// Once the whole screen is blank, it's as an xterm's is, whatever came before.
+fn Emulator.erase(edit self, extent: Int) {
+  @send_control("[{extent}J")
+  if @is_followed { return }
+  @is_followed = match extent {
+    0 => @cursor() == (0, 0)
+    1 => @cursor() == (@pane.columns - 1, @pane.rows - 1)
+    2 => true
+    else => false
+  }
+}
+
+// Returns its column and row, even while it's hidden.
+fn Emulator.cursor(self) -> (Int, Int) {
+  var with_cursor_shown = copy @pane
+  _ = with_cursor_shown.push("\u{1b}[?{visible_cursor}h".bytes)
+  with_cursor_shown.frame(0).cursor else panic("the cursor has just been shown")
+}
+
+fn Emulator.designate(edit self, slot: Size, name: Str) {
+  @charsets.slots[slot] = match name {
+    "(B" | ")B" | "(0" | ")0" => :known
+    "(A" | ")A" => :british
+    else => :unknown
+  }
+
+  @send_control(name)
+}
+
+fn Emulator.save_cursor(edit self) {
+  @saved_charsets = @charsets
+  @send_control("7")
+}
+
+fn Emulator.restore_cursor(edit self) {
+  @charsets = @saved_charsets
+  @send_control("8")
+}
+
+fn Emulator.divert(edit self, diversion: Diversion, is_on: Bool) {
+  if is_on {
+    @diversions.add(diversion)
+
+    // The others divert controls too, and not only the text that follows.
+    if diversion is not :guarded_text { @lose_track() }
+  } else {
+    @diversions.swap_remove(diversion)
+  }
+}
+
+fn Emulator.set_mode(edit self, mode: Int, is_on: Bool) {
+  if is_on { @modes.add(mode) } else { @modes.swap_remove(mode) }
+  if [alternate, alternate_cleared_after, alternate_cleared_first].has(mode) {
+    return if is_on { @show_alternate_screen(mode) } else { @show_main_screen(mode) }
+  }
+
+  @send_control("[?{mode}{if is_on { "h" } else { "l" }}")
+  if mode == ansi { @divert(:vt52, not is_on) }
+  if mode == tektronix { @divert(:tektronix, is_on) }
+  if mode == wide_screen and @modes.has(allow_wide_screen) { @lose_track() }
+  if mode == allow_margins and not is_on { @divert(:margins, false) }
+  if mode == saved_cursor and is_on { @save_cursor() }
+  if mode == saved_cursor and not is_on { @restore_cursor() }
+}
+
+fn Emulator.restore_mode(edit self, mode: Int) {
+  was_on = @saved_modes.get(mode) else return
+  if mode == saved_cursor {
+    @lose_track()
+  } else if was_on != @modes.has(mode) {
+    @set_mode(mode, was_on)
+  }
+}
+
+fn Emulator.show_alternate_screen(edit self, mode: Int) {
+  @send_control("[?{mode}h")
+  if @main_screen is none {
+    @main_screen = MainScreen { is_followed: @is_followed, charsets: @charsets }
+    if @has_hidden_text { @lose_track() }
+  }
+
+  if mode == alternate_cleared_first { @erase(2) }
+}
+
+fn Emulator.show_main_screen(edit self, mode: Int) {
+  if @main_screen.take() is some(main) {
+    // A Pane restores the cursor here, whichever mode it is.
+    (column, row) = @cursor()
+    @send_control("[?{mode}l")
+    @send_control("[{row + 1};{column + 1}H")
+
+    @saved_charsets = main.charsets
+    @has_hidden_text = mode != alternate_cleared_after
+    if not main.is_followed { @lose_track() }
+    is_as_it_was = @cursor() == (column, row) and @charsets == main.charsets
+    if mode != alternate_cleared_first and not is_as_it_was { @lose_track() }
+  }
+
+  if mode == alternate_cleared_first { @restore_cursor() }
+}
+
+fn Emulator.soft_reset(edit self) {
+  @send_control("[!p")
+  @charsets = Charsets {}
+  @saved_charsets = Charsets {}
+  @divert(:margins, false)
+  @modes.extend([wrap, visible_cursor])
+  for mode in [application_arrows, origin, reverse_wrap, extended_reverse_wrap, allow_margins] {
+    @modes.swap_remove(mode)
+  }
+}
+
+// A Pane joins an emoji's parts into two columns, where programs count each part by itself. This
+// keeps them apart. It's invisible, and takes no room.
 const separator = "\u{2063}"
 
-// A Pane joins an emoji's parts into two columns, where programs count each part by itself. A
-// separator keeps them apart.
-fn add_unjoined(edit drawing: Text, character: Char) {
-  if joins_previous(character) { drawing.add(separator) }
-  drawing.push_char(character)
-  if joins_next(character) { drawing.add(separator) }
-}
+fn is_emoji_part(character: Char) -> Bool { joins_previous(character) or joins_next(character) }
 
 // The selector for an emoji's colored form, or a skin tone.
 fn joins_previous(character: Char) -> Bool { character is '\u{fe0f}' | '\u{1f3fb}'..='\u{1f3ff}' }

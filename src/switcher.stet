@@ -24,12 +24,13 @@ fn Terminal.new(program: Program) -> Terminal {
 
 fn Terminal.observe(self, now: MonotonicTime) -> Observation {
   quiet_for = if @screen.pane.is_updating() { 0s } else { now - @last_activity }
-  Observation { screen: Grid.of(@screen), quiet_for }
+  Observation { screen: Grid.of(@screen), quiet_for, is_followed: @screen.is_followed }
 }
 
 // It's this terminal's screen, and any silence is counted from its last activity.
 spec fn Terminal.is_observed_as(self, seen: Observation, now: MonotonicTime) -> Bool {
   seen.screen == Grid.of(@screen)
+    and seen.is_followed == @screen.is_followed
     and (seen.quiet_for == 0s
       or (seen.quiet_for == now - @last_activity and not @screen.pane.is_updating()))
 }

@@ -4,11 +4,12 @@ import ./filling { Filling }
 import ./form { Corrections, Entry, FieldText, Unfit }
 import ./grid { Grid }
 import ./keys { Stroke }
-import ./office { Office }
+import ./office { Office, Side }
 import ./record { Record }
 
-// A program's screen, and how long ago the program last wrote anything or was sent a key.
-pub data Observation { screen: Grid, quiet_for: Duration }
+// A program's screen, and how long ago the program last wrote anything or was sent a key. Unless
+// `is_followed`, the screen may not be what the program drew.
+pub data Observation { screen: Grid, quiet_for: Duration, is_followed: Bool }
 
 // A refusal that the clerk may correct, since it's only for the text of these editable fields.
 pub data Offer { reason: Text, record: Record, fields: List<FieldText> } where not fields.is_empty()
@@ -69,6 +70,11 @@ pub fn Transfer.advance(
   claim if old @job is none and @job is some(job) {
     source.quiet_for >= office.settle_time()
       and is_planned_from(job, office, source.screen, @corrections())
+  }
+
+  // While either screen can't be followed, nothing is read, typed, offered or reported as copied.
+  claim if not source.is_followed or not destination.is_followed {
+    result is :pending(_) | :failed(_) and identical(@job, old @job)
   }
 
   // An offer is for a record that the source has settled on.
@@ -144,7 +150,11 @@ pub fn Transfer.advance(
       and record == job.record
   }
 
-  outcome = if edit @job is some(job) {
+  unfollowed =
+    refusal_of(office, :source, source) else refusal_of(office, :destination, destination)
+  outcome = if unfollowed is some(refusal) {
+    refusal
+  } else if edit @job is some(job) {
     job.advance(office, source, destination)
   } else {
     @begin(office, source)
@@ -159,6 +169,13 @@ pub fn Transfer.advance(
   // At first, `now` may be from long before the key that began this Transfer.
   @deadline = max(@deadline, now + office.timeout())
   outcome
+}
+
+// Returns none if the screen can be followed. Until it has settled, its program may yet clear it.
+fn refusal_of(office: Office, side: Side, seen: Observation) -> Outcome? {
+  if seen.is_followed { return none }
+  reason = "{office.program(side).name} draws its screen in a way that carry can't follow."
+  if seen.quiet_for < office.settle_time() { :pending(reason) } else { :failed(reason) }
 }
 
 spec fn is_planned_from(job: Job, office: Office, screen: Grid, corrections: Corrections) -> Bool {

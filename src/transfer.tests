@@ -7,13 +7,17 @@ fn test_office() -> Office { json.decode_strict<Office>(moving_office_file) }
 
 fn request(tenant: Str, last_line: Str = "Command: ", quiet_for: Duration = 1s) -> Observation {
   lines: List<Str> = ["REPAIR", "Block: Alder", "Details: Tap", "Tenant: "]
-  Observation { screen: screen_of([lines.join("\r\n") + tenant, last_line]), quiet_for }
+  Observation {
+    screen: screen_of([lines.join("\r\n") + tenant, last_line]),
+    quiet_for,
+    is_followed: true,
+  }
 }
 
 // `cursor` is a row and a column, counted from 1.
 fn job_form(site: Str = "", name: Str = "", work: Str = "", cursor: Str = "2;7") -> Observation {
   screen = screen_of(["NEW JOB", "Site: {site}", "Name: {name}", "Work: {work}\u{1b}[{cursor}H"])
-  Observation { screen, quiet_for: 1s }
+  Observation { screen, quiet_for: 1s, is_followed: true }
 }
 
 // Advances for as long as that needs no key and no wait.
@@ -94,7 +98,7 @@ test "a form that's in use is refused at once" {
 }
 
 test "a screen that may be half drawn is waited for" {
-  blank = Observation { screen: screen_of([]), quiet_for: 1s }
+  blank = Observation { screen: screen_of([]), quiet_for: 1s, is_followed: true }
   var starting = new_transfer(), ending = typed()
   expect starting.next(request("Ann"), blank.after(299ms)) is :pending(_)
   expect ending.next(request("Ann"), blank) is :pending(_)
