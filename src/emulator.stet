@@ -36,6 +36,7 @@ pub type Emulator {
   pub readonly is_followed: Bool = true,  // If not, an xterm may be showing other text.
   unfinished: List<u8> = [],  // The start of a character whose other bytes haven't come yet.
   lexer: Lexer = Lexer.new(),
+  drawing: Text = "",  // What's waiting for the Pane, which is faster with a lot at once.
   replies: Text = "",
   can_repeat: Bool = false,
   is_utf8: Bool = true,
@@ -68,6 +69,7 @@ pub fn Emulator.push(edit self, bytes: [u8]) -> Text {
   }
 
   @unfinished = copy output[whole.size..]
+  @flush()
   replace(edit @replies, "")
 }
 
@@ -77,8 +79,12 @@ pub fn Emulator.lines(self) -> List<Text> {
 }
 
 // The Pane is only given whole controls, so it can't divide the output in another way.
-fn Emulator.draw(edit self, output: Str) { @replies.add(@pane.push(output.bytes)) }
-fn Emulator.send_control(edit self, text: Str) { @draw("\u{1b}{text}") }
+fn Emulator.send_control(edit self, text: Str) { @drawing.add("\u{1b}{text}") }
+
+fn Emulator.flush(edit self) {
+  @replies.add(@pane.push(@drawing.bytes))
+  @drawing.clear()
+}
 
 fn Emulator.lose_track(edit self) { @is_followed = false }
 
@@ -88,9 +94,9 @@ fn Emulator.print(edit self, character: Char) {
     @lose_track()
   }
 
-  if joins_previous(character) { @draw(separator) }
-  if charset is :british and character == '#' { @draw("£") } else { @draw("{character}") }
-  if joins_next(character) { @draw(separator) }
+  if joins_previous(character) { @drawing.add(separator) }
+  @drawing.push_char(if charset is :british and character == '#' { '£' } else { character })
+  if joins_next(character) { @drawing.add(separator) }
 }
 
 fn Emulator.obey_character(edit self, character: Char) {
@@ -102,7 +108,7 @@ fn Emulator.obey_character(edit self, character: Char) {
     else => {}
   }
 
-  @draw("{character}")
+  @drawing.push_char(character)
 }
 
 fn Emulator.wraps_backward(self) -> Bool {
@@ -144,6 +150,7 @@ fn Emulator.obey(edit self, control: Control) {
     :soft_reset => @soft_reset()
     :reset => {
       @send_control(control.text)
+      @flush()
       self = Emulator { pane: @pane, replies: @replies }
     }
     :unfollowed => @lose_track()
@@ -163,7 +170,8 @@ fn Emulator.erase(edit self, extent: Int) {
 }
 
 // Returns its column and row, even while it's hidden.
-fn Emulator.cursor(self) -> (Int, Int) {
+fn Emulator.cursor(edit self) -> (Int, Int) {
+  @flush()
   var with_cursor_shown = copy @pane
   _ = with_cursor_shown.push("\u{1b}[?{visible_cursor}h".bytes)
   with_cursor_shown.frame(0).cursor else panic("the cursor has just been shown")
