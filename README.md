@@ -196,8 +196,9 @@ text, such as colours, titles, the bell, the cursor's shape and queries, never c
 
 ## How far it's checked
 **The proofs are about carry's own picture of each screen.** Building that from a program's output is
-only tested, and depends on how the program counts columns. A screen can also look finished while it
-shows parts of two records. The [limits](#limits) have both, and either can mix two tenants though every proof holds.
+only tested, and it can be wrong, as when a program counts columns differently. A screen can also look
+finished while it shows parts of two records. The [limits](#limits) have both, and either can mix two
+tenants though every proof holds.
 
 A screen is *settled* after `settle_ms` with no output and no key. The numbers are those of the rules in
 [NOTES.md](NOTES.md).
@@ -217,7 +218,7 @@ A screen is *settled* after `settle_ms` with no output and no key. The numbers a
 | 11. Corrections keep to their record | Corrections are only used if the source has settled again on the record that was refused. The editor is only given text that was kept for that record. Two records count as the same if all of their listed fields are. | Just what the rules share, below. |
 | 12. Accepted text is kept | Accepting a field keeps its text for that record. Fields that you haven't accepted in this try, and all other records, keep what they had. No other key changes what's kept, and nor does a program's output, its end or a failed copy. A success drops all of it. | That a field opens with its kept text, and the cursor, the heading and Ctrl-R. |
 | 13. Kept text is accepted again | A copy only uses corrections that you accepted in that try. A field with kept text can't be accepted until the editor has been drawn at that field. | That the drawing shows the text. Nothing checks that you had time to read it. |
-| 14. A number keeps its sign | Nothing beyond rules 1, 4 and 5, which cover a sign that's inside its field. | Refusing a number whose sign is across its field's edge. |
+| 14. A number keeps its sign | Nothing of its own. | Reading a sign that's inside its field, and refusing one that's across the field's edge. A sign is a +, - or − directly before a digit. |
 | 15. A failed start is reported | Nothing. | All of it. |
 | 16. Erased text isn't copied | While either screen is marked as one that carry can't follow, a copy reads no record, types nothing and doesn't succeed. | Marking the right screens, and following the rest. The tests' answers were worked out by hand, and not taken from a real xterm. |
 

@@ -1,4 +1,5 @@
 # Reviews
+Bugs 1, 2, 3 and 5 have since been fixed, and README.md gives bug 4 as a limit.
 
 ## 2027-01-08, at e63612b
 I drove the built program through tmux, with the demo's programs and altered copies of them. I tried
