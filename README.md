@@ -206,21 +206,21 @@ A screen is *settled* after `settle_ms` with no output and no key. The numbers a
 | Rule | Proved | Only tested |
 |-|-|-|
 | 1. Tenants aren't mixed | Everything to be typed is worked out before the first key, and doesn't change. It comes from your corrections and one settled screen, with its cursor at the prompt. Only padding is left out of a field's rows. Typing waits for a settled form whose fields to be filled are empty, and whose `shows` are right. | Refusing a value that runs past its field's edge. Removing all of the padding. |
+| 1. Corrections keep to their record | Corrections are only used if the source has settled again on the record that was refused. The editor is only given text that was kept for that record. Two records count as the same if all of their listed fields are. | Just what the rules share, below. |
 | 2. It never submits | A copy never types the submit key or the start of it, and types nothing into the source. It only presses the next-field key in a listed row, and never in the last one, or in a full one that the office says moves on by itself. None of your keys is passed on during a copy or a failure's report. At other times a key sends only itself. | What a terminal sends for each key, and what it answers when its program asks it something. |
+| 2. Stopping never submits | The stop key stops a copy or dismisses a report, and nothing is sent when it does. No other key does either, except that the copy key takes up an offer to correct. | That the stop key can't submit at other times, when it goes to the program. That depends on refusing an office file whose stop key could be taken for its `submit_key` or `next_key`. |
 | 3. What won't fit is reported first | If any field's text won't fit its rows, the copy is refused at once and no key is pressed. Text that fits on one row is never refused for its size. | Measuring characters, accepting all longer text that fits, and that the report names every refused field. |
+| 3. Nothing is sent while correcting | At the offer, in the editor and while you look at the record from there, no key is passed on and nothing is typed. The copy only goes on when the copy key accepts the last field. If a program has ended while the editor is open, the copy fails. | That the editor closes when it should. |
 | 4. No text is lost | A field's text is its `value`, filled in from the record and its codes, or else your correction. Once it's reshaped, its rows hold exactly that text, in order, less only spaces at the breaks. Unless `accepts_unicode` is set, it's all printable ASCII. | Reshaping (`replace`, `upper` and accents), and keeping words whole. |
 | 5. No code is guessed | Nothing is typed unless every code is the `to` of one of its rules. That rule's `from` is the whole value, its `when` holds, and the number is from `min` to `max`. | That a rule which matches is never passed over, and that a field with a code can't be editable. |
 | 6. "Copied" is true | A copy only succeeds when one settled screen shows every filled row's text and every `shows`, with only spaces before and padding after. The source has to have settled on the same record again. None of your keys can make it succeed. | That a right form is accepted. |
 | 7. Text goes in its own field | Text is only sent while its own row is empty, with the cursor at the start. | What the program does with it. A row is sent whole, as the limits say. |
-| 8. Stopping never submits | The stop key stops a copy or dismisses a report, and nothing is sent when it does. No other key does either, except that the copy key takes up an offer to correct. | That the stop key can't submit at other times, when it goes to the program. That depends on refusing an office file whose stop key could be taken for its `submit_key` or `next_key`. |
-| 9. Corrections are typed as shown | Text is only accepted if it fits and isn't empty. Accepting it changes that field alone, which then gets the rows of that text's preview. The other fields come from the record. | That the editor shows that preview, and what each key does to the text. Offering the editor just when every refused field is editable, and on just those fields. |
-| 10. Nothing is sent while correcting | At the offer, in the editor and while you look at the record from there, no key is passed on and nothing is typed. The copy only goes on when the copy key accepts the last field. If a program has ended while the editor is open, the copy fails. | That the editor closes when it should. |
-| 11. Corrections keep to their record | Corrections are only used if the source has settled again on the record that was refused. The editor is only given text that was kept for that record. Two records count as the same if all of their listed fields are. | Just what the rules share, below. |
-| 12. Accepted text is kept | Accepting a field keeps its text for that record. Fields that you haven't accepted in this try, and all other records, keep what they had. No other key changes what's kept, and nor does a program's output, its end or a failed copy. A success drops all of it. | That a field opens with its kept text, and the cursor, the heading and Ctrl-R. |
-| 13. Kept text is accepted again | A copy only uses corrections that you accepted in that try. A field with kept text can't be accepted until the editor has been drawn at that field. | That the drawing shows the text. Nothing checks that you had time to read it. |
-| 14. A number keeps its sign | Nothing of its own. | Reading a sign that's inside its field, and refusing one that's across the field's edge. A sign is a +, - or − directly before a digit. |
-| 15. A failed start is reported | Nothing. | All of it. |
-| 16. Erased text isn't copied | While either screen is marked as one that carry can't follow, a copy reads no record, types nothing and doesn't succeed. | Marking the right screens, and following the rest. The tests' answers were worked out by hand, and not taken from a real xterm. |
+| 8. Corrections are typed as shown | Text is only accepted if it fits and isn't empty. Accepting it changes that field alone, which then gets the rows of that text's preview. The other fields come from the record. | That the editor shows that preview, and what each key does to the text. Offering the editor just when every refused field is editable, and on just those fields. |
+| 9. Accepted text is kept | Accepting a field keeps its text for that record. Fields that you haven't accepted in this try, and all other records, keep what they had. No other key changes what's kept, and nor does a program's output, its end or a failed copy. A success drops all of it. | That a field opens with its kept text, and the cursor, the heading and Ctrl-R. |
+| 9. Kept text is accepted again | A copy only uses corrections that you accepted in that try. A field with kept text can't be accepted until the editor has been drawn at that field. | That the drawing shows the text. Nothing checks that you had time to read it. |
+| 10. A number keeps its sign | Nothing of its own. | Reading a sign that's inside its field, and refusing one that's across the field's edge. A sign is a +, - or − directly before a digit. |
+| 11. Erased text isn't copied | While either screen is marked as one that carry can't follow, a copy reads no record, types nothing and doesn't succeed. | Marking the right screens, and following the rest. The tests' answers were worked out by hand, and not taken from a real xterm. |
+| 12. A failed start is reported | Nothing. | All of it. |
 
 Several rules share these:
 - **Finding fields.** It's proved that a field is measured from a place where its label is shown, from
