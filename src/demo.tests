@@ -1,7 +1,9 @@
 // These tests run the Switcher and its bar on the demo's office file, with a model of demo/jobs.py.
 import json
 import extra/tui
-import ./helpers { demo_file, demo_with_keys, demo_with_priority }
+import ./helpers {
+  Fault, copy_key, demo_file, demo_with_keys, demo_with_priority, escaped, key_named, switch_key,
+}
 import ./keys
 import ./office { Office, Side }
 import ./switcher { Switcher }
@@ -10,8 +12,6 @@ import ./view
 const escape = "\u{1b}"
 const ctrl_g = "\u{7}"
 const ctrl_u = "\u{15}"
-const switch_key = "\u{1b}[19~"
-const copy_key = "\u{1b}[20~"
 const copied = "Copied and checked. Look it over, and press ENTER to submit it."
 
 data Request {
@@ -51,9 +51,6 @@ const fresh_rows: List<Row> = [
   Row { label: "", width: 32 },
 ]
 
-// The key that the job program loses or doubles is counted from its first.
-type Fault = none_at_all | loses_key(Int) | doubles_key(Int)
-
 data Jobs {
   rows: List<Row> = fresh_rows,
   current: Size = 0,
@@ -67,12 +64,7 @@ fn Jobs.screen(self) -> Text {
 }
 
 fn Jobs.receive(edit self, byte: u8) {
-  times = match @fault {
-    :loses_key(number) if number == @received.size => 0
-    :doubles_key(number) if number == @received.size => 2
-    else => 1
-  }
-
+  times = @fault.times_obeyed(@received.size)
   @received.push(byte)
   for _ in 0..times { @obey(byte) }
 }
@@ -179,9 +171,7 @@ const key_names: List<Text> = [
   "ctrl+s", "ctrl+shift+s", "ctrl+alt+s", "alt+s", "f5", "shift+f5", "alt+f5", "home", "f8", "f9",
 ]
 
-fn bytes_of(name: Str) -> List<u8> {
-  keys.bytes_sent_for(tui.Keystroke.read(name) else panic("it's a key"))
-}
+fn bytes_of(name: Str) -> List<u8> { keys.bytes_sent_for(key_named(name)) }
 
 // Lists the keys that a curses program reads. To it, Alt-S is Esc and then S, and Ctrl-J is Enter.
 fn keys_read(bytes: [u8]) -> Text {
@@ -899,7 +889,7 @@ fn cannot_follow(name: Str) -> Text {
 
 // In the output, ^ stands for Esc.
 fn Desk.output(edit self, side: Side, output: Str, piece_size: Int = 4096) {
-  for piece in output.replace("^", escape).bytes.chunks(piece_size) {
+  for piece in escaped(output).bytes.chunks(piece_size) {
     @switcher.handle_output(side, piece, @now)
   }
 }

@@ -1,6 +1,8 @@
+import ./helpers { key_named }
+
 fn Draft.press(edit self, names: Str) {
   for name in names.words() {
-    key = tui.Keystroke.read(name) else panic("it's a key")
+    key = key_named(name)
     @handle_input(:key(key.key, key.mods))
   }
 }

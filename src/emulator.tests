@@ -1,7 +1,9 @@
+import ./helpers { escaped }
+
 // In the output, ^ stands for Esc.
 fn after(output: Str) -> Emulator {
   var emulator = Emulator.new(12, 3)
-  _ = emulator.push(output.replace("^", "\u{1b}").bytes)
+  _ = emulator.push(escaped(output).bytes)
   emulator
 }
 

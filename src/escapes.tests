@@ -1,7 +1,9 @@
+import ./helpers { escaped }
+
 // In the output, ^ stands for Esc. The result has each control in angle brackets.
 fn divided(output: Str) -> Text {
   var lexer = Lexer.new(), listed = ""
-  for character in output.replace("^", "\u{1b}").chars {
+  for character in escaped(output).chars {
     match lexer.read(character) else continue {
       :character(plain) => listed.push_char(plain)
       :control(control) => listed.add("<{control.text}>")

@@ -1,3 +1,5 @@
+// What the tests of several modules share.
+import extra/tui
 import ./emulator { Emulator }
 import ./grid { Grid }
 
@@ -27,4 +29,27 @@ pub fn screen_of(lines: [Str]) -> Grid {
   var screen = Emulator.new(80, 12)
   _ = screen.push(lines.join("\r\n").bytes)
   Grid.of(screen)
+}
+
+// Returns the output with Esc in place of each ^.
+pub fn escaped(output: Str) -> Text { output.replace("^", "\u{1b}") }
+
+// What a terminal sends for F8 and F9.
+pub const switch_key = "\u{1b}[19~"
+pub const copy_key = "\u{1b}[20~"
+
+pub fn key_named(name: Str) -> tui.Keystroke { tui.Keystroke.read(name) else panic("it's a key") }
+
+// It's counted from the first key that the program gets.
+pub type KeyNumber = Int where 0 <= it <= 20
+
+// What's wrong with a model of a job program.
+pub type Fault = none_at_all | loses_key(KeyNumber) | doubles_key(KeyNumber)
+
+pub fn Fault.times_obeyed(self, key_number: Int) -> Int {
+  match self {
+    :loses_key(number) if number == key_number => 0
+    :doubles_key(number) if number == key_number => 2
+    else => 1
+  }
 }

@@ -4,12 +4,12 @@ import sim
 import tasks
 import extra/tui
 import server/scenarios { CommandResult, HostProcess, becomes_true, run_command, start_command }
-import ./helpers { demo_file, demo_with_keys, demo_with_priority, moving_office_file, office_file }
+import ./helpers {
+  copy_key, demo_file, demo_with_keys, demo_with_priority, moving_office_file, office_file,
+  switch_key,
+}
 
 with scenarios
-
-const switch_key = "\u{1b}[19~"
-const copy_key = "\u{1b}[20~"
 
 fn with_programs(
   tenancy: [ScriptStep],

@@ -1,4 +1,4 @@
-import ./helpers { demo_with_keys, office_file }
+import ./helpers { demo_with_keys, key_named, office_file }
 
 // Reads the tests' office file, with one change.
 fn office_with(old_text: Str = "REPAIR", new_text: Str = "REPAIR") -> Office {
@@ -48,7 +48,7 @@ test "an office is accepted just if pressing its submit key doesn't press a hotk
     .replace(`"codes"`, "\"{setting}\": \"{hotkey}\", \"codes\"")
 
   var keyboard = tui.InputParser.new(64)
-  keyboard.push(keys.bytes_sent_for(tui.Keystroke.read(submit) else panic("it's a key")))
+  keyboard.push(keys.bytes_sent_for(key_named(submit)))
   pressed = tui.Keystroke.from_event(keyboard.next() else panic("it's a whole key"))?.text()
   other_hotkey = if setting == "copy_key" { "f8" } else { "f9" }
   if pressed == hotkey or pressed == other_hotkey {

@@ -1,6 +1,6 @@
 // These tests run the Switcher against models of two programs that are slow and unreliable.
 import json
-import ./helpers { moving_office_file, office_file }
+import ./helpers { Fault, moving_office_file, office_file }
 
 const records: List<(Text, Text, Text)> = [
   ("Ann", "Alder", "The tap drips all night"),
@@ -19,9 +19,6 @@ const widths = [3, 8, 10, 10, 10]
 type RecordNumber = Int where 0 <= it <= 2
 type Ticks = Int where 0 <= it <= 100  // Each is 10 ms.
 type Lag = Int where 0 <= it <= 20
-
-// The key that the job program loses or doubles is counted from its first.
-type Fault = none_at_all | loses_key(Lag) | doubles_key(Lag) | starts_with_old_text
 
 // The program spends `lookup` on each row that it leaves, and only then moves its cursor.
 data Jobs { lag: Lag, lookup: Ticks, moves_on_when_full: Bool, fault: Fault }
@@ -42,10 +39,10 @@ type World {
   landed: Map<Size, List<u8>> = Map(),
 }
 
-fn World.new(jobs: Jobs, other_file: Str? = none) -> World {
+fn World.new(jobs: Jobs, other_file: Str? = none, has_old_text: Bool = false) -> World {
   file = other_file else if jobs.moves_on_when_full { moving_office_file[..] } else { office_file }
   var world = World { switcher: Switcher.new(json.decode_strict<Office>(file)), jobs }
-  if jobs.fault is :starts_with_old_text { world.rows[4] = "old" }
+  if has_old_text { world.rows[4] = "old" }
   world.draw_form()
   world
 }
@@ -71,11 +68,7 @@ fn World.draw_form(edit self) {
 }
 
 fn World.receive(edit self, byte: u8) {
-  times = match @jobs.fault {
-    :loses_key(number) if number == @received.size => 0
-    :doubles_key(number) if number == @received.size => 2
-    else => 1
-  }
+  times = @jobs.fault.times_obeyed(@received.size)
 
   // Some forms would submit themselves at this.
   if byte == '\t' and not @has_doubled_slow_tab() { expect @row < 4 }
@@ -137,7 +130,8 @@ test "however the programs behave, a copy is right or is reported" (
   pause: Ticks,
   jobs: Jobs,
 ) {
-  var world = World.new(jobs)
+  has_old_text = each(false, true)
+  var world = World.new(jobs, has_old_text: has_old_text)
   world.draw_record(first, 0, 0)
   world.run_one_tick()
   world.draw_record(second, delay, pause)
@@ -161,7 +155,7 @@ test "however the programs behave, a copy is right or is reported" (
     expect forms.any(form => world.landed.all((row, bytes) => form[row].bytes.starts_with(bytes)))
   }
 
-  if jobs.fault is :starts_with_old_text or (first == 2 and second == 2) { expect sent.is_empty() }
+  if has_old_text or (first == 2 and second == 2) { expect sent.is_empty() }
 }
 
 test "with programs that are only slow, the new record is copied" (
