@@ -11,18 +11,25 @@ import ./helpers {
 
 with scenarios
 
+// Runs the scene on a machine that has this office file, and `program` installed as carry.
+fn with_office(file: Str, scene: fn(), program: fn() -> u8 = main) {
+  scenarios.run(program, autostart: false, files: [("office.json", file)], scene)
+}
+
+// Starts carry in a window. Each program plays its script, and then exits with its code.
 fn with_programs(
   tenancy: [ScriptStep],
   jobs: [ScriptStep],
   scene: fn(HostProcess),
   file: Str = office_file,
   codes: (Int, Int) = (0, 0),
+  program: fn() -> u8 = main,
 ) {
-  scenarios.run(main, autostart: false, files: [("office.json", file)], () => {
+  with_office(file, () => {
     Exec.register("tenancy", Script { steps: copy tenancy, code: codes.0 })
     Exec.register("jobs", Script { steps: copy jobs, code: codes.1 })
     scene(start_command("office.json", has_terminal: true))
-  })
+  }, program)
 }
 
 fn window(carry: HostProcess) -> Text {
@@ -128,7 +135,7 @@ test "a signal hangs up on both programs" {
 }
 
 test "mistakes are reported before the window opens" {
-  scenarios.run(main, autostart: false, files: [("office.json", office_file)], () => {
+  with_office(office_file, () => {
     Exec.only_scripts = true
     expect run_command("office.json") == CommandResult {
       exit_code: 2,
@@ -142,7 +149,7 @@ test "mistakes are reported before the window opens" {
 
 test "a name that stands for nothing is reported before the window opens" {
   file = office_file.replace(`{tenant}`, `{who}`)
-  scenarios.run(main, autostart: false, files: [("office.json", file)], () => {
+  with_office(file, () => {
     expect run_command("office.json")
       == CommandResult { exit_code: 2, stderr: "carry: no field or earlier code is named who\n" }
   })
@@ -151,7 +158,7 @@ test "a name that stands for nothing is reported before the window opens" {
 // Returns what carry says as it refuses to start.
 fn refusal_of(file: Str) -> Text {
   var message = ""
-  scenarios.run(main, autostart: false, files: [("office.json", file)], () => {
+  with_office(file, () => {
     outcome = run_command("office.json")
     expect outcome.exit_code == 2 and outcome.stdout == ""
     message = outcome.stderr
@@ -217,6 +224,13 @@ fn showing(tenant: Str) -> List<ScriptStep> {
   record = "REPAIR\r\nTenant: {tenant}\r\nBlock: Alder\r\nDetails: The tap drips\r\nCommand: "
   [:stdout(record), :read_to_end]
 }
+
+// Draws Bob's name over the tenant's that's showing.
+const bob_after_a_moment: List<ScriptStep> = [
+  :sleep(200ms),
+  :stdout("\u{1b}[2;9HBob\u{1b}[5;10H"),
+  :read_to_end,
+]
 
 const empty_form = ScriptStep.stdout("NEW JOB\r\nSite:\r\nName:\r\nWork:\u{1b}[2;7H")
 
@@ -287,7 +301,6 @@ test "a field that the program changes a moment after the last key is reported" 
 
 test "a record that's called up after a long rest isn't read until it has settled" {
   ann = copy showing("Ann")[..1]
-  bob: List<ScriptStep> = [:sleep(200ms), :stdout("\u{1b}[2;9HBob\u{1b}[5;10H"), :read_to_end]
 
   // The rest ends with the clerk's key, or with output from the program itself.
   (wakening, keys) = each(
@@ -295,11 +308,15 @@ test "a record that's called up after a long rest isn't read until it has settle
     (List<ScriptStep>() + [:sleep(1950ms), :stdout("\u{1b}[m")], ""),
   )
 
-  with_programs(ann + wakening + bob, echoing(["ALD", "Bob", "The tap", "drips"]), carry => {
-    _ = tasks.sleep(2s)
-    press(carry, "{keys}{copy_key}", "Copied and checked.")
-    expect Exec.stdin_of(1) == "ALD\tBob\tThe tap\tdrips"
-  })
+  with_programs(
+    ann + wakening + bob_after_a_moment,
+    echoing(["ALD", "Bob", "The tap", "drips"]),
+    carry => {
+      _ = tasks.sleep(2s)
+      press(carry, "{keys}{copy_key}", "Copied and checked.")
+      expect Exec.stdin_of(1) == "ALD\tBob\tThe tap\tdrips"
+    },
+  )
 }
 
 // A clock on a busy machine, which holds the program up for a second at one of its readings.
@@ -325,30 +342,24 @@ test "time when carry was held up doesn't count as a program's silence" {
   var tenancy = copy showing("Ann")[..1]
   for _ in 0..40 { tenancy += [:sleep(200ms), :stdout("\u{1b}[m")] }
 
-  scenarios.run(
-    () => stalling_main(readings_before_stall),
-    autostart: false,
-    files: [("office.json", office_file)],
-    () => {
-      Exec.register("tenancy", Script { steps: tenancy + [:read_to_end] })
-      Exec.register("jobs", Script { steps: echoing([]) })
-      carry = start_command("office.json", has_terminal: true)
+  with_programs(
+    tenancy + [:read_to_end],
+    echoing([]),
+    carry => {
       press(carry, copy_key, "Nothing was typed. The record keeps changing.")
     },
+    program: () => stalling_main(readings_before_stall),
   )
 }
 
 // Has the clerk call up Bob's request, which takes a moment to come, and press the hotkey at once.
 fn expect_next_record_copied(program: fn() -> u8) {
-  bob: List<ScriptStep> = [:sleep(200ms), :stdout("\u{1b}[2;9HBob\u{1b}[5;10H"), :read_to_end]
-  scenarios.run(program, autostart: false, files: [("office.json", office_file)], () => {
-    Exec.register("tenancy", Script { steps: showing("Ann")[..1] + [:read_until("n")] + bob })
-    Exec.register("jobs", Script { steps: echoing(["ALD", "Bob", "The tap", "drips"]) })
-    carry = start_command("office.json", has_terminal: true)
+  tenancy = showing("Ann")[..1] + [:read_until("n")] + bob_after_a_moment
+  with_programs(tenancy, echoing(["ALD", "Bob", "The tap", "drips"]), carry => {
     _ = tasks.sleep(2s)
     press(carry, "n{copy_key}", "Copied and checked.")
     expect Exec.stdin_of(1) == "ALD\tBob\tThe tap\tdrips"
-  })
+  }, program: program)
 }
 
 // A window at the end of a slow link, which takes a second to show that a copy has begun.
