@@ -14,28 +14,70 @@ const ctrl_g = "\u{7}"
 const ctrl_u = "\u{15}"
 const copied = "Copied and checked. Look it over, and press ENTER to submit it."
 
+// The record's layout. Rows and columns are counted from 1, as a terminal's controls count them.
+table Field | label: Str    | row: Int | label_column: Int | column: Int | width: Int {
+  number    | "Request no:" | 2        | 1                 | 13          | 10
+  tenant    | "Tenant:"     | 3        | 1                 | 13          | 30
+  phone     | "Phone:"      | 3        | 44                | 51          | 16
+  block     | "Block:"      | 4        | 1                 | 13          | 20
+  floor     | "Floor:"      | 4        | 34                | 41          | 4
+  apartment | "Apartment:"  | 4        | 46                | 57          | 5
+  details   | "Details:"    | 5        | 1                 | 13          | 60
+}
+
+const to_prompt = "^[9;10H"
+
+// Draws everything but the values.
+const labels = "^[HREPAIR REQUEST"
+  + Field.all.map(field => "^[{field.row};{field.label_column}H{field.label}").join("")
+  + "^[9HCommand:"
+
+// Sends the control at the start of each value. In it, AREA stands for the rectangle of the value's
+// first row, and WIDTH for its width.
+fn at_each_value(control: Str) -> Text {
+  var output = ""
+  for field in Field.all {
+    start = "{field.row};{field.column}"
+    area = "{start};{field.row};{field.column + field.width - 1}"
+    output.add("^[{start}H" + control.replace("AREA", area).replace("WIDTH", "{field.width}"))
+  }
+
+  output
+}
+
 data Request {
   number: Text = "R-1",
   tenant: Text = "Ann Lee",
   phone: Text = "020 7946 0112",
-  address: Text = "Alder House          Floor: 3    Apartment: 12",
+  block: Text = "Alder House",
+  floor: Text = "3",
+  apartment: Text = "12",
   details: List<Text> = ["Tap drips."],
 }
 
-fn Request.screen(self) -> Text {
-  var lines: List<Text> = [
-    "REPAIR REQUEST",
-    "Request no: {@number}",
-    "Tenant:     {@tenant.pad_end(30)} Phone: {@phone}",
-    "Block:      {@address}",
-  ]
+fn Request.rows_of(self, field: Field) -> List<Text> {
+  match field {
+    :number => [@number]
+    :tenant => [@tenant]
+    :phone => [@phone]
+    :block => [@block]
+    :floor => [@floor]
+    :apartment => [@apartment]
+    :details => @details
+  }
+}
 
-  for row in 0..4 {
-    lines.push((if row == 0 { "Details:" } else { "" }).pad_end(12) + (@details.get(row) else ""))
+// Draws the values with no padding, and leaves the cursor at the prompt.
+fn Request.values(self) -> Text {
+  var output = ""
+  for field in Field.all {
+    for down, text in @rows_of(field) { output.add("^[{field.row + down};{field.column}H{text}") }
   }
 
-  "\u{1b}[H\u{1b}[J" + lines.join("\r\n") + "\r\nCommand: "
+  output + to_prompt
 }
+
+fn Request.screen(self) -> Text { "^[H^[J{labels}{@values()}" }
 
 data Row { label: Text, width: Size, text: Text = "" }
 
@@ -91,7 +133,7 @@ type Desk {
 
 fn Desk.new(file: Str = demo_file, request: Request = Request {}, jobs: Jobs = Jobs {}) -> Desk {
   var desk = Desk { switcher: Switcher.new(json.decode_strict<Office>(file)), jobs }
-  desk.switcher.handle_output(:source, request.screen(), desk.now)
+  desk.output(:source, request.screen())
   desk.draw_form()
   desk
 }
@@ -311,23 +353,16 @@ test "a prompt can be empty, or end in a space" {
 
 const floor_place = `"Floor:", "width": 4`
 
-// Returns a desk whose source shows Ann's request, with one change.
-fn showing_instead(usual: Str, shown: Str, file: Str) -> Desk {
-  var desk = Desk.new(file)
-  desk.switcher.handle_output(:source, Request {}.screen().replace(usual, shown), desk.now)
-  desk
-}
-
 test "a sign just outside its field stops the copy" {
-  (caption, usual, shown) =
-    each(("Floor", "Floor: 3 ", "Floor: -1"), ("Phone", "020 7946 0112", "+44 2079460112"))
+  (caption, request) =
+    each(("Floor", Request { floor: "-1" }), ("Phone", Request { phone: "+44 2079460112" }))
   file = if caption == "Floor" {
     demo_file.replace(floor_place, `"Floor:", "right": 8, "width": 3`)
   } else {
     demo_file.replace(`"Phone:", "width": 16`, `"Phone:", "right": 8, "width": 15`)
   }
 
-  var desk = showing_instead(usual, shown, file)
+  var desk = Desk.new(file, request)
   expect desk.copy_record()
     == "Nothing was typed. {caption} runs past the edge that the office file gives it. "
       + "Press Esc to go on."
@@ -335,14 +370,16 @@ test "a sign just outside its field stops the copy" {
 }
 
 test "a sign inside its field is read" {
-  var desk = showing_instead("Floor: 3 ", "Floor: -1", demo_file)
+  var desk = Desk.new(request: Request { floor: "-1" })
   expect desk.copy_record()
     == `Nothing was typed. No rule gives the level for floor "-1". Press Esc to go on.`
 }
 
 test "a label's hyphen isn't a sign" {
   file = demo_file.replace(floor_place, `"Floor -", "right": 7, "width": 4`)
-  var desk = showing_instead("Floor: 3", "Floor -3", file)
+  var desk = Desk.new(file)
+  desk.output(:source, Request {}.screen().replace("Floor:", "Floor -"))
+  expect desk.window()[3].contains("Floor -3")
   expect desk.copy_record() == copied and desk.jobs.rows[1].text == "ALD-03-012"
 }
 
@@ -350,7 +387,8 @@ test "a hyphen between two fields isn't a sign" {
   file = demo_file
     .replace(floor_place, `"Floor:", "width": 1`)
     .replace(`"Apartment:", "width": 5`, `"Floor:", "right": 9, "width": 2`)
-  var desk = showing_instead("Floor: 3    Apartment: 12", "Floor: 3-12", file)
+  var desk = Desk.new(file)
+  desk.output(:source, Request { floor: "3-12", apartment: "" }.screen().replace("Apartment:", ""))
   expect desk.copy_record() == copied and desk.jobs.rows[1].text == "ALD-03-012"
 }
 
@@ -363,7 +401,9 @@ const mould = Request {
   number: "R-1043",
   tenant: "Ms Ruth Adler",
   phone: "020 7946 0987",
-  address: "Birch House          Floor: G    Apartment: 2",
+  block: "Birch House",
+  floor: "G",
+  apartment: "2",
   details: [
     "Black mould on the bedroom ceiling and behind the wardrobe,",
     "worse since the gutter broke in November. The extractor fan",
@@ -480,7 +520,7 @@ fn with_name_shortened() -> Desk {
 test "nothing is typed if any of the record changes while the editor is open" {
   other = each(Request { number: "R-2", tenant: "Bob Ray" }, Request { ..philippa, number: "R-2" })
   var desk = with_name_shortened()
-  desk.switcher.handle_output(:source, other.screen(), desk.now)
+  desk.output(:source, other.screen())
   expect desk.copy_record()
     == "Nothing was typed. The record changed while it was being copied. Press Esc to go on."
   expect desk.has_sent_nothing()
@@ -488,7 +528,7 @@ test "nothing is typed if any of the record changes while the editor is open" {
 
 test "the source's clock can tick while the editor is open" {
   var desk = with_name_shortened()
-  desk.switcher.handle_output(:source, "\u{1b}7\u{1b}[1;70H12:00:01\u{1b}8", desk.now)
+  desk.output(:source, "^7^[1;70H12:00:01^8")
   expect desk.copy_record() == copied_with("Contact")
   expect desk.jobs.rows[3].text == "MRS P FEATHERSTONEHAUGH"
 }
@@ -505,7 +545,7 @@ test "the form has to be fresh once the editor has closed" {
 test "there's no offer if anything but an editable field's text is refused" {
   (request, reason) = each(
     (
-      Request { ..pounds, address: "Dogwood Lodge        Floor: 3    Apartment: 12" },
+      Request { ..pounds, block: "Dogwood Lodge" },
       `No rule gives the site for block "Dogwood Lodge".`,
     ),
     (
@@ -629,7 +669,7 @@ test "whatever happens in the editor, the form gets the rows that it showed, or 
       :redraw(is_same_record) => {
         has_changed = not is_same_record
         shown = if is_same_record { request } else { Request { ..request, phone: "" } }
-        desk.switcher.handle_output(:source, shown.screen(), desk.now)
+        desk.output(:source, shown.screen())
       }
     }
   }
@@ -659,7 +699,7 @@ fn Desk.call_up(edit self, request: Request) {
   if @switcher.visible is :source { @press([switch_key]) }
   @press([ctrl_u, switch_key])
   @jobs.received.clear()
-  @switcher.handle_output(:source, request.screen(), @now)
+  @output(:source, request.screen())
 }
 
 // Leaves the editor open on the request's first refused field.
@@ -841,7 +881,7 @@ fn Desk.end_try(edit self, ending: Ending) {
     :stop => @press([escape])
     :stray_letter => @jobs.obey('x')
     :lost_key => @jobs.fault = :loses_key(5)
-    :record_changes => @switcher.handle_output(:source, pounds.screen(), @now)
+    :record_changes => @output(:source, pounds.screen())
     :program_ends => @switcher.handle_exit(:destination, "has ended")
   }
 
@@ -894,56 +934,31 @@ fn Desk.output(edit self, side: Side, output: Str, piece_size: Int = 4096) {
   }
 }
 
-const protected_labels = `^[1"q^[HREPAIR REQUEST^[2HRequest no:^[3HTenant:^[3;44HPhone:^[4HBlock:`
-  + `^[4;34HFloor:^[4;46HApartment:^[5HDetails:^[9HCommand:^[0"q`
+// A selective erase leaves these alone.
+const protected_labels = `^[1"q` + labels + `^[0"q`
 
-// Each value's row, column and width, counted from 1.
-const value_places = [
-  (2, 13, 10),
-  (3, 13, 30),
-  (3, 51, 16),
-  (4, 13, 20),
-  (4, 41, 4),
-  (4, 57, 5),
-  (5, 13, 60),
-]
+const ann = Request { details: ["Tap drips. Key is under the mat"] }
 
-const anns_values = "R-1|Ann Lee|020 7946 0112|Alder House|3|12|Tap drips. Key is under the mat"
-const bobs_values = "R-2|Bob Ray||Alder House|3|7|Door stuck"
+const bob = Request {
+  number: "R-2",
+  tenant: "Bob Ray",
+  phone: "",
+  apartment: "7",
+  details: ["Door stuck"],
+}
+
 const bobs_job = "R-2|ALD-03-007|3|BOB RAY||Door stuck|||"
-const to_prompt = "^[9;10H"
-
-// Writes the values with no padding.
-fn writing(values: Str) -> Text {
-  var output = ""
-  for index, value in values.split('|').list() {
-    (row, column, _) = value_places[index]
-    output.add("^[{row};{column}H{value}")
-  }
-
-  output + to_prompt
-}
-
-// Sends the control at the start of each value.
-fn at_each_value(control: Str) -> Text {
-  value_places
-    .map(((row, column, width)) => {
-      area = "{row};{column};{row};{column + width - 1}"
-      "^[{row};{column}H" + control.replace("AREA", area).replace("WIDTH", "{width}")
-    })
-    .join("")
-}
 
 fn showing_ann() -> Desk {
   var desk = Desk.new()
-  desk.output(:source, "^[2J{protected_labels}{writing(anns_values)}")
+  desk.output(:source, "^[2J{protected_labels}{ann.values()}")
   desk
 }
 
 test "a record isn't copied after a selective erase, or one of a rectangle" {
   erasing = each("^[?2J", "^[?K", "^[AREA$z", `^[AREA${`, "^[32;AREA$x")
   var desk = showing_ann()
-  desk.output(:source, at_each_value(erasing) + writing(bobs_values), each(1, 4096))
+  desk.output(:source, at_each_value(erasing) + bob.values(), each(1, 4096))
   expect desk.copy_record() == cannot_follow("Tenancy") and desk.has_sent_nothing()
 }
 
@@ -960,7 +975,7 @@ test "a record is copied once it's been cleared in the ordinary way" {
   )
 
   var desk = showing_ann()
-  desk.output(:source, clearing + writing(bobs_values), each(1, 4096))
+  desk.output(:source, clearing + bob.values(), each(1, 4096))
   expect desk.copy_record() == copied and desk.job() == bobs_job
 }
 
@@ -1002,7 +1017,7 @@ test "a screen that's cleared before it has settled isn't refused" {
   desk.output(:source, "^[?2J")
   desk.press([copy_key])
   desk.switcher.advance(desk.now)
-  desk.output(:source, "^[2J{protected_labels}{writing(bobs_values)}")
+  desk.output(:source, "^[2J{protected_labels}{bob.values()}")
   expect desk.copy_record() == copied and desk.job() == bobs_job
 }
 
@@ -1052,9 +1067,9 @@ const redrawings: List<(Text, Text)> = [
 
 test "however the details are drawn again, they're read as an xterm shows them or refused" {
   (output, details) = each(redrawings)
-  labels = protected_labels + writing("R-1|Ann Lee|020 7946 0112|Alder House|3|12") + "^[5;13H"
+  rest = protected_labels + Request { ..ann, details: [] }.values() + "^[5;13H"
   var desk = showing_ann(), plain = Desk.new(request: Request { details: [details] })
-  desk.output(:source, "^[5;13H{output.replace("LABELS", labels)}{to_prompt}", each(1, 4096))
+  desk.output(:source, "^[5;13H{output.replace("LABELS", rest)}{to_prompt}", each(1, 4096))
 
   report = desk.copy_record()
   if report == cannot_follow("Tenancy") {
@@ -1122,6 +1137,6 @@ const textless_controls: List<Text> = [
 
 test "a control that changes no text never causes a refusal" {
   var desk = showing_ann()
-  desk.output(:source, at_each_value("^[WIDTHX") + each(textless_controls) + writing(bobs_values))
+  desk.output(:source, at_each_value("^[WIDTHX") + each(textless_controls) + bob.values())
   expect desk.copy_record() == copied and desk.job() == bobs_job
 }
