@@ -1,187 +1,13 @@
 // These tests run the Switcher and its bar on the demo's office file, with a model of demo/jobs.py.
 import json
 import extra/tui
-import ./helpers {
-  Fault, copy_key, demo_file, demo_with_keys, demo_with_priority, escaped, key_named, switch_key,
-}
-import ./keys
+import ./demo/desk { Desk, bytes_of, copied, copied_with, editor_keys, escape, offer }
+import ./demo/jobs { Jobs, Row, ctrl_u }
+import ./demo/tenancy { Request, at_each_value, labels, to_prompt }
+import ./helpers { Fault, copy_key, demo_file, demo_with_keys, demo_with_priority, switch_key }
 import ./office { Office, Side }
-import ./switcher { Switcher }
-import ./view
 
-const escape = "\u{1b}"
 const ctrl_g = "\u{7}"
-const ctrl_u = "\u{15}"
-const copied = "Copied and checked. Look it over, and press ENTER to submit it."
-
-// The record's layout. Rows and columns are counted from 1, as a terminal's controls count them.
-table Field | label: Str    | row: Int | label_column: Int | column: Int | width: Int {
-  number    | "Request no:" | 2        | 1                 | 13          | 10
-  tenant    | "Tenant:"     | 3        | 1                 | 13          | 30
-  phone     | "Phone:"      | 3        | 44                | 51          | 16
-  block     | "Block:"      | 4        | 1                 | 13          | 20
-  floor     | "Floor:"      | 4        | 34                | 41          | 4
-  apartment | "Apartment:"  | 4        | 46                | 57          | 5
-  details   | "Details:"    | 5        | 1                 | 13          | 60
-}
-
-const to_prompt = "^[9;10H"
-
-// Draws everything but the values.
-const labels = "^[HREPAIR REQUEST"
-  + Field.all.map(field => "^[{field.row};{field.label_column}H{field.label}").join("")
-  + "^[9HCommand:"
-
-// Sends the control at the start of each value. In it, AREA stands for the rectangle of the value's
-// first row, and WIDTH for its width.
-fn at_each_value(control: Str) -> Text {
-  var output = ""
-  for field in Field.all {
-    start = "{field.row};{field.column}"
-    area = "{start};{field.row};{field.column + field.width - 1}"
-    output.add("^[{start}H" + control.replace("AREA", area).replace("WIDTH", "{field.width}"))
-  }
-
-  output
-}
-
-data Request {
-  number: Text = "R-1",
-  tenant: Text = "Ann Lee",
-  phone: Text = "020 7946 0112",
-  block: Text = "Alder House",
-  floor: Text = "3",
-  apartment: Text = "12",
-  details: List<Text> = ["Tap drips."],
-}
-
-fn Request.rows_of(self, field: Field) -> List<Text> {
-  match field {
-    :number => [@number]
-    :tenant => [@tenant]
-    :phone => [@phone]
-    :block => [@block]
-    :floor => [@floor]
-    :apartment => [@apartment]
-    :details => @details
-  }
-}
-
-// Draws the values with no padding, and leaves the cursor at the prompt.
-fn Request.values(self) -> Text {
-  var output = ""
-  for field in Field.all {
-    for down, text in @rows_of(field) { output.add("^[{field.row + down};{field.column}H{text}") }
-  }
-
-  output + to_prompt
-}
-
-fn Request.screen(self) -> Text { "^[H^[J{labels}{@values()}" }
-
-data Row { label: Text, width: Size, text: Text = "" }
-
-const fresh_rows: List<Row> = [
-  Row { label: "Your ref:", width: 10 },
-  Row { label: "Location:", width: 12 },
-  Row { label: "Priority:", width: 1, text: "3" },
-  Row { label: "Contact:", width: 24 },
-  Row { label: "Tel:", width: 14 },
-  Row { label: "Work:", width: 32 },
-  Row { label: "", width: 32 },
-  Row { label: "", width: 32 },
-  Row { label: "", width: 32 },
-]
-
-data Jobs {
-  rows: List<Row> = fresh_rows,
-  current: Size = 0,
-  fault: Fault = :none_at_all,
-  received: List<u8> = [],
-}
-
-fn Jobs.screen(self) -> Text {
-  rows = @rows.map(row => row.label.pad_end(12) + row.text.pad_end(row.width, '_'))
-  "\u{1b}[HNEW JOB\r\n{rows.join("\r\n")}\u{1b}[{@current + 2};{@rows[@current].text.size + 13}H"
-}
-
-fn Jobs.receive(edit self, byte: u8) {
-  times = @fault.times_obeyed(@received.size)
-  @received.push(byte)
-  for _ in 0..times { @obey(byte) }
-}
-
-fn Jobs.obey(edit self, byte: u8) {
-  if byte == ctrl_u[0] {
-    @rows = fresh_rows
-    @current = 0
-  } else if byte == '\t' {
-    @current = (@current + 1) % @rows.size
-  } else if byte is ' '..='~' and @rows[@current].text.size < @rows[@current].width {
-    edit row = @rows[@current]
-    row.text.push_char(Char(byte))
-    if row.text.size == row.width and @current + 1 < @rows.size { @current += 1 }
-  }
-}
-
-type Desk {
-  switcher: Switcher,
-  jobs: Jobs,
-  now: MonotonicTime = MonotonicTime.distant_past() + 1h,
-  sent_to_source: List<u8> = [],
-}
-
-fn Desk.new(file: Str = demo_file, request: Request = Request {}, jobs: Jobs = Jobs {}) -> Desk {
-  var desk = Desk { switcher: Switcher.new(json.decode_strict<Office>(file)), jobs }
-  desk.output(:source, request.screen())
-  desk.draw_form()
-  desk
-}
-
-fn Desk.draw_form(edit self) { @switcher.handle_output(:destination, @jobs.screen(), @now) }
-
-fn Desk.deliver(edit self) {
-  for request in @switcher.take_requests() {
-    match request {
-      :send(:source, bytes) => @sent_to_source.extend(bytes)
-      :send(:destination, bytes) => {
-        for byte in bytes { @jobs.receive(byte) }
-        @draw_form()
-      }
-      :start(_) => {}
-    }
-  }
-}
-
-// Takes the bytes that the clerk's terminal sends for each key. The window is drawn after each.
-fn Desk.press(edit self, keys: [[u8]]) {
-  for key in keys {
-    var keyboard = tui.InputParser.new(64)
-    keyboard.push(key)
-    keyboard.flush()
-    @switcher.handle_input(keyboard.next() else panic("it's a whole key"), @now)
-    @deliver()
-    @switcher.mark_drawn()
-  }
-}
-
-// Long enough for both screens to settle, and for a copy to take one step.
-fn Desk.wait(edit self) {
-  @now += 1s
-  @switcher.advance(@now)
-  @deliver()
-}
-
-// Presses the hotkey, and returns the bar once the copy is over.
-fn Desk.copy_record(edit self) -> Text {
-  @press([copy_key])
-  while @switcher.mode is :copying(_) { @wait() }
-  @bar()
-}
-
-fn Desk.bar(self) -> Text {
-  Text(view.draw(@switcher, (200, 25)).text().lines()[24].trim())
-}
 
 test "where Esc submits, only the office's stop key dismisses a report or stops a copy" {
   var desk = Desk.new(demo_with_keys("escape", "ctrl+g"), jobs: Jobs { fault: :loses_key(5) })
@@ -213,8 +39,6 @@ const key_names: List<Text> = [
   "ctrl+s", "ctrl+shift+s", "ctrl+alt+s", "alt+s", "f5", "shift+f5", "alt+f5", "home", "f8", "f9",
 ]
 
-fn bytes_of(name: Str) -> List<u8> { keys.bytes_sent_for(key_named(name)) }
-
 // Lists the keys that a curses program reads. To it, Alt-S is Esc and then S, and Ctrl-J is Enter.
 fn keys_read(bytes: [u8]) -> Text {
   var parser = tui.InputParser.new(64), listed = ""
@@ -225,13 +49,6 @@ fn keys_read(bytes: [u8]) -> Text {
   }
 
   listed
-}
-
-// Returns the bytes of the key that the bar says to press, to stop or to go on.
-fn Desk.advised_key(self) -> List<u8> {
-  bar = @bar()
-  advice = bar.strip_suffix(" stops.") else bar.strip_suffix(" to go on.") else panic("no advice")
-  bytes_of((advice.words().last() else panic("it names a key")).replace("-", "+"))
 }
 
 test "whenever and however often it's pressed, the key that the bar names submits nothing" {
@@ -392,8 +209,6 @@ test "a hyphen between two fields isn't a sign" {
   expect desk.copy_record() == copied and desk.jobs.rows[1].text == "ALD-03-012"
 }
 
-const offer = "Press Esc to go on. Press F9 to correct it."
-const editor_keys = "F9 accepts. F8 shows Tenancy. Esc stops."
 const pounds = Request { details: ["Tap £5"] }
 const lukasz = Request { tenant: "Łukasz José", phone: "+44 20 7946 0112" }
 
@@ -412,39 +227,7 @@ const mould = Request {
   ],
 }
 
-fn copied_with(fields: Str) -> Text {
-  "Copied and checked, with your changes to {fields}. Look it over, and press ENTER to submit it."
-}
-
 fn earlier(field: Str) -> Text { "Correct {field} (your earlier text):" }
-
-// Returns a desk whose clerk has taken up the offer to correct this request.
-fn editing(request: Request, file: Str = demo_file) -> Desk {
-  var desk = Desk.new(file, request)
-  expect desk.copy_record().ends_with(offer)
-  desk.press([copy_key])
-  desk
-}
-
-fn Desk.press_named(edit self, names: Str) {
-  for name in names.words() { @press([bytes_of(name)]) }
-}
-
-fn Desk.type_text(edit self, text: Str) {
-  for character in text.chars { @press(["{character}"]) }
-}
-
-fn Desk.paste(edit self, text: Str) { @switcher.handle_input(:paste(text), @now) }
-
-// Returns the window's rows above the bar, without the empty ones at the end.
-fn Desk.window(self) -> List<Text> {
-  text = view.draw(@switcher, (200, 25)).text()
-  text.lines()[..24].join("\n").trim_end().lines().map(line => Text(line))
-}
-
-fn Desk.has_sent_nothing(self) -> Bool { @jobs.received.is_empty() and @sent_to_source.is_empty() }
-
-fn Desk.job(self) -> Text { @jobs.rows.map(row => copy row.text).join("|") }
 
 test "a long description is shortened in the editor, and typed as it was shown" {
   problem = `Work has no room for "the bathroom has stopped too, and the window is painted shut.".`
@@ -477,7 +260,7 @@ test "a long description is shortened in the editor, and typed as it was shown" 
 }
 
 test "the editor takes the refused fields in the form's order" {
-  var desk = editing(lukasz)
+  var desk = Desk.editing(lukasz)
   expect desk.window()[..2] == ["Correct Contact:", "Łukasz José"]
   expect desk.bar() == "Contact can't take the character \"Ł\". {editor_keys}"
   desk.press_named("home delete l")
@@ -494,7 +277,7 @@ test "the editor takes the refused fields in the form's order" {
 }
 
 test "pasted braces are text, the original can be restored, and a blank can't be accepted" {
-  var desk = editing(pounds)
+  var desk = Desk.editing(pounds)
   desk.press_named("backspace backspace")
   desk.paste("\{site} 5 pounds\rpaid")
   expect desk.window()[3..] == [`Tap {site} 5 pounds paid`]
@@ -511,7 +294,7 @@ test "pasted braces are text, the original can be restored, and a blank can't be
 const philippa = Request { tenant: "Mrs Philippa Featherstonehaugh" }
 
 fn with_name_shortened() -> Desk {
-  var desk = editing(philippa)
+  var desk = Desk.editing(philippa)
   desk.press_named("ctrl+left ctrl+w")
   desk.type_text("P ")
   desk
@@ -565,7 +348,7 @@ test "there's no offer if anything but an editable field's text is refused" {
 
 test "the copy fails if either program ends while the editor is open" {
   (side, name) = each((Side.source, "Tenancy"), (Side.destination, "Jobs"))
-  var desk = editing(pounds)
+  var desk = Desk.editing(pounds)
   desk.press_named(each("", "f8"))
   desk.switcher.handle_exit(side, "has ended")
   desk.wait()
@@ -573,7 +356,7 @@ test "the copy fails if either program ends while the editor is open" {
 }
 
 test "the record can be consulted, and a copy that's stopped keeps what was accepted" {
-  var desk = editing(lukasz)
+  var desk = Desk.editing(lukasz)
   desk.press_named("home delete l f9")
   tel = desk.window()
   desk.press_named("f8 n ctrl+w f9 enter")
@@ -645,24 +428,24 @@ table EditorKey | pressed: Str {
 type Happening = key(EditorKey) | paste(Text) | pause | redraw(is_same_record: Bool)
 
 // Presses the copy key, and notes the rows that were showing if the window said that they fit.
-fn Desk.accept(edit self, edit accepted: List<Text>) {
-  if @bar().starts_with("It fits.") {
-    below = copy @window()[2..]
+fn accept_and_note(edit desk: Desk, edit accepted: List<Text>) {
+  if desk.bar().starts_with("It fits.") {
+    below = copy desk.window()[2..]
     accepted.extend(below[(below.find("In the form:") else panic("it's shown")) + 1..])
   }
 
-  @press([copy_key])
+  desk.press([copy_key])
 }
 
 test "whatever happens in the editor, the form gets the rows that it showed, or nothing" (
   happenings: List<Happening>,
 ) {
   request = Request { ..pounds, tenant: philippa.tenant }
-  var desk = editing(request), accepted = List<Text>(), has_changed = false
+  var desk = Desk.editing(request), accepted = List<Text>(), has_changed = false
   for happening in happenings {
     if desk.switcher.mode is :copying(_) { break }
     match happening {
-      :key(:accept) => desk.accept(edit accepted)
+      :key(:accept) => accept_and_note(edit desk, edit accepted)
       :key(key) => desk.press_named(key.pressed)
       :paste(text) => desk.paste(text)
       :pause => desk.wait()
@@ -677,7 +460,7 @@ test "whatever happens in the editor, the form gets the rows that it showed, or 
   // The clerk then cuts each field down until it fits.
   if desk.switcher.mode is :consulting(_) { desk.press([switch_key]) }
   while desk.switcher.mode is :editing(_) {
-    desk.accept(edit accepted)
+    accept_and_note(edit desk, edit accepted)
     desk.press_named(if desk.bar().contains("can't be blank. F9") { "a" } else { "end ctrl+w" })
   }
 
@@ -693,25 +476,9 @@ test "whatever happens in the editor, the form gets the rows that it showed, or 
   }
 }
 
-// Stops any copy, dismisses its report, clears the form and shows this request.
-fn Desk.call_up(edit self, request: Request) {
-  while @switcher.mode is not :idle(_) { @press([escape]) }
-  if @switcher.visible is :source { @press([switch_key]) }
-  @press([ctrl_u, switch_key])
-  @jobs.received.clear()
-  @output(:source, request.screen())
-}
-
-// Leaves the editor open on the request's first refused field.
-fn Desk.try_again(edit self, request: Request) {
-  @call_up(request)
-  expect @copy_record().ends_with(offer)
-  @press([copy_key])
-}
-
-fn Desk.spell_out_pounds(edit self) {
-  @press_named("ctrl+w")
-  @type_text("5 pounds")
+fn spell_out_pounds(edit desk: Desk) {
+  desk.press_named("ctrl+w")
+  desk.type_text("5 pounds")
 }
 
 // Returns a desk where "Tap 5 pounds" was accepted, but the form had a stray letter in it.
@@ -721,7 +488,7 @@ fn after_stray_letter() -> Desk {
   desk.jobs.received.clear()
   expect desk.copy_record().ends_with(offer)
   desk.press([copy_key])
-  desk.spell_out_pounds()
+  spell_out_pounds(edit desk)
   expect desk.copy_record() == "Nothing was typed. Your ref isn't empty. Press Esc to go on."
   desk
 }
@@ -754,9 +521,9 @@ test "the heading says so whenever the text is the kept text, however it got the
 }
 
 test "text that was kept when the form lost a key isn't typed until it's accepted again" {
-  var desk = editing(pounds)
+  var desk = Desk.editing(pounds)
   desk.jobs.fault = :loses_key(5)
-  desk.spell_out_pounds()
+  spell_out_pounds(edit desk)
   expect desk.copy_record().contains(`Location shows "AD-03-012"`)
 
   desk.jobs.fault = :none_at_all
@@ -767,7 +534,7 @@ test "text that was kept when the form lost a key isn't typed until it's accepte
 }
 
 test "changes that weren't accepted aren't kept" {
-  var desk = editing(lukasz)
+  var desk = Desk.editing(lukasz)
   desk.press_named("home delete l f9 ctrl+w escape")
   desk.try_again(lukasz)
   expect desk.window() == [earlier("Contact"), "lukasz José", "In the form:", "LUKASZ JOSE"]
@@ -793,7 +560,7 @@ test "Ctrl-R restores the record's own text, and only accepting replaces the kep
 }
 
 test "kept text outlasts a program, and a try that doesn't accept it" {
-  var desk = editing(lukasz)
+  var desk = Desk.editing(lukasz)
   desk.press_named("home delete l f9 home ctrl+right ctrl+w 0 f9")
   while desk.jobs.received.is_empty() { desk.wait() }
   desk.switcher.handle_exit(:destination, "has ended")
@@ -837,14 +604,8 @@ test "a record that fits is copied as it stands, and its success ends all kept t
   expect desk.window()[..2] == ["Correct Work:", "Tap £5"]
 }
 
-// Presses the copy key several times, with no drawing between them.
-fn Desk.press_ahead(edit self, times: Int) {
-  for _ in 0..times { @switcher.handle_input(:key(:function(9), :plain), @now) }
-  @switcher.mark_drawn()
-}
-
 test "each field's kept text has to be drawn before it can be accepted" {
-  var desk = editing(lukasz)
+  var desk = Desk.editing(lukasz)
   desk.press_named("home delete l f9 home ctrl+right ctrl+w 0 f9")
   desk.call_up(lukasz)
   expect desk.copy_record().ends_with(offer)
@@ -875,20 +636,20 @@ data Try { is_other_record: Bool, accepted: AcceptedCount, ending: Ending }
 type AcceptedCount = Int where 0 <= it <= 2
 type Tries = List<Try> where it.size <= 8
 
-fn Desk.end_try(edit self, ending: Ending) {
+fn end_try(edit desk: Desk, ending: Ending) {
   match ending {
     :success => {}
-    :stop => @press([escape])
-    :stray_letter => @jobs.obey('x')
-    :lost_key => @jobs.fault = :loses_key(5)
-    :record_changes => @output(:source, pounds.screen())
-    :program_ends => @switcher.handle_exit(:destination, "has ended")
+    :stop => desk.press([escape])
+    :stray_letter => desk.jobs.obey('x')
+    :lost_key => desk.jobs.fault = :loses_key(5)
+    :record_changes => desk.output(:source, pounds.screen())
+    :program_ends => desk.switcher.handle_exit(:destination, "has ended")
   }
 
-  @draw_form()
-  expect (@copy_record() == copied_with("Contact, Tel")) == (ending is :success)
-  @jobs.fault = :none_at_all
-  if ending is :program_ends { @press_named("escape f8 enter") }
+  desk.draw_form()
+  expect (desk.copy_record() == copied_with("Contact, Tel")) == (ending is :success)
+  desk.jobs.fault = :none_at_all
+  if ending is :program_ends { desk.press_named("escape f8 enter") }
 }
 
 test "over any run of tries, a field opens with what was last accepted for its own record" (
@@ -915,7 +676,7 @@ test "over any run of tries, a field opens with what was last accepted for its o
     }
 
     if attempt.accepted < 2 { continue }
-    desk.end_try(attempt.ending)
+    end_try(edit desk, attempt.ending)
     if attempt.ending is :success {
       expect desk.job() == "{request.number}|ALD-03-012|3|0.{number}|1.{number}|Tap drips.|||"
       kept.clear()
@@ -925,13 +686,6 @@ test "over any run of tries, a field opens with what was last accepted for its o
 
 fn cannot_follow(name: Str) -> Text {
   "Nothing was typed. {name} draws its screen in a way that carry can't follow. Press Esc to go on."
-}
-
-// In the output, ^ stands for Esc.
-fn Desk.output(edit self, side: Side, output: Str, piece_size: Int = 4096) {
-  for piece in escaped(output).bytes.chunks(piece_size) {
-    @switcher.handle_output(side, piece, @now)
-  }
 }
 
 // A selective erase leaves these alone.
