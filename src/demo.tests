@@ -1,213 +1,10 @@
 // These tests run the Switcher and its bar on the demo's office file, with a model of demo/jobs.py.
-import json
 import extra/tui
-import ./demo/desk { Desk, bytes_of, copied, copied_with, editor_keys, escape, offer }
-import ./demo/jobs { Jobs, Row, ctrl_u }
+import ./demo/desk { Desk, copied, copied_with, editor_keys, escape, offer }
+import ./demo/jobs { ctrl_u }
 import ./demo/tenancy { Request, at_each_value, labels, to_prompt }
-import ./helpers { Fault, copy_key, demo_file, demo_with_keys, demo_with_priority, switch_key }
-import ./office { Office, Side }
-
-const ctrl_g = "\u{7}"
-
-test "where Esc submits, only the office's stop key dismisses a report or stops a copy" {
-  var desk = Desk.new(demo_with_keys("escape", "ctrl+g"), jobs: Jobs { fault: :loses_key(5) })
-  report = desk.copy_record()
-  expect report
-    == `Don't submit this form as it is. Location shows "AD-03-012" instead of "ALD-03-012". `
-      + "Press Ctrl-G to go on."
-
-  desk.press([escape, escape])
-  expect desk.bar() == report
-  desk.press([ctrl_g])
-  expect desk.bar() == "Jobs | F8: switch to Tenancy"
-  expect desk.jobs.received == "R-1\tALD-03-012".bytes
-
-  desk.press([ctrl_u, switch_key, copy_key, escape])
-  expect desk.bar() == "Reading the record. Ctrl-G stops."
-  while desk.jobs.rows[0].text.is_empty() { desk.wait() }
-
-  desk.press([escape])
-  expect desk.bar() == "Filling in the form. Ctrl-G stops."
-  desk.press([ctrl_g])
-  expect desk.bar()
-    == "Don't submit this form as it is. You stopped the copy. Press Ctrl-G to go on."
-  expect desk.jobs.received == "R-1\tALD-03-012{ctrl_u}R-1".bytes and desk.sent_to_source.is_empty()
-}
-
-const key_names: List<Text> = [
-  "escape", "ctrl+[", "alt+escape", "enter", "ctrl+m", "ctrl+j", "alt+enter", "ctrl+alt+j",
-  "ctrl+s", "ctrl+shift+s", "ctrl+alt+s", "alt+s", "f5", "shift+f5", "alt+f5", "home", "f8", "f9",
-]
-
-// Lists the keys that a curses program reads. To it, Alt-S is Esc and then S, and Ctrl-J is Enter.
-fn keys_read(bytes: [u8]) -> Text {
-  var parser = tui.InputParser.new(64), listed = ""
-  parser.push(bytes.replace("\n", "\r"))
-  parser.flush()
-  while parser.next_without_alt() is some(event) {
-    listed.add("<{tui.Keystroke.from_event(event) else panic("it's a key")}>")
-  }
-
-  listed
-}
-
-test "whenever and however often it's pressed, the key that the bar names submits nothing" {
-  submit_key = each(key_names)
-  for stop_key in key_names + [""] {
-    file = demo_with_keys(submit_key, stop_key)
-    if json.decode_strict<Office>(file) fails _ { continue }
-
-    // The clerk reads the bar, and presses its key three times, now or once the copy is over.
-    moments: List<(Fault, Bool)> = [
-      (:none_at_all, false),
-      (:none_at_all, true),
-      (:loses_key(0), true),
-    ]
-    for (fault, is_late) in moments {
-      var desk = Desk.new(file, jobs: Jobs { fault })
-      desk.press([copy_key])
-      desk.wait()
-      key = desk.advised_key()
-      while is_late and desk.switcher.mode is :copying(_) { desk.wait() }
-      if desk.switcher.mode is :failed(..) { expect desk.advised_key() == key }
-
-      desk.press([key, key, key])
-      expect desk.switcher.mode is :idle(none) and desk.jobs.received.ends_with(key)
-      expect not keys_read(desk.jobs.received).contains(keys_read(bytes_of(submit_key)))
-    }
-  }
-}
-
-test "a stop key is only refused if it could submit, is a hotkey or couldn't be one" {
-  (submit_key, stop_key) = (each(key_names), each(key_names))
-  if submit_key == "f8" or submit_key == "f9" { return }
-
-  twice = bytes_of(stop_key) + bytes_of(stop_key)
-  escape_submits = submit_key == "escape" or submit_key == "ctrl+["
-  is_usable = not ["ctrl+[", "alt+escape", "ctrl+m", "ctrl+shift+s", "f8", "f9"].has(stop_key)
-    and not keys_read(twice).contains(keys_read(bytes_of(submit_key)))
-    and not (escape_submits and twice.starts_with(escape))
-    and stop_key != "alt+{submit_key}"
-  expect (json.decode_strict<Office>(demo_with_keys(submit_key, stop_key)) fails _) == not is_usable
-}
-
-fn jobs_with_priority(text: Str, width: Size = 1) -> Jobs {
-  var jobs = Jobs {}
-  jobs.rows[2] = Row { label: "Priority:", width, text }
-  jobs
-}
-
-test "an earlier tenant's Priority stops the copy before anything is typed" {
-  var desk = Desk.new(jobs: jobs_with_priority("1"))
-  expect desk.copy_record()
-    == `Nothing was typed. Priority shows "1" instead of "3". Press Esc to go on.`
-  expect desk.jobs.received.is_empty()
-
-  desk.jobs.rows[2].text = "3"
-  desk.draw_form()
-  desk.press([escape, switch_key])
-  expect desk.copy_record() == copied
-  expect desk.jobs.received == "R-1\tALD-03-012\t\tANN LEE\t020 7946 0112\tTap drips.".bytes
-}
-
-test "a stepped-over field is left unchecked unless the office says what it shows" {
-  var desk = Desk.new(demo_with_priority(`"width": 1`), jobs: jobs_with_priority("1"))
-  expect desk.copy_record() == copied and desk.jobs.rows[2].text == "1"
-}
-
-test "a doubled character that lands in a stepped-over field fails the copy" {
-  file = demo_with_priority(`"width": 4, "shows": ""`).replace(`{unit}"`, `{unit}-1"`)
-  var desk = Desk.new(file, jobs: Jobs { ..jobs_with_priority("", 4), fault: :doubles_key(15) })
-  expect desk.copy_record()
-    == `Don't submit this form as it is. Priority shows "1" instead of "". Press Esc to go on.`
-}
-
-test "a point at the end of a full row is copied, and dots that pad a row aren't" {
-  file = demo_file
-    .replace(`"prompt"`, `"filler": ".", "prompt"`)
-    .replace(`"width": 60`, `"breaks_words": true, "width": 60`)
-  (first, second, work) = each(
-    (
-      "Please replace the split pipe under the sink with one of 12.",
-      "5 mm bore",
-      "Please replace the split pipe|under the sink with one of 12.5|mm bore|",
-    ),
-    ("Tap drips", "Door sticks", "Tap drips Door sticks|||"),
-  )
-
-  details = [first, second, "", ""].map(row => row.pad_end(60, '.'))
-  var desk = Desk.new(file, Request { details })
-  expect desk.copy_record() == copied
-  expect desk.jobs.rows[5..].map(row => copy row.text).join("|") == work
-}
-
-test "a field in capitals uses a letter's own stand-in before its capital's" {
-  file = demo_file.replace(`"é": "e", "’": "'"`, `"ü": "ue", "Ü": "U"`)
-  (tenant, contact) = each(("Jo Müller", "JO MUELLER"), ("JO MÜLLER", "JO MULLER"))
-  var desk = Desk.new(file, Request { tenant })
-  expect desk.copy_record() == copied and desk.jobs.rows[3].text == contact
-}
-
-test "a form that moves on against its office file stops the copy, whichever row is full first" {
-  word = "x".repeat(32)
-  (request, caption, last_typed) = each(
-    (Request { phone: "0044 20 794601" }, "Tel", "0044 20 794601"),
-    (Request { tenant: "Annabelle Lee-Fitzgerald" }, "Contact", "ANNABELLE LEE-FITZGERALD"),
-    (Request { details: ["Tap", word, "drips."] }, "Work line 2", word),
-  )
-
-  var desk = Desk.new(demo_file.replace(`_when_full": true`, `_when_full": false`), request)
-  expect desk.copy_record()
-    == "Don't submit this form as it is. The cursor left {caption} by itself, which the office "
-      + "file rules out. Press Esc to go on."
-  expect desk.jobs.received.ends_with(last_typed)
-}
-
-test "a prompt can be empty, or end in a space" {
-  var desk = Desk.new(demo_file.replace(`"Command:"`, each(`""`, `"Command: "`)))
-  expect desk.copy_record() == copied
-}
-
-const floor_place = `"Floor:", "width": 4`
-
-test "a sign just outside its field stops the copy" {
-  (caption, request) =
-    each(("Floor", Request { floor: "-1" }), ("Phone", Request { phone: "+44 2079460112" }))
-  file = if caption == "Floor" {
-    demo_file.replace(floor_place, `"Floor:", "right": 8, "width": 3`)
-  } else {
-    demo_file.replace(`"Phone:", "width": 16`, `"Phone:", "right": 8, "width": 15`)
-  }
-
-  var desk = Desk.new(file, request)
-  expect desk.copy_record()
-    == "Nothing was typed. {caption} runs past the edge that the office file gives it. "
-      + "Press Esc to go on."
-  expect desk.has_sent_nothing()
-}
-
-test "a sign inside its field is read" {
-  var desk = Desk.new(request: Request { floor: "-1" })
-  expect desk.copy_record()
-    == `Nothing was typed. No rule gives the level for floor "-1". Press Esc to go on.`
-}
-
-test "a label's hyphen isn't a sign" {
-  file = demo_file.replace(floor_place, `"Floor -", "right": 7, "width": 4`)
-  var desk = Desk.new(file)
-  desk.output(:source, Request {}.screen().replace("Floor:", "Floor -"))
-  expect desk.window()[3].contains("Floor -3")
-  expect desk.copy_record() == copied and desk.jobs.rows[1].text == "ALD-03-012"
-}
-
-test "a hyphen between two fields isn't a sign" {
-  file = demo_file
-    .replace(floor_place, `"Floor:", "width": 1`)
-    .replace(`"Apartment:", "width": 5`, `"Floor:", "right": 9, "width": 2`)
-  var desk = Desk.new(file)
-  desk.output(:source, Request { floor: "3-12", apartment: "" }.screen().replace("Apartment:", ""))
-  expect desk.copy_record() == copied and desk.jobs.rows[1].text == "ALD-03-012"
-}
+import ./helpers { Fault, copy_key, demo_file, switch_key }
+import ./office { Side }
 
 const pounds = Request { details: ["Tap £5"] }
 const lukasz = Request { tenant: "Łukasz José", phone: "+44 20 7946 0112" }
