@@ -23,6 +23,9 @@ pub fn copied_with(fields: Str) -> Text {
   "Copied and checked, with your changes to {fields}. Look it over, and press ENTER to submit it."
 }
 
+// The editor's first row, while it shows the field's kept text.
+pub fn kept_heading(field: Str) -> Text { "Correct {field} (your earlier text):" }
+
 pub data Desk {
   switcher: Switcher,
   jobs: Jobs,

@@ -64,3 +64,9 @@ pub fn Request.values(self) -> Text {
 }
 
 pub fn Request.screen(self) -> Text { "^[H^[J{labels}{@values()}" }
+
+// The form refuses this one's Work.
+pub const pounds = Request { details: ["Tap £5"] }
+
+// It refuses this one's Contact and Tel.
+pub const lukasz = Request { tenant: "Łukasz José", phone: "+44 20 7946 0112" }
