@@ -29,7 +29,8 @@ def demo_office():
 
 
 @contextlib.contextmanager
-def at_window(office, columns=80, rows=25):
+def at_window(office, columns=80, rows=25, settings=""):
+    """Runs carry in a new window. `settings` are more variables for it, as in "LINES=50"."""
     global windows_opened
     windows_opened += 1
     if not shutil.which("tmux"):
@@ -40,7 +41,7 @@ def at_window(office, columns=80, rows=25):
     program = shlex.quote(os.environ["PROGRAM"])
 
     # A development build may write a note to standard error, which would land in carry's window.
-    line = (f"LC_ALL=C.UTF-8 timeout --foreground 120 {program} office.json 2>errors; "
+    line = (f"LC_ALL=C.UTF-8 {settings} timeout --foreground 120 {program} office.json 2>errors; "
             "echo exit code $?; cat errors; sleep 30")
     tmux("new-session", "-d", "-x", str(columns), "-y", str(rows), "sh", "-c", line)
     try:

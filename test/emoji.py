@@ -21,7 +21,9 @@ for first, second in [
     ("\u26a0\ufe0f Key is at flat 12", "Leak. Try flat no 7"),
     ("\u2764\ufe0f Key is at flat 12", "Leak. Try flat no 7"),
     ("1\ufe0f\u20e3 Key is at flat 12", "Leak. Try flat no 7"),
+    ("Thanks 👍🏻 key is at flat 12", "Door stuck, key is at flat 37"),
     ("Thanks 👍🏽 key is at flat 12", "Door stuck, key is at flat 37"),
+    ("Thanks 👍🏿 key is at flat 12", "Door stuck, key is at flat 37"),
     ("Send a 👩\u200d🔧 key is at flat 12", "Door stuck, key is at flat 37"),
 ]:
     with at_window(office_with(first, second)):

@@ -53,6 +53,17 @@ test "a record is copied once it's been cleared in the ordinary way" {
   expect desk.copy_record() == copied and desk.job() == bobs_job
 }
 
+test "an unknown control is refused though it changes no text, until the screen is cleared" {
+  var desk = Desk.new()
+  desk.output(:source, "^[0%m")
+  expect desk.copy_record() == cannot_follow("Tenancy") and desk.has_sent_nothing()
+
+  desk.press([escape])
+  desk.output(:source, "^[2J" + labels + Request {}.values())
+  expect desk.copy_record() == copied
+  expect desk.job() == "R-1|ALD-03-012|3|ANN LEE|020 7946 0112|Tap drips.|||"
+}
+
 test "a form that can't be followed is refused until it's cleared or started again" {
   var desk = Desk.new()
   desk.output(:destination, "^[?K")
@@ -209,7 +220,7 @@ const textless_controls: List<Text> = [
   "^[?2\u{18}",
 ]
 
-test "a control that changes no text never causes a refusal" {
+test "a control that's known to change no text never causes a refusal" {
   var desk = showing_ann()
   desk.output(:source, at_each_value("^[WIDTHX") + each(textless_controls) + bob.values())
   expect desk.copy_record() == copied and desk.job() == bobs_job

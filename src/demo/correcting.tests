@@ -1,7 +1,8 @@
 // Correcting refused text in the editor.
 import ../helpers { Fault, copy_key, demo_file, switch_key }
 import ../office { Side }
-import ./desk { Desk, copied_with, editor_keys, escape, kept_heading, offer }
+import ../view
+import ./desk { Desk, copied, copied_with, editor_keys, escape, kept_heading, offer }
 import ./jobs { ctrl_u }
 import ./tenancy { Request, lukasz, pounds }
 
@@ -80,6 +81,35 @@ test "pasted braces are text, the original can be restored, and a blank can't be
 
   desk.press_named("ctrl+w ctrl+w")
   expect desk.copy_record() == "Work can't be blank. {editor_keys}" and desk.has_sent_nothing()
+}
+
+test "an invisible character is refused and can be typed over, but U+2063 is left out" {
+  var desk = Desk.new(request: Request { details: ["Tap\u{200b} drips"] })
+  expect desk.copy_record() == "Nothing was typed. Work can't take the character \"\". {offer}"
+  desk.press_named("f9 ctrl+w ctrl+w")
+  desk.type_text("Tap drips")
+  expect desk.has_sent_nothing()
+  expect desk.copy_record() == copied_with("Work") and desk.jobs.rows[5].text == "Tap drips"
+
+  desk.call_up(Request { details: ["Tap\u{2063} drips"] })
+  expect desk.copy_record() == copied and desk.jobs.rows[5].text == "Tap drips"
+}
+
+// Returns the row under "In the form:" in a window of 20 by 24, and whether it's dimmed.
+fn narrow_preview(desk: Desk) -> (Text, Bool) {
+  frame = view.draw(desk.switcher, (20, 24))
+  heading = frame.text().lines().find("In the form:") else panic("it's shown")
+  [run] = frame.runs()[heading + 1] else panic("the row has one style")
+  (run.text, run.style.dim)
+}
+
+test "a row that's wider than the window ends in an ellipsis, and is dimmed while it's refused" {
+  var desk = Desk.editing(Request { details: ["Tap in the kitchen drips £5"] })
+  expect narrow_preview(desk) == ("Tap in the kitchen …", true)
+  desk.press_named("ctrl+w")
+  expect narrow_preview(desk) == ("Tap in the kitchen …", false)
+  expect desk.copy_record() == copied_with("Work")
+  expect desk.jobs.rows[5].text == "Tap in the kitchen drips"
 }
 
 const philippa = Request { tenant: "Mrs Philippa Featherstonehaugh" }

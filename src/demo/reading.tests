@@ -22,6 +22,11 @@ test "a point at the end of a full row is copied, and dots that pad a row aren't
   expect desk.jobs.rows[5..].map(row => copy row.text).join("|") == work
 }
 
+test "a word that's wrapped at its hyphen gains a space" {
+  var desk = Desk.new(request: Request { details: ["Ask for Mrs Smith-", "Jones"] })
+  expect desk.copy_record() == copied and desk.jobs.rows[5].text == "Ask for Mrs Smith- Jones"
+}
+
 test "a prompt can be empty, or end in a space" {
   var desk = Desk.new(demo_file.replace(`"Command:"`, each(`""`, `"Command: "`)))
   expect desk.copy_record() == copied
