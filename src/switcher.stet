@@ -1,5 +1,7 @@
 // The window's state: both programs' screens, and which of them the clerk sees. It takes events,
 // and leaves requests for the session to carry out, so it uses no ports.
+part specs/switcher
+
 import extra/tui
 import ./editor { Editor }
 import ./emulator { Emulator }
@@ -122,97 +124,48 @@ pub fn Switcher.handle_exit(edit self, side: Side, ending: Str) {
   @terminal(side).ending = ending
 }
 
+// The claims' numbers are those of the rules in NOTES.md, and specs/switcher.stet has their terms.
 pub fn Switcher.handle_input(edit self, event: tui.Event, now: MonotonicTime) {
+  spec key = tui.Keystroke.from_event(event)
+
+  // Rules 2 and 3: no key is passed on from the start of a copy until its report has gone.
   claim if old @mode is not :idle(_) { @requests == old @requests }
+  claim changes_only_at_its_keys(old @mode, @mode, @office, key)
 
-  // Otherwise, all that's sent is the clerk's own key, to the program that the clerk could see.
-  claim every request in @requests {
-    (old @requests).has(request)
-      or request is :start(_)
-      or (request is :send(side, bytes)
-        and side == old @visible
-        and @terminal(side).last_activity == now
-        and bytes == (old self).terminal(side).screen.pane.encode_event(event, 0, 0))
-  }
+  // Rule 2: at other times, a key sends only itself.
+  claim @has_sent_only(event, old self, now)
 
-  // No key makes a copy count as done, or starts one that skips reading the record.
+  // Rules 1 and 6: no key makes a copy count as done, or starts one that skips reading the record.
   claim @mode is not :idle(some(:copied(_)))
-  claim if @mode is :copying(transfer) and old @mode is not :copying(_) {
-    not transfer.has_read_record() and not transfer.has_typed
-  }
+  claim starts_copy_from_scratch(old @mode, @mode)
 
-  // The stop key ends a copy or takes a failure's report away, and no other key does, except that
-  // the copy key takes up an offer.
-  claim if old @mode is not :idle(_) {
-    if tui.Keystroke.from_event(event) != @office.stop_key {
-      match old @mode {
-        :offering(_) if tui.Keystroke.from_event(event) == @office.copy_key => @mode is :editing(_)
-        :editing(editor) if tui.Keystroke.from_event(event) == @office.switch_key =>
-          identical(@mode, :consulting(editor))
-        :consulting(editor) if tui.Keystroke.from_event(event) == @office.switch_key =>
-          identical(@mode, :editing(editor))
-        :editing(_) => @mode is :editing(_) | :copying(_)
-        else => identical(@mode, old @mode)
-      }
-    } else if old @mode is :copying(_) | :editing(_) | :consulting(_) {
-      @mode is :failed(..)
-    } else {
-      @mode is :idle(none)
-    }
-  }
+  // Rules 1, 8 and 9: a copy only gets the text that was accepted in this try, for its own record.
+  claim opens_editor_on_offer(old @mode, @mode, old @kept)
+  claim corrects_only_what_is_accepted(old @mode, @mode, @office, key)
 
-  // The editor starts with nothing accepted, and the refused record's own fields and kept text.
-  claim if old @mode is :offering(offer) and @mode is :editing(editor) {
-    identical(editor.amendment.record, offer.record)
-      and editor.amendment.corrections.is_empty()
-      and editor.remaining == offer.fields
-      and identical(editor.earlier, (old @kept).for_record(offer.record))
-      and not editor.has_been_drawn
-  }
-
-  // A copy only goes on after the last field, with just what was accepted. A new one has nothing.
-  claim if old @mode is :editing(editor) {
-    match @mode {
-      :editing(next) => editor.can_become(@office.form, next)
-      :copying(transfer) => tui.Keystroke.from_event(event) == @office.copy_key
-        and editor.remaining.size == 1
-        and transfer.amendment is some(amended)
-        and editor.is_accepted_in(@office.form, amended)
-      else => true
-    }
-  }
-
-  claim if old @mode is :idle(_) and @mode is :copying(transfer) { transfer.amendment is none }
-
-  // All that's been accepted is kept for its record. No other key changes what's kept.
-  claim if old @mode is :editing(_) and tui.Keystroke.from_event(event) == @office.copy_key {
-    match @mode {
-      :editing(next) => @kept.adds_to(old @kept, next.amendment)
-      :copying(transfer) =>
-        transfer.amendment is some(amended) and @kept.adds_to(old @kept, amended)
-      else => false
-    }
-  } else {
-    identical(@kept, old @kept)
-  }
+  // Rule 9: accepted text is kept for the next try.
+  claim @keeps_what_is_accepted(old self, key)
 
   keystroke = tui.Keystroke.from_event(event)
   is_stop_key = keystroke == @office.stop_key
+  is_copy_key = keystroke == @office.copy_key
+  is_switch_key = keystroke == @office.switch_key
   match @mode {
     :copying(_) | :editing(_) | :consulting(_) if is_stop_key =>
       @abandon_copy("You stopped the copy.")
     :copying(_) => {}
-    :editing(editor) if keystroke == @office.switch_key => @mode = :consulting(editor)
-    :editing(_) => @pass_to_editor(event, now)
-    :consulting(editor) => if keystroke == @office.switch_key { @mode = :editing(editor) }
-    :offering(offer) if keystroke == @office.copy_key => {
+    :editing(editor) if is_switch_key => @mode = :consulting(editor)
+    :editing(_) if is_copy_key => @accept_field(now)
+    :editing(_) => if edit @mode is :editing(editor) { editor.handle_input(event) }
+    :consulting(editor) => if is_switch_key { @mode = :editing(editor) }
+    :offering(offer) if is_copy_key => {
       @mode = :editing(Editor.new(offer, @kept.for_record(offer.record)))
       @visible = :source
     }
     :failed(..) | :offering(_) if is_stop_key => @mode = :idle(none)
-    :failed(..) | :offering(_) => if keystroke == @office.switch_key { @visible = @visible.other }
-    :idle(_) if keystroke == @office.copy_key => @begin_copy(now)
-    :idle(_) if keystroke == @office.switch_key => {
+    :failed(..) | :offering(_) => if is_switch_key { @visible = @visible.other }
+    :idle(_) if is_copy_key => @begin_copy(now)
+    :idle(_) if is_switch_key => {
       @visible = @visible.other
       @mode = :idle(none)
     }
@@ -223,13 +176,8 @@ pub fn Switcher.handle_input(edit self, event: tui.Event, now: MonotonicTime) {
   }
 }
 
-fn Switcher.pass_to_editor(edit self, event: tui.Event, now: MonotonicTime) {
+fn Switcher.accept_field(edit self, now: MonotonicTime) {
   if edit @mode is :editing(editor) {
-    if tui.Keystroke.from_event(event) != @office.copy_key {
-      editor.handle_input(event)
-      return
-    }
-
     // Text is kept as soon as it's accepted, so it doesn't matter how the copy then fails.
     finished = editor.accept(@office.form)
     @kept.add(editor.amendment)
