@@ -32,7 +32,7 @@ const saved_cursor = 1048
 const alternate_cleared_first = 1049
 
 pub type Emulator {
-  pub readonly pane: tui.Pane,
+  pane: tui.Pane,
   pub readonly is_followed: Bool = true,  // If not, an xterm may be showing other text.
   unfinished: List<u8> = [],  // The start of a character whose other bytes haven't come yet.
   lexer: Lexer = Lexer.new(),
@@ -71,6 +71,23 @@ pub fn Emulator.push(edit self, bytes: [u8]) -> Text {
   @unfinished = copy output[whole.size..]
   @flush()
   replace(edit @replies, "")
+}
+
+// Returns the screen as it's to be drawn, with its styles and its cursor.
+pub fn Emulator.frame(self) -> tui.Frame { @pane.frame(0) }
+
+// Whether the program has said that it's partway through drawing.
+pub fn Emulator.is_updating(self) -> Bool {
+  claim result == @pane.is_updating()
+
+  @pane.is_updating()
+}
+
+// Returns what this terminal sends for a key or a paste, in the modes that its program has set.
+pub fn Emulator.encode(self, event: tui.Event) -> List<u8> {
+  claim result == @pane.encode_event(event, 0, 0)
+
+  @pane.encode_event(event, 0, 0)
 }
 
 // Returns the text of each row, as the program wrote it.

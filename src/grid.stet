@@ -18,13 +18,13 @@ pub fn Slot.contains(self, position: Position) -> Bool {
 // `cursor` is none while the program hides it.
 pub type Grid { pub readonly rows: List<List<Text>>, pub readonly cursor: Position? }
 
-pub fn Grid.of(screen: Emulator) -> Grid {
-  pane = screen.pane
-  var rows = screen.lines().map(line => glyphs.cells(line))
-  rows.grow_to(pane.rows, [])
-  for edit row in rows { row.grow_to(pane.columns, " ") }
+pub fn Grid.of(emulator: Emulator) -> Grid {
+  var rows = emulator.lines().map(line => glyphs.cells(line))
+  frame = emulator.frame()
+  rows.grow_to(frame.rows, [])
+  for edit row in rows { row.grow_to(frame.columns, " ") }
 
-  Grid { rows, cursor: pane.frame(0).cursor.map(((column, row)) => Position { row, column }) }
+  Grid { rows, cursor: frame.cursor.map(((column, row)) => Position { row, column }) }
 }
 
 pub fn Grid.has_room_for(self, slot: Slot) -> Bool {

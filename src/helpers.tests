@@ -26,9 +26,9 @@ pub fn demo_with_priority(settings: Str) -> Text {
 
 // Returns the screen of a program that has printed these lines. Its cursor is after the last one.
 pub fn screen_of(lines: [Str]) -> Grid {
-  var screen = Emulator.new(80, 12)
-  _ = screen.push(lines.join("\r\n").bytes)
-  Grid.of(screen)
+  var emulator = Emulator.new(80, 12)
+  _ = emulator.push(lines.join("\r\n").bytes)
+  Grid.of(emulator)
 }
 
 // Returns the output with Esc in place of each ^.

@@ -2,6 +2,7 @@
 // field.
 import json { Json }
 import extra/tui
+import ./emulator { Emulator }
 
 fn is_control(byte: u8) -> Bool { byte < 0x20 or byte == 0x7f }
 
@@ -99,6 +100,6 @@ pub fn FormKeys.encode(self, stroke: Stroke, has_application_arrows: Bool) -> Li
   }
 }
 
-pub fn has_application_arrows(pane: tui.Pane) -> Bool {
-  pane.encode_event(:key(:down, :plain), 0, 0) == NextKey.down.application.bytes
+pub fn has_application_arrows(emulator: Emulator) -> Bool {
+  emulator.encode(:key(:down, :plain)) == NextKey.down.application.bytes
 }

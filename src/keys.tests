@@ -26,10 +26,10 @@ test "each next-field key is sent as the program expects it" {
   expect form_keys("enter", "f10").encode(:next_field, false) == "\r".bytes
 
   keys = form_keys("down", "ctrl+s")
-  var pane = tui.Pane.new(80, 24, 0)
-  expect keys.encode(:next_field, has_application_arrows(pane)) == "\u{1b}[B".bytes
-  _ = pane.push("\u{1b}[?1h")
-  expect keys.encode(:next_field, has_application_arrows(pane)) == "\u{1b}OB".bytes
+  var emulator = Emulator.new(80, 24)
+  expect keys.encode(:next_field, has_application_arrows(emulator)) == "\u{1b}[B".bytes
+  _ = emulator.push("\u{1b}[?1h")
+  expect keys.encode(:next_field, has_application_arrows(emulator)) == "\u{1b}OB".bytes
 }
 
 expect Printable.of(each("a\rb", "\t", "\u{1b}", "\u{7f}")) is none

@@ -26,8 +26,8 @@ fn main() -> u8 {
   options = cli.read<Options>("carry") catch e { return cli.report(e) }
   office = read_office(options.office_file.path()) catch e { return io.report(2, "carry: {e}") }
   var failure: Text? = none
-  (_, received) = terminal.full_screen(5s, screen => {
-    failure = session.run(office, screen)
+  (_, received) = terminal.full_screen(5s, window => {
+    failure = session.run(office, window)
   }) catch e {
     return io.report(2, "carry: {e}")
   }

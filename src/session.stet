@@ -32,7 +32,7 @@ type Session {
 
 // Runs until both programs have ended, the terminal closes or the task is canceled. If neither
 // program started, it returns the reasons.
-pub fn run(office: Office, screen: terminal.Screen) -> Text? {
+pub fn run(office: Office, window: terminal.Screen) -> Text? {
   claim never uses Children.send except [Session.carry_out_requests]
   claim never uses Switcher.mark_drawn except [Session.draw]
   claim before Session.handle_next_events(_, _, sides) {
@@ -48,7 +48,7 @@ pub fn run(office: Office, screen: terminal.Screen) -> Text? {
 
   while not session.switcher.is_finished() and not tasks.is_canceled() {
     sent_to = session.carry_out_requests()
-    if not session.draw(screen) or not session.handle_next_events(screen, sent_to) { break }
+    if not session.draw(window) or not session.handle_next_events(window, sent_to) { break }
   }
 
   session.programs.stop_all()
@@ -132,7 +132,7 @@ fn Session.carry_out_requests(edit self) -> List<Side> {
 }
 
 // Returns false if the terminal has gone.
-fn Session.draw(edit self, screen: terminal.Screen) -> Bool {
+fn Session.draw(edit self, window: terminal.Screen) -> Bool {
   // The editor only counts as drawn once the window has been sent all that changed.
   claim before Switcher.mark_drawn(_) {
     view.draw called
@@ -144,7 +144,7 @@ fn Session.draw(edit self, screen: terminal.Screen) -> Bool {
   if @switcher.mode is :editing(_) and not @has_clerk_acted { return true }
   @has_clerk_acted = false
 
-  changes = @display.draw(view.draw(@switcher, screen.size()))
+  changes = @display.draw(view.draw(@switcher, window.size()))
   if not changes.is_empty() {
     io.write_stdout(changes) catch _ { return false }
   }
@@ -154,7 +154,7 @@ fn Session.draw(edit self, screen: terminal.Screen) -> Bool {
 }
 
 // Waits for something to happen, and passes it on. Returns false if the terminal has gone.
-fn Session.handle_next_events(edit self, screen: terminal.Screen, sent_to: [Side]) -> Bool {
+fn Session.handle_next_events(edit self, window: terminal.Screen, sent_to: [Side]) -> Bool {
   // A silence is only measured up to a time that was read before the programs were last polled.
   claim before Switcher.advance(_, until) {
     Clock.monotonic.calls.size > 0 and Clock.monotonic.calls[0].result == until
@@ -188,7 +188,7 @@ fn Session.handle_next_events(edit self, screen: terminal.Screen, sent_to: [Side
   (_, input, was_resized, _) = tasks.race(
     () => @programs.wait(),
     () => Stdin.read(4096),
-    () => screen.wait_for_resize(),
+    () => window.wait_for_resize(),
     () => tasks.sleep(time_left),
   )
 

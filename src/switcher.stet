@@ -15,26 +15,26 @@ pub type Request = send(Side, List<u8>) | start(Side)
 
 // `ending` says how the program ended, and is none while it runs.
 pub type Terminal {
-  pub readonly screen: Emulator,
+  pub readonly emulator: Emulator,
   pub readonly ending: Text? = none,
   last_activity: MonotonicTime = MonotonicTime.distant_past(),
 }
 
 fn Terminal.new(program: Program) -> Terminal {
-  Terminal { screen: Emulator.new(program.columns, program.rows) }
+  Terminal { emulator: Emulator.new(program.columns, program.rows) }
 }
 
 fn Terminal.observe(self, now: MonotonicTime) -> Observation {
-  quiet_for = if @screen.pane.is_updating() { 0s } else { now - @last_activity }
-  Observation { screen: Grid.of(@screen), quiet_for, is_followed: @screen.is_followed }
+  quiet_for = if @emulator.is_updating() { 0s } else { now - @last_activity }
+  Observation { screen: Grid.of(@emulator), quiet_for, is_followed: @emulator.is_followed }
 }
 
 // It's this terminal's screen, and any silence is counted from its last activity.
 spec fn Terminal.is_observed_as(self, seen: Observation, now: MonotonicTime) -> Bool {
-  seen.screen == Grid.of(@screen)
-    and seen.is_followed == @screen.is_followed
+  seen.screen == Grid.of(@emulator)
+    and seen.is_followed == @emulator.is_followed
     and (seen.quiet_for == 0s
-      or (seen.quiet_for == now - @last_activity and not @screen.pane.is_updating()))
+      or (seen.quiet_for == now - @last_activity and not @emulator.is_updating()))
 }
 
 // A message that goes away at the next key.
@@ -95,7 +95,7 @@ pub fn Switcher.handle_output(edit self, side: Side, bytes: [u8], now: Monotonic
 
   edit terminal = @terminal(side)
   terminal.last_activity = now
-  replies = terminal.screen.push(bytes)
+  replies = terminal.emulator.push(bytes)
   @send(side, replies.bytes, now)
 }
 
@@ -187,7 +187,7 @@ fn Switcher.accept_field(edit self, now: MonotonicTime) {
 
 fn Switcher.pass_on(edit self, event: tui.Event, now: MonotonicTime) {
   if @terminal(@visible).ending is none {
-    bytes = @terminal(@visible).screen.pane.encode_event(event, 0, 0)
+    bytes = @terminal(@visible).emulator.encode(event)
     if not bytes.is_empty() { @has_passed_on_key = true }
     @send(@visible, bytes, now)
   } else if event is :key(:enter, :plain) {
@@ -215,10 +215,8 @@ pub fn Switcher.advance(edit self, now: MonotonicTime) {
   claim @requests == old @requests or last Transfer.advance returned :press(_)
   claim every Transfer.advance(_, _, _, _, _) returned outcome {
     if outcome is :press(stroke) {
-      bytes = @office.form.keys.value.encode(
-        stroke,
-        keys.has_application_arrows(@destination.screen.pane),
-      )
+      bytes =
+        @office.form.keys.value.encode(stroke, keys.has_application_arrows(@destination.emulator))
       bytes.is_empty() or @requests == old @requests + [:send(:destination, bytes)]
     }
   }
@@ -284,16 +282,15 @@ fn Switcher.press(edit self, stroke: Stroke, now: MonotonicTime) {
   }
 
   claim @requests == old @requests or @destination.last_activity == now
-  claim identical(@destination.screen.pane, old @destination.screen.pane)
+  claim identical(@destination.emulator, old @destination.emulator)
     and identical(@office, old @office)
   claim {
     sent =
-      @office.form.keys.value.encode(stroke, keys.has_application_arrows(@destination.screen.pane))
+      @office.form.keys.value.encode(stroke, keys.has_application_arrows(@destination.emulator))
     sent.is_empty() or @requests == old @requests + [:send(:destination, sent)]
   }
 
-  bytes =
-    @office.form.keys.value.encode(stroke, keys.has_application_arrows(@destination.screen.pane))
+  bytes = @office.form.keys.value.encode(stroke, keys.has_application_arrows(@destination.emulator))
   @send(:destination, bytes, now)
 }
 

@@ -18,14 +18,14 @@ pub fn draw(switcher: Switcher, size: (Int, Int)) -> tui.Frame {
   if switcher.mode is :editing(editor) { return draw_editor(editor, switcher.office, size) }
 
   var frame = tui.Frame.new(size)
-  screen = switcher.terminal(switcher.visible).screen.pane.frame(0)
-  frame.put_frame(0, 0, screen)
-  frame.cursor = screen.cursor
+  picture = switcher.terminal(switcher.visible).emulator.frame()
+  frame.put_frame(0, 0, picture)
+  frame.cursor = picture.cursor
 
   // In a window with no spare row, the bar only covers the screen when it has something to say.
   if news(switcher, frame) is some(bar) {
     put_bar(edit frame, bar)
-  } else if frame.rows > screen.rows {
+  } else if frame.rows > picture.rows {
     put_bar(edit frame, Bar { text: key_help(switcher), style: plain_bar })
   }
 
@@ -41,7 +41,7 @@ pub fn start_failure(switcher: Switcher) -> Text? {
     terminal = switcher.terminal(side)
     ending = terminal.ending else panic("both programs have ended")
     lines.push("{switcher.office.program(side).name} {ending}.")
-    for row in terminal.screen.lines() {
+    for row in terminal.emulator.lines() {
       if not row.is_blank() { lines.push(row) }
     }
   }

@@ -35,7 +35,7 @@ spec fn Switcher.has_sent_only(
       or (request is :send(side, bytes)
         and side == before.visible
         and @terminal(side).last_activity == now
-        and bytes == before.terminal(side).screen.pane.encode_event(event, 0, 0))
+        and bytes == before.terminal(side).emulator.encode(event))
   }
 }
 
