@@ -1,5 +1,6 @@
 // The window's state: both programs' screens, and which of them the clerk sees. It takes events,
-// and leaves requests for the session to carry out, so it uses no ports.
+// and leaves requests for the session to carry out, so it uses no ports. The rules that its claims
+// refer to are in NOTES.md.
 part specs/switcher
 
 import extra/tui
@@ -7,7 +8,7 @@ import ./editor { Editor }
 import ./emulator { Emulator }
 import ./grid { Grid }
 import ./kept { Kept }
-import ./keys { Stroke }
+import ./keys
 import ./office { Office, Program, Side }
 import ./transfer { Observation, Offer, Transfer }
 
@@ -124,7 +125,7 @@ pub fn Switcher.handle_exit(edit self, side: Side, ending: Str) {
   @terminal(side).ending = ending
 }
 
-// The claims' numbers are those of the rules in NOTES.md, and specs/switcher.stet has their terms.
+// Obeys one of the clerk's keys, or a paste. The claims' terms are in specs/switcher.stet.
 pub fn Switcher.handle_input(edit self, event: tui.Event, now: MonotonicTime) {
   spec key = tui.Keystroke.from_event(event)
 
@@ -205,13 +206,13 @@ fn Switcher.begin_copy(edit self, now: MonotonicTime) {
 // Moves a copy along, if one is under way. Everything that the programs wrote before `now` has to
 // have been handled, or a screen that's still being drawn would look settled.
 pub fn Switcher.advance(edit self, now: MonotonicTime) {
-  // A copy sends nothing to the source, and never sends the submit key to the form.
+  // Rule 2: a copy sends nothing to the source, and never sends the submit key to the form.
   claim every request in @requests {
     (old @requests).has(request)
       or (request is :send(:destination, bytes) and @office.form.keys.value.cannot_submit(bytes))
   }
 
-  // All that it sends is the Transfer's one stroke, as the form's own terminal would send it.
+  // Rule 7: all that it sends is the Transfer's one stroke, as the form's terminal would send it.
   claim @requests == old @requests or last Transfer.advance returned :press(_)
   claim every Transfer.advance(_, _, _, _, _) returned outcome {
     if outcome is :press(stroke) {
@@ -221,11 +222,15 @@ pub fn Switcher.advance(edit self, now: MonotonicTime) {
     }
   }
 
+  // Rule 6: only the Transfer can say that a copy is done.
   claim if @mode is :idle(_) and old @mode is not :idle(_) {
     last Transfer.advance returned :copied
   }
 
+  // A stroke ends the form's silence.
   claim @requests == old @requests or @destination.last_activity == now
+
+  // Rule 3: nothing is sent at a report or in the editor, which closes if a program has ended.
   claim if old @mode is not :copying(_) {
     has_ended = @source.ending is not none or @destination.ending is not none
     @requests == old @requests
@@ -246,7 +251,7 @@ pub fn Switcher.advance(edit self, now: MonotonicTime) {
   claim if last Transfer.advance returned :failed(_) { @mode is :failed(..) }
   claim if last Transfer.advance returned :offered(offer) { identical(@mode, :offering(offer)) }
 
-  // Kept text outlasts every failure, and ends with a success.
+  // Rule 9: kept text outlasts every failure, and ends with a success.
   claim if last Transfer.advance returned :copied {
     @kept.is_empty()
   } else {
@@ -264,7 +269,10 @@ pub fn Switcher.advance(edit self, now: MonotonicTime) {
     if transfer.has_read_record() { @visible = :destination }
     match outcome {
       :pending(_) | :progressed => {}
-      :press(stroke) => @press(stroke, now)
+      :press(stroke) => {
+        has_application_arrows = keys.has_application_arrows(@destination.emulator)
+        @send(:destination, @office.form.keys.value.encode(stroke, has_application_arrows), now)
+      }
       :copied => {
         @mode = :idle(:copied(@office.form.captions_of(transfer.corrections())))
         @kept = Kept.new()
@@ -273,25 +281,6 @@ pub fn Switcher.advance(edit self, now: MonotonicTime) {
       :offered(offer) => @mode = :offering(offer)
     }
   }
-}
-
-fn Switcher.press(edit self, stroke: Stroke, now: MonotonicTime) {
-  claim every request in @requests {
-    (old @requests).has(request)
-      or (request is :send(:destination, sent) and @office.form.keys.value.cannot_submit(sent))
-  }
-
-  claim @requests == old @requests or @destination.last_activity == now
-  claim identical(@destination.emulator, old @destination.emulator)
-    and identical(@office, old @office)
-  claim {
-    sent =
-      @office.form.keys.value.encode(stroke, keys.has_application_arrows(@destination.emulator))
-    sent.is_empty() or @requests == old @requests + [:send(:destination, sent)]
-  }
-
-  bytes = @office.form.keys.value.encode(stroke, keys.has_application_arrows(@destination.emulator))
-  @send(:destination, bytes, now)
 }
 
 fn Switcher.abandon_copy(edit self, reason: Str) {
