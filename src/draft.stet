@@ -4,9 +4,9 @@ import extra/tui
 
 pub type Draft { original: Text, pub readonly input: tui.Editor }
 
-// It starts with the `earlier` text, if there is any. The cursor is at the end.
-pub fn Draft.new(original: Str, earlier: Text? = none) -> Draft {
-  Draft { original, input: tui.Editor.with_text(earlier else original, []) }
+// It starts with the `kept` text, if there is any. The cursor is at the end.
+pub fn Draft.new(original: Str, kept: Text? = none) -> Draft {
+  Draft { original, input: tui.Editor.with_text(kept else original, []) }
 }
 
 pub fn Draft.text(self) -> Text { @input.text() }

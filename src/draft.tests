@@ -78,7 +78,7 @@ table Command | key: Str {
 
 type Step = insert(Letter) | press(Command)
 
-// The ticket's keys, on a list of whole characters.
+// The editor's keys as README.md gives them, on a list of whole characters.
 data Model { original: List<Letter>, letters: List<Letter>, cursor: Int }
 
 fn Model.new(letters: [Letter]) -> Model {

@@ -5,35 +5,33 @@ import ./form { Corrections, Field, FieldText, Form, Preview }
 import ./transfer { Amendment, Offer }
 
 // `draft` is for the first of the `remaining` fields, and `amendment` has those already accepted.
-// `earlier` is the text that was kept from this record's earlier tries.
+// `kept` is the text that was accepted in this record's earlier tries.
 pub type Editor {
   pub readonly remaining: List<FieldText>,
   pub readonly draft: Draft,
   pub readonly amendment: Amendment,
-  pub readonly earlier: Corrections,
+  pub readonly kept: Corrections,
   pub readonly has_been_drawn: Bool = false,  // The window has shown the editor at this field.
 } where not remaining.is_empty()
 
-pub fn Editor.new(offer: Offer, take earlier: Corrections = Map()) -> Editor {
+pub fn Editor.new(offer: Offer, take kept: Corrections = Map()) -> Editor {
   Editor {
     remaining: offer.fields,
-    draft: draft_for(offer.fields[0], earlier),
+    draft: draft_for(offer.fields[0], kept),
     amendment: Amendment { record: offer.record, corrections: Map() },
-    earlier,
+    kept,
   }
 }
 
-fn draft_for(field: FieldText, earlier: Corrections) -> Draft {
-  Draft.new(field.text, earlier.get(field.index))
+fn draft_for(field: FieldText, kept: Corrections) -> Draft {
+  Draft.new(field.text, kept.get(field.index))
 }
 
 pub fn Editor.field(self, form: Form) -> read Field { form.fields[@remaining[0].index] }
 
 pub fn Editor.preview(self, form: Form) -> Preview { form.preview(@field(form), @draft.text()) }
 
-pub fn Editor.shows_earlier_text(self) -> Bool {
-  @earlier.get(@remaining[0].index) == @draft.text()
-}
+pub fn Editor.shows_kept_text(self) -> Bool { @kept.get(@remaining[0].index) == @draft.text() }
 
 // Returns the form's row where the text before the cursor would end.
 pub fn Editor.row_at_cursor(self, form: Form) -> Size {
@@ -49,16 +47,14 @@ pub spec fn Editor.is_drawn_as(self, drawn: Editor) -> Bool {
 }
 
 // Kept text already fits, so a key that was pressed ahead could accept it before it's ever shown.
-fn Editor.has_unseen_text(self) -> Bool {
-  @earlier.has(@remaining[0].index) and not @has_been_drawn
-}
+fn Editor.has_unseen_text(self) -> Bool { @kept.has(@remaining[0].index) and not @has_been_drawn }
 
 // The draft fits, and is all that's been added to the corrections for this record. If the field
 // had kept text, the editor has been drawn there.
 pub spec fn Editor.is_accepted_in(self, form: Form, amended: Amendment) -> Bool {
   current = @remaining[0].index
   @preview(form).verdict is :fits
-    and (@has_been_drawn or @earlier.get(current) is none)
+    and (@has_been_drawn or @kept.get(current) is none)
     and identical(amended.record, @amendment.record)
     and amended.corrections.get(current) == @draft.text()
     and every other: Size {
@@ -69,7 +65,7 @@ pub spec fn Editor.is_accepted_in(self, form: Form, amended: Amendment) -> Bool 
 // A key either leaves the editor at the same field with nothing more accepted, or accepts that one.
 // It never counts as drawing the editor.
 pub spec fn Editor.can_become(self, form: Form, next: Editor) -> Bool {
-  identical(next.earlier, @earlier)
+  identical(next.kept, @kept)
     and if next.remaining == @remaining {
       identical(next.amendment, @amendment) and next.has_been_drawn == @has_been_drawn
     } else {
@@ -94,7 +90,7 @@ pub fn Editor.accept(edit self, form: Form) -> Amendment? {
   if @remaining.size == 1 { return @amendment }
 
   _ = @remaining.remove(0)
-  @draft = draft_for(@remaining[0], @earlier)
+  @draft = draft_for(@remaining[0], @kept)
   @has_been_drawn = false
   none
 }

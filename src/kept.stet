@@ -37,8 +37,8 @@ pub spec fn Kept.adds_to(self, before: Kept, accepted: Amendment) -> Bool {
 pub fn Kept.add(edit self, accepted: Amendment) {
   claim @adds_to(old self, accepted)
 
-  if edit @amendments.first_where(kept => kept.record == accepted.record) is some(earlier) {
-    overwrite(edit earlier.corrections, accepted.corrections)
+  if edit @amendments.first_where(kept => kept.record == accepted.record) is some(existing) {
+    overwrite(edit existing.corrections, accepted.corrections)
   } else {
     @amendments.push(accepted)
   }

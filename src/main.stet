@@ -25,14 +25,18 @@ fn read_office(file: Path) -> Office {
 fn main() -> u8 {
   options = cli.read<Options>("carry") catch e { return cli.report(e) }
   office = read_office(options.office_file.path()) catch e { return io.report(2, "carry: {e}") }
-  var failure: Text? = none
+  var start_failure: Text? = none
   (_, received) = terminal.full_screen(5s, window => {
-    failure = session.run(office, window)
+    start_failure = session.run(office, window)
   }) catch e {
     return io.report(2, "carry: {e}")
   }
 
   if received is some(signal) { Signals.exit_with_signal(signal) }
-  io.print_error(failure else return 0)
-  2
+  if start_failure is some(report) {
+    io.print_error(report)
+    return 2
+  }
+
+  0
 }

@@ -26,12 +26,13 @@ pub type Outcome =
 // The clerk's corrections, and the record that they were made for.
 pub data Amendment { record: Record, corrections: Corrections }
 
-type Job { record: Record, filling: Filling }
+// The record that was read, and how far the form has been filled in from it.
+type Typing { record: Record, filling: Filling }
 
-// `job` is none until the record has been read and all of it is known to fit.
+// `typing` is none until the record has been read and all of it is known to fit.
 pub type Transfer {
   pub readonly amendment: Amendment?,
-  job: Job? = none,
+  typing: Typing? = none,
   deadline: MonotonicTime,
   pub readonly has_typed: Bool = false,
 }
@@ -41,7 +42,7 @@ pub fn Transfer.new(
   now: MonotonicTime,
   take amendment: Amendment? = none,
 ) -> Transfer {
-  claim result.job is none and not result.has_typed
+  claim result.typing is none and not result.has_typed
 
   Transfer { amendment, deadline: now + office.timeout() }
 }
@@ -56,7 +57,7 @@ pub fn Transfer.corrections(self) -> Corrections {
   @amendment?.corrections else Map()
 }
 
-pub fn Transfer.has_read_record(self) -> Bool { @job is not none }
+pub fn Transfer.has_read_record(self) -> Bool { @typing is not none }
 
 pub fn Transfer.advance(
   edit self,
@@ -66,47 +67,47 @@ pub fn Transfer.advance(
   now: MonotonicTime,
 ) -> Outcome {
   // The whole plan comes from one settled screen, before any key is pressed, and never changes.
-  claim if old @job is none { result is not :press(_) | :copied }
-  claim if old @job is none and @job is some(job) {
+  claim if old @typing is none { result is not :press(_) | :copied }
+  claim if old @typing is none and @typing is some(typing) {
     source.quiet_for >= office.settle_time()
-      and is_planned_from(job, office, source.screen, @corrections())
+      and is_planned_from(typing, office, source.screen, @corrections())
   }
 
   // While either screen can't be followed, nothing is read, typed, offered or reported as copied.
   claim if not source.is_followed or not destination.is_followed {
-    result is :pending(_) | :failed(_) and identical(@job, old @job)
+    result is :pending(_) | :failed(_) and identical(@typing, old @typing)
   }
 
   // An offer is for a record that the source has settled on.
   claim if result is :offered(offer) {
-    old @job is none
+    old @typing is none
       and source.quiet_for >= office.settle_time()
       and office.record.is_shown(source.screen, offer.record)
   }
 
   // Corrections are only planned with the record that they were made for.
   claim identical(@amendment, old @amendment)
-  claim if old @job is none and @job is some(job) and @amendment is some(amendment) {
-    job.record == amendment.record
+  claim if old @typing is none and @typing is some(typing) and @amendment is some(amendment) {
+    typing.record == amendment.record
   }
 
   // A record that can't be planned is refused at once, with the reason.
   claim every plan(_, _, _) returned planning {
     match planning {
       :planned(_) => true
-      :refused(reason) => result == :failed(reason) and @job is none
-      :offered(offer) => result == :offered(offer) and @job is none
+      :failed(reason) => result == :failed(reason) and @typing is none
+      :offered(offer) => result == :offered(offer) and @typing is none
     }
   }
 
-  claim if old @job is some(earlier) {
-    @job is some(job)
-      and job.filling.entries == earlier.filling.entries
-      and identical(job.record, earlier.record)
+  claim if old @typing is some(earlier) {
+    @typing is some(typing)
+      and typing.filling.entries == earlier.filling.entries
+      and identical(typing.record, earlier.record)
   }
 
   // Every key and every success is the Filling's, which starts from its check for a fresh form.
-  claim if old @job is none and @job is some(job) { not job.filling.has_begun() }
+  claim if old @typing is none and @typing is some(typing) { not typing.filling.has_begun() }
   claim if result is :press(stroke) { last Filling.step returned step and step == :press(stroke) }
   claim if result is :copied { last Filling.step returned :verified }
 
@@ -122,40 +123,40 @@ pub fn Transfer.advance(
 
   // The form is judged by the destination's own screen, against this copy's own plan.
   claim before Filling.step(_, sight) { sight.is_of(office.form, destination.screen) }
-  claim if old @job is some(earlier) and not earlier.filling.has_begun() {
+  claim if old @typing is some(earlier) and not earlier.filling.has_begun() {
     result is not :press(_) | :copied
-      and @job is some(job)
-      and (not job.filling.has_begun()
+      and @typing is some(typing)
+      and (not typing.filling.has_begun()
         or any Filling.step(_, sight) returned _ {
-          sight.is_settled and sight.is_fresh_for(job.filling.entries)
+          sight.is_settled and sight.is_fresh_for(typing.filling.entries)
         })
   }
 
   claim if result is :press(:text(text)) {
-    @job is some(job)
-      and any Filling.step(_, sight) returned _ { sight.is_ready_for(text, job.filling.entries) }
+    @typing is some(typing)
+      and any Filling.step(_, sight) returned _ { sight.is_ready_for(text, typing.filling.entries) }
   }
 
   claim if result is :copied {
-    @job is some(job)
-      and any Filling.step(_, sight) returned _ { sight.shows_all(job.filling.entries) }
+    @typing is some(typing)
+      and any Filling.step(_, sight) returned _ { sight.shows_all(typing.filling.entries) }
   }
 
   // It's only reported as copied if the source has settled on the same record again.
   claim if result is :copied {
     source.quiet_for >= office.settle_time()
-      and @job is some(job)
-      and office.record.is_shown(source.screen, job.record)
+      and @typing is some(typing)
+      and office.record.is_shown(source.screen, typing.record)
       and read_record(office, source.screen) is :read(record)
-      and record == job.record
+      and record == typing.record
   }
 
-  unfollowed =
-    refusal_of(office, :source, source) else refusal_of(office, :destination, destination)
+  unfollowed = refusal_if_unfollowed(office, :source, source)
+    else refusal_if_unfollowed(office, :destination, destination)
   outcome = if unfollowed is some(refusal) {
     refusal
-  } else if edit @job is some(job) {
-    job.advance(office, source, destination)
+  } else if edit @typing is some(typing) {
+    typing.advance(office, source, destination)
   } else {
     @begin(office, source)
   }
@@ -172,19 +173,24 @@ pub fn Transfer.advance(
 }
 
 // Returns none if the screen can be followed. Until it has settled, its program may yet clear it.
-fn refusal_of(office: Office, side: Side, seen: Observation) -> Outcome? {
+fn refusal_if_unfollowed(office: Office, side: Side, seen: Observation) -> Outcome? {
   if seen.is_followed { return none }
   reason = "{office.program(side).name} draws its screen in a way that carry can't follow."
   if seen.quiet_for < office.settle_time() { :pending(reason) } else { :failed(reason) }
 }
 
-spec fn is_planned_from(job: Job, office: Office, screen: Grid, corrections: Corrections) -> Bool {
-  office.record.is_shown(screen, job.record)
-    and office.is_planned(job.record, corrections, job.filling.entries)
+spec fn is_planned_from(
+  typing: Typing,
+  office: Office,
+  screen: Grid,
+  corrections: Corrections,
+) -> Bool {
+  office.record.is_shown(screen, typing.record)
+    and office.is_planned(typing.record, corrections, typing.filling.entries)
     and read_record(office, screen) is :read(record)
-    and identical(job.record, record)
+    and identical(typing.record, record)
     and plan(office, record, corrections) is :planned(entries)
-    and job.filling.entries == entries
+    and typing.filling.entries == entries
 }
 
 type Reading = read(Record) | still_drawing(Text) | unreadable(Text)
@@ -201,7 +207,8 @@ fn read_record(office: Office, screen: Grid) -> Reading {
   })
 }
 
-type Planning = planned(List<Entry>) | refused(Text) | offered(Offer)
+// Without a plan, the copy ends with the Outcome of the same name.
+type Planning = planned(List<Entry>) | failed(Text) | offered(Offer)
 
 fn plan(office: Office, record: Record, corrections: Corrections) -> Planning {
   claim if result is :planned(entries) { office.is_planned(record, corrections, entries) }
@@ -210,7 +217,7 @@ fn plan(office: Office, record: Record, corrections: Corrections) -> Planning {
     return match e {
       Unfit(unfit) if unfit.is_correctable() =>
         :offered(Offer { reason: "{unfit}", record, fields: unfit.editable })
-      else => :refused("{e}")
+      else => :failed("{e}")
     }
   })
 }
@@ -229,15 +236,15 @@ fn Transfer.begin(edit self, office: Office, source: Observation) -> Outcome {
   }
 
   match plan(office, record, @corrections()) {
-    :planned(entries) => @job = Job { record, filling: Filling.new(entries) }
-    :refused(reason) => return :failed(reason)
+    :planned(entries) => @typing = Typing { record, filling: Filling.new(entries) }
+    :failed(reason) => return :failed(reason)
     :offered(offer) => return :offered(offer)
   }
 
   :progressed
 }
 
-fn Job.advance(
+fn Typing.advance(
   edit self,
   office: Office,
   source: Observation,

@@ -140,7 +140,7 @@ fn draw_editor(editor: Editor, office: Office, size: (Int, Int)) -> tui.Frame {
 
   // In a very small window, the name and the cursor's row cover the start of the bar.
   var page = tui.Frame.new((frame.columns, max(frame.rows - bar.rows(frame.columns).size, 2)))
-  remark = if editor.shows_earlier_text() { " (your earlier text)" } else { "" }
+  remark = if editor.shows_kept_text() { " (your earlier text)" } else { "" }
   page.put(0, 0, "Correct {place.caption()}{remark}:", heading)
 
   // The text gives way if that lets all of the rows be seen. Otherwise each gets half.

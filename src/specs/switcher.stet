@@ -52,7 +52,7 @@ spec fn opens_editor_on_offer(before: Mode, after: Mode, kept: Kept) -> Bool {
     identical(editor.amendment.record, offer.record)
       and editor.amendment.corrections.is_empty()
       and editor.remaining == offer.fields
-      and identical(editor.earlier, kept.for_record(offer.record))
+      and identical(editor.kept, kept.for_record(offer.record))
       and not editor.has_been_drawn
   }
 }
