@@ -2,6 +2,7 @@
 // silently drops what it doesn't know. So this makes up for that, or notes that it couldn't.
 import extra/tui
 import ./controls { Diversion }
+import ./emoji
 import ./escapes { Control, Lexer }
 
 // A Pane has both `known` sets, which are ASCII and line drawing.
@@ -38,7 +39,7 @@ pub type Emulator {
   lexer: Lexer = Lexer.new(),
   drawing: Text = "",  // What's waiting for the Pane, which is faster with a lot at once.
   replies: Text = "",
-  can_repeat: Bool = false,
+  last_character: Char? = none,  // It's none once a control has come after it.
   is_utf8: Bool = true,
   charsets: Charsets = Charsets {},
   saved_charsets: Charsets = Charsets {},
@@ -65,7 +66,7 @@ pub fn Emulator.push(edit self, bytes: [u8]) -> Text {
       :garbled => @lose_track()
     }
 
-    @can_repeat = token is :character(last) and last >= ' ' and not is_emoji_part(last)
+    @last_character = if token is :character(last) { last } else { none }
   }
 
   @unfinished = copy output[whole.size..]
@@ -92,7 +93,7 @@ pub fn Emulator.encode(self, event: tui.Event) -> List<u8> {
 
 // Returns the text of each row, as the program wrote it.
 pub fn Emulator.lines(self) -> List<Text> {
-  @pane.frame(0).text().lines().map(line => line.replace(separator, ""))
+  @pane.frame(0).text().lines().map(line => emoji.rejoined(line))
 }
 
 // The Pane is only given whole controls, so it can't divide the output in another way.
@@ -111,9 +112,10 @@ fn Emulator.print(edit self, character: Char) {
     @lose_track()
   }
 
-  if joins_previous(character) { @drawing.add(separator) }
-  @drawing.push_char(if charset is :british and character == '#' { '£' } else { character })
-  if joins_next(character) { @drawing.add(separator) }
+  emoji.add_apart(
+    edit @drawing,
+    if charset is :british and character == '#' { '£' } else { character },
+  )
 }
 
 fn Emulator.obey_character(edit self, character: Char) {
@@ -151,7 +153,7 @@ fn Emulator.obey(edit self, control: Control) {
     :erase => @erase(numbers[0])
     // With more parameters, it's about the mouse.
     :scroll_down => if numbers.size == 1 { @send_control(control.text) }
-    :repeat => if @can_repeat { @send_control(control.text) } else { @lose_track() }
+    :repeat => if @can_repeat() { @send_control(control.text) } else { @lose_track() }
     :save_cursor_or_set_margins if @modes.has(allow_margins) => @divert(:margins, true)
     :save_cursor | :save_cursor_or_set_margins => @save_cursor()
     :restore_cursor => @restore_cursor()
@@ -172,6 +174,12 @@ fn Emulator.obey(edit self, control: Control) {
     }
     :unfollowed => @lose_track()
   }
+}
+
+// An xterm only repeats a character that was printed directly before, but a Pane repeats its last
+// one whatever has come since. And a Pane's own copies of an emoji's part wouldn't be kept apart.
+fn Emulator.can_repeat(self) -> Bool {
+  @last_character is some(last) and last >= ' ' and not emoji.is_part(last)
 }
 
 // Once the whole screen is blank, it's as an xterm's is, whatever came before.
@@ -286,15 +294,3 @@ fn Emulator.soft_reset(edit self) {
     @modes.swap_remove(mode)
   }
 }
-
-// A Pane joins an emoji's parts into two columns, where programs count each part by itself. This
-// keeps them apart. It's invisible, and takes no room.
-const separator = "\u{2063}"
-
-fn is_emoji_part(character: Char) -> Bool { joins_previous(character) or joins_next(character) }
-
-// The selector for an emoji's colored form, or a skin tone.
-fn joins_previous(character: Char) -> Bool { character is '\u{fe0f}' | '\u{1f3fb}'..='\u{1f3ff}' }
-
-// The zero-width joiner, or one of a flag's two letters.
-fn joins_next(character: Char) -> Bool { character is '\u{200d}' | '\u{1f1e6}'..='\u{1f1ff}' }

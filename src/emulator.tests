@@ -63,6 +63,10 @@ test "line drawing and repeated characters are followed" {
   expect emulator.is_followed and emulator.lines()[0] == "┌───┐aaa££"
 }
 
+test "repeating anything but the plain character just before is refused" {
+  expect not after("{each("", "a\r", "a^[m", "a^[b", "👍🏽", "🇬")}^[b").is_followed
+}
+
 test "the main screen is as it was after a visit to the alternate one" {
   emulator = after("ab{each("^[?1049hhelp^[?1049l", "^7^[?47hhelp^[2J^[?47l^8")}cd")
   expect emulator.is_followed and emulator.lines()[0] == "abcd"
