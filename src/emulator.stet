@@ -1,12 +1,9 @@
 // Builds the picture of one program's screen from its output. tui's Pane does the drawing, but it
 // silently drops what it doesn't know. So this makes up for that, or notes that it couldn't.
 import extra/tui
-import ./controls { Diversion }
+import ./controls { Action, Charset, Diversion }
 import ./emoji
 import ./escapes { Control, Lexer }
-
-// A Pane has both `known` sets, which are ASCII and line drawing.
-type Charset = known | british | unknown
 
 // A program puts a character set in each of four slots, and shifts among them.
 data Charsets { slots: [Charset; 4] = [:known, :known, :unknown, :unknown], current: Size = 0 }
@@ -130,26 +127,29 @@ fn Emulator.obey_character(edit self, character: Char) {
   @drawing.push_char(character)
 }
 
+// Whether an xterm's cursor would go up a row at the left edge, which a Pane's never does.
 fn Emulator.wraps_backward(self) -> Bool {
   @modes.has(reverse_wrap) or @modes.has(extended_reverse_wrap)
 }
 
 fn Emulator.obey(edit self, control: Control) {
-  name = control.name()
-  effect = controls.effect_of(name)
-  if effect is :textless {
-    // The rest of a string is dropped, so its header has to be too.
-    if not name.starts_with("P") { @send_control(control.text) }
-    return
+  match controls.effect_of(control.name()) {
+    :action(action) => @carry_out(action, control)
+    :textless => @send_control(control.text)
+    // The Lexer drops the rest of a string, so its header has to be dropped too.
+    :textless_string => {}
+    :unfollowed => @lose_track()
   }
+}
 
+fn Emulator.carry_out(edit self, action: Action, control: Control) {
   numbers = control.numbers() else return @lose_track()
-  match effect {
-    :ordinary if name == "[D" and @wraps_backward() => {
+  match action {
+    :ordinary => @send_control(control.text)
+    :move_left => {
       @send_control(control.text)
-      @lose_track()
+      if @wraps_backward() { @lose_track() }
     }
-    :textless | :ordinary => @send_control(control.text)
     :erase => @erase(numbers[0])
     // With more parameters, it's about the mouse.
     :scroll_down => if numbers.size == 1 { @send_control(control.text) }
@@ -160,7 +160,10 @@ fn Emulator.obey(edit self, control: Control) {
     :set_modes(is_on) => for mode in numbers { @set_mode(mode, is_on) }
     :save_modes => for mode in numbers { @saved_modes[mode] = @modes.has(mode) }
     :restore_modes => for mode in numbers { @restore_mode(mode) }
-    :designate(slot) => @designate(slot, name)
+    :designate(slot, charset) => {
+      @charsets.slots[slot] = charset
+      @send_control(control.text)
+    }
     :shift(slot) => @charsets.current = slot
     :set_utf8(is_on) => @is_utf8 = is_on
     :divert(diversion, is_on) => @divert(diversion, is_on)
@@ -172,7 +175,6 @@ fn Emulator.obey(edit self, control: Control) {
       @flush()
       self = Emulator { pane: @pane, replies: @replies }
     }
-    :unfollowed => @lose_track()
   }
 }
 
@@ -200,16 +202,6 @@ fn Emulator.cursor(edit self) -> (Int, Int) {
   var with_cursor_shown = copy @pane
   _ = with_cursor_shown.push("\u{1b}[?{visible_cursor}h".bytes)
   with_cursor_shown.frame(0).cursor else panic("the cursor has just been shown")
-}
-
-fn Emulator.designate(edit self, slot: Size, name: Str) {
-  @charsets.slots[slot] = match name {
-    "(B" | ")B" | "(0" | ")0" => :known
-    "(A" | ")A" => :british
-    else => :unknown
-  }
-
-  @send_control(name)
 }
 
 fn Emulator.save_cursor(edit self) {
