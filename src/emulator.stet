@@ -4,30 +4,13 @@ import extra/tui
 import ./controls { Action, Charset, Diversion }
 import ./emoji
 import ./escapes { Control, Lexer }
+import ./modes
 
 // A program puts a character set in each of four slots, and shifts among them.
 data Charsets { slots: [Charset; 4] = [:known, :known, :unknown, :unknown], current: Size = 0 }
 
 // What has to be remembered of the main screen while the alternate one is shown.
 data MainScreen { is_followed: Bool, charsets: Charsets }
-
-// The numbers of xterm's private modes.
-const application_arrows = 1
-const ansi = 2
-const wide_screen = 3
-const origin = 6
-const wrap = 7
-const visible_cursor = 25
-const tektronix = 38
-const allow_wide_screen = 40
-const wrap_at_tab = 41
-const reverse_wrap = 45
-const alternate = 47
-const allow_margins = 69
-const extended_reverse_wrap = 1045
-const alternate_cleared_after = 1047
-const saved_cursor = 1048
-const alternate_cleared_first = 1049
 
 pub type Emulator {
   pane: tui.Pane,
@@ -40,7 +23,7 @@ pub type Emulator {
   is_utf8: Bool = true,
   charsets: Charsets = Charsets {},
   saved_charsets: Charsets = Charsets {},
-  modes: Set<Int> = Set.of([ansi, wrap, visible_cursor]),
+  modes_on: Set<Int> = Set.of([modes.ansi, modes.wrap, modes.visible_cursor]),
   saved_modes: Map<Int, Bool> = Map(),
   diversions: Set<Diversion> = Set(),
   main_screen: MainScreen? = none,
@@ -109,10 +92,8 @@ fn Emulator.print(edit self, character: Char) {
     @lose_track()
   }
 
-  emoji.add_apart(
-    edit @drawing,
-    if charset is :british and character == '#' { '£' } else { character },
-  )
+  shown = if charset is :british and character == '#' { '£' } else { character }
+  emoji.add_apart(edit @drawing, shown)
 }
 
 fn Emulator.obey_character(edit self, character: Char) {
@@ -120,7 +101,7 @@ fn Emulator.obey_character(edit self, character: Char) {
     '\u{e}' => @charsets.current = 1
     '\u{f}' => @charsets.current = 0
     '\u{8}' if @wraps_backward() => @lose_track()
-    '\t' if @modes.has(wrap_at_tab) => @lose_track()
+    '\t' if @modes_on.has(modes.wrap_at_tab) => @lose_track()
     else => {}
   }
 
@@ -129,7 +110,7 @@ fn Emulator.obey_character(edit self, character: Char) {
 
 // Whether an xterm's cursor would go up a row at the left edge, which a Pane's never does.
 fn Emulator.wraps_backward(self) -> Bool {
-  @modes.has(reverse_wrap) or @modes.has(extended_reverse_wrap)
+  @modes_on.has(modes.reverse_wrap) or @modes_on.has(modes.extended_reverse_wrap)
 }
 
 fn Emulator.obey(edit self, control: Control) {
@@ -154,11 +135,11 @@ fn Emulator.carry_out(edit self, action: Action, control: Control) {
     // With more parameters, it's about the mouse.
     :scroll_down => if numbers.size == 1 { @send_control(control.text) }
     :repeat => if @can_repeat() { @send_control(control.text) } else { @lose_track() }
-    :save_cursor_or_set_margins if @modes.has(allow_margins) => @divert(:margins, true)
+    :save_cursor_or_set_margins if @modes_on.has(modes.allow_margins) => @divert(:margins, true)
     :save_cursor | :save_cursor_or_set_margins => @save_cursor()
     :restore_cursor => @restore_cursor()
     :set_modes(is_on) => for mode in numbers { @set_mode(mode, is_on) }
-    :save_modes => for mode in numbers { @saved_modes[mode] = @modes.has(mode) }
+    :save_modes => for mode in numbers { @saved_modes[mode] = @modes_on.has(mode) }
     :restore_modes => for mode in numbers { @restore_mode(mode) }
     :designate(slot, charset) => {
       @charsets.slots[slot] = charset
@@ -200,7 +181,7 @@ fn Emulator.erase(edit self, extent: Int) {
 fn Emulator.cursor(edit self) -> (Int, Int) {
   @flush()
   var with_cursor_shown = copy @pane
-  _ = with_cursor_shown.push("\u{1b}[?{visible_cursor}h".bytes)
+  _ = with_cursor_shown.push("\u{1b}[?{modes.visible_cursor}h".bytes)
   with_cursor_shown.frame(0).cursor else panic("the cursor has just been shown")
 }
 
@@ -226,25 +207,28 @@ fn Emulator.divert(edit self, diversion: Diversion, is_on: Bool) {
 }
 
 fn Emulator.set_mode(edit self, mode: Int, is_on: Bool) {
-  if is_on { @modes.add(mode) } else { @modes.swap_remove(mode) }
-  if [alternate, alternate_cleared_after, alternate_cleared_first].has(mode) {
+  if is_on { @modes_on.add(mode) } else { @modes_on.swap_remove(mode) }
+  if mode is modes.alternate | modes.alternate_cleared_after | modes.alternate_cleared_first {
     return if is_on { @show_alternate_screen(mode) } else { @show_main_screen(mode) }
   }
 
   @send_control("[?{mode}{if is_on { "h" } else { "l" }}")
-  if mode == ansi { @divert(:vt52, not is_on) }
-  if mode == tektronix { @divert(:tektronix, is_on) }
-  if mode == wide_screen and @modes.has(allow_wide_screen) { @lose_track() }
-  if mode == allow_margins and not is_on { @divert(:margins, false) }
-  if mode == saved_cursor and is_on { @save_cursor() }
-  if mode == saved_cursor and not is_on { @restore_cursor() }
+  match mode {
+    modes.ansi => @divert(:vt52, not is_on)
+    modes.tektronix => @divert(:tektronix, is_on)
+    modes.allow_margins if not is_on => @divert(:margins, false)
+    // An xterm clears its screen and changes its width.
+    modes.wide_screen if @modes_on.has(modes.allow_wide_screen) => @lose_track()
+    modes.saved_cursor => if is_on { @save_cursor() } else { @restore_cursor() }
+    else => {}
+  }
 }
 
 fn Emulator.restore_mode(edit self, mode: Int) {
   was_on = @saved_modes.get(mode) else return
-  if mode == saved_cursor {
+  if mode == modes.saved_cursor {
     @lose_track()
-  } else if was_on != @modes.has(mode) {
+  } else if was_on != @modes_on.has(mode) {
     @set_mode(mode, was_on)
   }
 }
@@ -256,24 +240,35 @@ fn Emulator.show_alternate_screen(edit self, mode: Int) {
     if @has_hidden_text { @lose_track() }
   }
 
-  if mode == alternate_cleared_first { @erase(2) }
+  if mode == modes.alternate_cleared_first { @erase(2) }
 }
 
+// An xterm only restores the cursor and the character sets here in one of the three alternate
+// modes. A Pane does in all of them, so in the other two that has to be undone, or make no
+// difference.
 fn Emulator.show_main_screen(edit self, mode: Int) {
+  restores_cursor = mode == modes.alternate_cleared_first
   if @main_screen.take() is some(main) {
-    // A Pane restores the cursor here, whichever mode it is.
-    (column, row) = @cursor()
+    position = @cursor()
     @send_control("[?{mode}l")
-    @send_control("[{row + 1};{column + 1}H")
+    if not restores_cursor {
+      @move_cursor_back(position)
+      if @charsets != main.charsets { @lose_track() }
+    }
 
     @saved_charsets = main.charsets
-    @has_hidden_text = mode != alternate_cleared_after
+    @has_hidden_text = mode != modes.alternate_cleared_after
     if not main.is_followed { @lose_track() }
-    is_as_it_was = @cursor() == (column, row) and @charsets == main.charsets
-    if mode != alternate_cleared_first and not is_as_it_was { @lose_track() }
   }
 
-  if mode == alternate_cleared_first { @restore_cursor() }
+  if restores_cursor { @restore_cursor() }
+}
+
+// In origin mode, a move counts rows from the top of those that scroll, so it can miss.
+fn Emulator.move_cursor_back(edit self, position: (Int, Int)) {
+  (column, row) = position
+  @send_control("[{row + 1};{column + 1}H")
+  if @cursor() != position { @lose_track() }
 }
 
 fn Emulator.soft_reset(edit self) {
@@ -281,8 +276,14 @@ fn Emulator.soft_reset(edit self) {
   @charsets = Charsets {}
   @saved_charsets = Charsets {}
   @divert(:margins, false)
-  @modes.extend([wrap, visible_cursor])
-  for mode in [application_arrows, origin, reverse_wrap, extended_reverse_wrap, allow_margins] {
-    @modes.swap_remove(mode)
+  @modes_on.extend([modes.wrap, modes.visible_cursor])
+  for mode in [
+    modes.application_arrows,
+    modes.origin,
+    modes.reverse_wrap,
+    modes.extended_reverse_wrap,
+    modes.allow_margins,
+  ] {
+    @modes_on.swap_remove(mode)
   }
 }

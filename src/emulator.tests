@@ -72,6 +72,12 @@ test "the main screen is as it was after a visit to the alternate one" {
   expect emulator.is_followed and emulator.lines()[0] == "abcd"
 }
 
+test "mode 47 leaves the cursor and the character sets as they are, or else it's refused" {
+  emulator = after("ab^[?47h^[2;3H^[?47lcd")
+  expect emulator.is_followed and emulator.lines()[..2] == ["ab", "  cd"]
+  expect not after(each("^[2;3r^[?6h^[?47h^[?47l", "^[?47h^(A^[?47l")).is_followed
+}
+
 const fragments: List<Text> = [
   "\u{1b}",
   "\u{1b}[",
