@@ -42,7 +42,7 @@ fn find_slots(form: Form, screen: Grid) -> List<Slot> {
   claim if succeeds { are_slots_of(form, screen, result) }
 
   places = form.fields.map(field => copy field.place.value)
-  located = layout.locate(screen, form.title, places)
+  located = layout.locate(screen, form.title, places).map(location => copy location.rows)
   proof flattening_keeps_rows(form.fields, located)
   located.flat_map(rows => copy rows)
 }

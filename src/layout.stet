@@ -35,16 +35,8 @@ pub fn Place.caption(self) -> Text { @label.trim().trim_suffix(":") }
 fn Place.slots(self, label_at: Position) -> List<Slot> {
   claim @is_measured_from(label_at, result)
 
-  column = label_at.column + @columns_from_label()
+  column = label_at.column + (@right else glyphs.width_of(@label) + 1)
   List.filled_by(@rows, line => Slot { row: label_at.row + @down + line, column, width: @width })
-}
-
-fn Place.columns_from_label(self) -> Int { @right else glyphs.width_of(@label) + 1 }
-
-// Returns where the label is, given the field's first row.
-pub fn Place.label_slot(self, first: Slot) -> Slot {
-  column = first.column - @columns_from_label()
-  Slot { row: first.row - @down, column, width: glyphs.cells(@label).size }
 }
 
 spec fn is_written_at(screen: Grid, label: Str, at: Position) -> Bool {
@@ -78,25 +70,29 @@ spec fn Place.is_measured_from(self, label_at: Position, slots: [Slot]) -> Bool 
   }
 }
 
-// Returns the slots of each place, one for each of its rows.
-pub fn locate(screen: Grid, title: Str, places: [Place]) -> List<List<Slot>> {
+// Where a place's label and each of its rows are on one screen.
+pub data Location { label: Slot, rows: List<Slot> }
+
+pub fn locate(screen: Grid, title: Str, places: [Place]) -> List<Location> {
   claim if succeeds {
     result.size == places.size
-      and every index, place in places { place.is_at(screen, title, result[index]) }
+      and every index, place in places { place.is_at(screen, title, result[index].rows) }
   }
 
   found = find_labels(screen, title, places)
   if not found.has(title) { fail Problem.missing(title) }
 
-  var located = List<List<Slot>>()
+  var located = List<Location>()
   for done, place in places {
     invariant located.size == done
-    invariant every index in 0..done { places[index].is_at(screen, title, located[index]) }
+    invariant every index in 0..done { places[index].is_at(screen, title, located[index].rows) }
 
-    slots = place.slots(found.get(place.label) else fail Problem.missing(place.label))
+    at = found.get(place.label) else fail Problem.missing(place.label)
+    slots = place.slots(at)
     if not slots.all(slot => screen.has_room_for(slot)) { fail Problem.off_screen(place.label) }
     prove place.is_at(screen, title, slots)
-    located.push(slots)
+    label = Slot { row: at.row, column: at.column, width: glyphs.cells(place.label).size }
+    located.push(Location { label, rows: slots })
   }
 
   located

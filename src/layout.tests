@@ -2,7 +2,8 @@ import ./helpers { screen_of }
 
 fn read_places(lines: [Str], places: [Place]) -> List<Text> {
   screen = screen_of(lines)
-  locate(screen, "REPAIR", places).map(slots => slots.map(slot => screen.text_in(slot)).join("/"))
+  locate(screen, "REPAIR", places)
+    .map(found => found.rows.map(slot => screen.text_in(slot)).join("/"))
 }
 
 const flat = Place { label: "Flat:", width: 3 }

@@ -124,9 +124,9 @@ pub fn RecordScreen.read(self, screen: Grid) -> Record {
   located = layout.locate(screen, @title, @fields.map(field => copy field.place.value))
   if not @is_at_prompt(screen) { fail Problem.not_at_prompt(@prompt) }
 
-  var listed = Listed { fields: located.flat_map(slots => copy slots), labels: [] }
-  for index, field in @fields {
-    listed.labels.push(field.place.value.label_slot(located[index][0]))
+  listed = Listed {
+    fields: located.flat_map(location => copy location.rows),
+    labels: located.map(location => location.label),
   }
 
   var record = Map<Text, Text>()
@@ -137,7 +137,7 @@ pub fn RecordScreen.read(self, screen: Grid) -> Record {
       }
     }
 
-    record[field.name] = field.read(screen, located[index], @filler, listed)
+    record[field.name] = field.read(screen, located[index].rows, @filler, listed)
   }
 
   record
