@@ -1,5 +1,4 @@
 // A copy of one program's screen at one instant, as plain text in rows and columns.
-import unicode
 import extra/tui
 import ./emulator { Emulator }
 import ./glyphs
@@ -48,46 +47,4 @@ pub fn text_of(cells: [Text]) -> Text {
   claim result == cells.flat_map(cell => cell.bytes)
 
   cells.join("")
-}
-
-// Returns whether an edge just before this column would cut a word or a wide character in two.
-pub fn Grid.cuts_word(self, row: Size, column: Size) -> Bool {
-  cells = @rows[row]
-  if column == 0 or column >= cells.size { return false }
-  cells[column].is_empty() or (is_word_part(cells[column - 1]) and is_word_part(cells[column]))
-}
-
-const joining_marks: List<Text> = ["-", "'", "’", "/", ".", ",", ":", "@", "&"]
-
-// Returns whether this column has a mark that joins two parts of a word, as in O'Neill or 12/3.
-pub fn Grid.joins_word(self, row: Size, column: Int) -> Bool {
-  cells = @rows[row]
-  0 < column < cells.size - 1
-    and joining_marks.has(cells[column])
-    and is_word_part(cells[column - 1])
-    and is_word_part(cells[column + 1])
-}
-
-// Returns whether this column has a plus or a minus that's directly before a digit.
-pub fn Grid.has_sign(self, row: Size, column: Int) -> Bool {
-  cells = @rows[row]
-  0 <= column < cells.size - 1
-    and cells[column].chars.first() is some('+' | '-' | '−')
-    and cells[column + 1].chars.first() is some(next)
-    and unicode.is_digit(next)
-}
-
-fn is_word_part(cell: Str) -> Bool {
-  first = cell.chars.first() else return true
-  unicode.is_letter(first) or unicode.is_digit(first)
-}
-
-// Returns whether these cells are shown at the position, and not as part of a longer word.
-pub fn Grid.shows(self, cells: [Text], at: Position) -> Bool {
-  row = @rows[at.row]
-  end = at.column + cells.size
-  end <= row.size
-    and row[at.column..end] == cells
-    and not @cuts_word(at.row, at.column)
-    and not @cuts_word(at.row, end)
 }

@@ -77,9 +77,3 @@ test "text and the cursor are where the program put them" (row: Row, column: Col
 }
 
 test "a hidden cursor isn't anywhere" { expect screen_of(["x\u{1b}[?25l"]).cursor is none }
-
-test "an edge cuts a word between letters or digits, or inside a wide character" {
-  screen = screen_of(["ab 12 c3|王d"])
-  expect List.filled_by(81, column => column).filter(column => screen.cuts_word(0, column))
-    == [1, 4, 7, 10, 11]
-}

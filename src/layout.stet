@@ -1,6 +1,7 @@
 // Finds fields on a screen by their labels.
 import json { Json }
 import extra/tui
+import ./edges
 import ./glyphs
 import ./grid { Grid, Position, Slot }
 
@@ -129,7 +130,7 @@ fn find_labels(screen: Grid, title: Str, places: [Place]) -> Map<Text, Position>
 
       at = Position { row, column }
       (label, label_cells) =
-        labels.first_where(((_, wanted)) => screen.shows(wanted, at)) else continue
+        labels.first_where(((_, wanted)) => shows_label(screen, wanted, at)) else continue
       if taken.any(slot => slot.contains(at)) or (found.is_empty() and label != title) { continue }
       if found.has(label) { fail Problem.repeated(label) }
 
@@ -142,6 +143,16 @@ fn find_labels(screen: Grid, title: Str, places: [Place]) -> Map<Text, Position>
   }
 
   found
+}
+
+// Returns whether these cells are shown at the position, and not as part of a longer word.
+fn shows_label(screen: Grid, cells: [Text], at: Position) -> Bool {
+  row = screen.rows[at.row]
+  end = at.column + cells.size
+  end <= row.size
+    and row[at.column..end] == cells
+    and not edges.splits_letters(row, at.column)
+    and not edges.splits_letters(row, end)
 }
 
 // The character that a program draws in the unused part of a field, such as _.

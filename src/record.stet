@@ -2,9 +2,10 @@
 import format
 import json { Json }
 import unicode
+import ./edges
 import ./glyphs
-import ./grid { Grid, Position, Slot }
-import ./layout { Filler, Label, Place }
+import ./grid { Grid, Slot }
+import ./layout { Filler, Label, Location, Place }
 
 // Each field's value, by the name that the office gave it.
 pub type Record = Map<Text, Text>
@@ -124,11 +125,6 @@ pub fn RecordScreen.read(self, screen: Grid) -> Record {
   located = layout.locate(screen, @title, @fields.map(field => copy field.place.value))
   if not @is_at_prompt(screen) { fail Problem.not_at_prompt(@prompt) }
 
-  listed = Listed {
-    fields: located.flat_map(location => copy location.rows),
-    labels: located.map(location => location.label),
-  }
-
   var record = Map<Text, Text>()
   for index, field in @fields {
     invariant every name, value in record {
@@ -137,7 +133,7 @@ pub fn RecordScreen.read(self, screen: Grid) -> Record {
       }
     }
 
-    record[field.name] = field.read(screen, located[index].rows, @filler, listed)
+    record[field.name] = field.read(screen, located[index].rows, @filler, located)
   }
 
   record
@@ -152,40 +148,6 @@ pub fn RecordScreen.is_at_prompt(self, screen: Grid) -> Bool {
   grid.text_of(screen.rows[cursor.row][..cursor.column]).trim_end().ends_with(@prompt.trim_end())
 }
 
-// Where the office file's fields and labels are on a screen.
-data Listed { fields: List<Slot>, labels: List<Slot> }
-
-fn Listed.has_field_at(self, row: Size, column: Size) -> Bool {
-  @fields.any(slot => slot.contains(Position { row, column }))
-}
-
-fn Listed.covers(self, row: Size, column: Size) -> Bool {
-  @has_field_at(row, column) or @labels.any(slot => slot.contains(Position { row, column }))
-}
-
-// Returns whether a word runs past either edge. A mark between two listed fields or labels only
-// separates them, as in "Flat:12/07".
-fn is_cut_off(screen: Grid, slot: Slot, filler: Filler, listed: Listed) -> Bool {
-  (row, start, end) = (slot.row, slot.column, slot.end())
-  if screen.cuts_word(row, start) or screen.cuts_word(row, end) { return true }
-  if cuts_off_sign(screen, slot, filler, listed) { return true }
-
-  // The mark may be on either side of the edge, and the rest of the word is beyond it.
-  marks = [(start - 1, start - 2), (start, start - 1), (end - 1, end), (end, end + 1)]
-  marks.any(((mark, rest)) => screen.joins_word(row, mark) and not listed.covers(row, rest))
-}
-
-// Returns whether either edge comes between a number and its sign.
-fn cuts_off_sign(screen: Grid, slot: Slot, filler: Filler, listed: Listed) -> Bool {
-  (row, mark, end) = (slot.row, slot.column - 1, slot.end())
-  if screen.has_sign(row, end - 1) and not listed.covers(row, end) { return true }
-  if not screen.has_sign(row, mark) or listed.covers(row, mark) { return false }
-
-  // The mark in 3-12 only separates two fields. After a label or padding, it could be a sign.
-  follows_field = mark > 0 and listed.has_field_at(row, mark - 1)
-  not follows_field or layout.without_padding(screen.rows[row][mark - 1], filler).is_empty()
-}
-
 // A lone filler in a row's last column is taken for text if the next row has some, as in 12.5
 // across two rows. It could be one column of padding, but the screen can't say.
 fn ends_in_text(screen: Grid, slots: [Slot], row: Size, filler: Filler) -> Bool {
@@ -195,11 +157,13 @@ fn ends_in_text(screen: Grid, slots: [Slot], row: Size, filler: Filler) -> Bool 
   not rest.ends_with(filler) and not layout.without_padding(screen.text_in(next), filler).is_empty()
 }
 
-fn Field.read(self, screen: Grid, slots: [Slot], filler: Filler, listed: Listed) -> Text {
+fn Field.read(self, screen: Grid, slots: [Slot], filler: Filler, listed: [Location]) -> Text {
   claim if succeeds { @has_value(screen, slots, filler, result) }
 
   caption = @place.value.caption()
-  if slots.any(slot => is_cut_off(screen, slot, filler, listed)) { fail Problem.cut_off(caption) }
+  if slots.any(slot => edges.is_cut_off(screen, slot, filler, listed)) {
+    fail Problem.cut_off(caption)
+  }
 
   var joined = ""
   for done, slot in slots {
