@@ -1,7 +1,8 @@
 // Takes the clerk through a record's refused fields, one at a time.
 import extra/tui
 import ./draft { Draft }
-import ./form { Corrections, Field, FieldText, Form, Preview }
+import ./form { Corrections, Field, FieldText, Form }
+import ./preview { Preview }
 import ./transfer { Amendment, Offer }
 
 // `draft` is for the first of the `remaining` fields, and `amendment` has those already accepted.
@@ -29,13 +30,13 @@ fn draft_for(field: FieldText, kept: Corrections) -> Draft {
 
 pub fn Editor.field(self, form: Form) -> read Field { form.fields[@remaining[0].index] }
 
-pub fn Editor.preview(self, form: Form) -> Preview { form.preview(@field(form), @draft.text()) }
+pub fn Editor.preview(self, form: Form) -> Preview { Preview.of(form, @field(form), @draft.text()) }
 
 pub fn Editor.shows_kept_text(self) -> Bool { @kept.get(@remaining[0].index) == @draft.text() }
 
 // Returns the form's row where the text before the cursor would end.
 pub fn Editor.row_at_cursor(self, form: Form) -> Size {
-  max(form.preview(@field(form), @draft.input.before_cursor).rows_in_use() - 1, 0)
+  max(Preview.of(form, @field(form), @draft.input.before_cursor).rows_in_use() - 1, 0)
 }
 
 pub fn Editor.handle_input(edit self, event: tui.Event) { @draft.handle_input(event) }

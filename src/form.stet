@@ -4,10 +4,10 @@ part proofs/form
 import format
 import json { Json }
 import unicode
-import ./glyphs { Glyph }
+import ./fitting { Problem }
+import ./glyphs
 import ./keys { FormKeys, Printable }
 import ./layout { Filler, Place }
-import ./lines { Line }
 import ./record { Record }
 import ./template { Piece, Template }
 
@@ -53,25 +53,6 @@ pub data Entry {
 
 // The clerk's text for some of the fields, by their indexes. It stands for the filled-in `value`.
 pub type Corrections = Map<Size, Text>
-
-pub type Problem =
-  | too_long(caption: Text, left_over: Text)
-  | too_narrow(caption: Text)
-  | untypable(caption: Text, character: Char)
-
-// A longer quotation would push the other problems out of the window.
-const max_quoted_columns = 120
-
-pub Problem is Shown {
-  fn text(self) -> Text {
-    match self {
-      :too_long(caption, left_over) =>
-        "{caption} has no room for \"{unicode.truncate(left_over, max_quoted_columns)}\"."
-      :too_narrow(caption) => "{caption} is too narrow for a wide character."
-      :untypable(caption, character) => "{caption} can't take the character \"{character}\"."
-    }
-  }
-}
 
 // A field's index, and its text before it's reshaped.
 pub data FieldText { index: Size, text: Text }
@@ -152,16 +133,12 @@ spec fn Form.are_rows_for(
   rows: [Printable],
 ) -> Bool {
   template = field.value else return false
-  text = correction else return @holds_all_of(fill(template, values), field, rows)
+  text = correction else return fitting.holds_all_of(self, fill(template, values), field, rows)
 
   // These are the rows of the correction's preview.
-  @holds_all_of(text, field, rows) and @rows_for(field, text) returns shown and shown == rows
-}
-
-spec fn Form.holds_all_of(self, given: Str, field: Field, rows: [Printable]) -> Bool {
-  text = @reshape(given, field.upper)
-  is_fitted(text, field.place.value, rows)
-    and (@accepts_unicode or every character in text.char_list() { character is ' '..='~' })
+  fitting.holds_all_of(self, text, field, rows)
+    and fitting.rows_to_type(self, field, text) returns shown
+    and shown == rows
 }
 
 spec fn text_of(piece: Piece, values: Record) -> [u8] {
@@ -261,120 +238,11 @@ fn Form.texts_for(self, field: Field, values: Record, correction: Text?) -> List
   }
 
   template = try field.value
-  @rows_for(field, correction else fill(template, values))
-}
-
-fn Form.rows_for(self, field: Field, given: Str) -> List<Printable> {
-  claim if succeeds { @holds_all_of(given, field, result) }
-
-  text = @reshape(given, field.upper)
-  if text.char_list().first_where(character => not @accepts(character)) is some(character) {
-    fail Problem.untypable(field.place.value.caption(), character)
-  }
-
-  fit(text, field.place.value)
-}
-
-pub type Verdict = fits | blank | refused(Problem)
-
-// What a field would get for some text. If that's refused, `rows` has as much as there's room for.
-pub data Preview { rows: List<Text>, verdict: Verdict }
-
-pub fn Preview.rows_in_use(self) -> Size { @rows.count(row => not row.is_empty()) }
-
-pub fn Form.preview(self, field: Field, text: Str) -> Preview {
-  // It has the rows that a plan would, and fits just if there are any and they aren't all blank.
-  claim if @rows_for(field, text) returns planned {
-    result.rows.size == planned.size
-      and (every index, row in planned { result.rows[index] == row })
-      and (result.verdict is :fits) == planned.any(row => not glyphs.is_blank(row))
-  } else {
-    result.verdict is :refused(_)
-  }
-
-  claim if result.verdict is :fits { result.rows.any(row => not row.is_empty()) }
-
-  rows = @rows_for(field, text) catch problem {
-    first = first_rows(@reshape(text, field.upper), field.place.value)
-    return Preview { rows: first, verdict: :refused(problem) }
-  }
-
-  verdict: Verdict = if rows.all(row => glyphs.is_blank(row)) { :blank } else { :fits }
-  Preview { rows: rows.map(row => Text(row)), verdict }
-}
-
-fn first_rows(text: Str, place: Place) -> List<Text> {
-  divided = lines.divide(glyphs.of(text), place.width) else return []
-  divided.first_items(place.rows).map(line => glyphs.to_text(line.shown))
+  fitting.rows_to_type(self, field, correction else fill(template, values))
 }
 
 fn fill(template: Template, values: Record) -> Text {
   claim result == template.pieces.flat_map(piece => text_of(piece, values))
 
   template.fill(name => record.value_in(values, name))
-}
-
-fn Form.reshape(self, text: Str, upper: Bool) -> Text {
-  stand_ins = Map.of_pairs(@replace.map((from, to) => (unicode.nfc(from), copy to)))
-  replaced = unicode.graphemes(unicode.nfc(text))
-    .map(letter => {
-      typed = if upper { unicode.nfc(unicode.upper(letter)) } else { Text(letter) }
-      Text(stand_ins.get(letter) else stand_ins.get(typed) else letter)
-    })
-    .join("")
-  spaced = glyphs.single_spaced(replaced)
-  if upper { unicode.upper(spaced) } else { spaced }
-}
-
-fn Form.accepts(self, character: Char) -> Bool {
-  character is ' '..='~' or (@accepts_unicode and unicode.category(character).label != "Cc")
-}
-
-// The text is these rows in order, with nothing else but spaces after each.
-pub spec fn is_divided_into(text: [u8], rows: [Printable]) -> Bool {
-  row = rows.last() else return text.is_empty()
-  any start in 0..=text.size {
-    is_divided_into(text[..start], rows[..rows.size - 1])
-      and text[start..].starts_with(row)
-      and text[start + row.size..].all(byte => byte == ' ')
-  }
-}
-
-// The row is a stretch of these glyphs that takes no more than this many columns.
-spec fn is_within(row: [u8], letters: [Glyph], width: Int) -> Bool {
-  any end in 0..=letters.size {
-    any start in 0..=end {
-      row == glyphs.spelling(letters[start..end])
-        and letters[start..end].sum(glyph => glyph.width) <= width
-    }
-  }
-}
-
-// The rows fill the place, hold all of the text, and are each narrow enough.
-spec fn is_fitted(text: Str, place: Place, rows: [Printable]) -> Bool {
-  opaque
-  rows.size == place.rows
-    and is_divided_into(text, rows)
-    and every row in rows { is_within(row, glyphs.of(text), place.width) }
-}
-
-// Returns the text for each of the place's rows. Unused rows are empty.
-fn fit(text: Str, place: Place) -> List<Printable> {
-  claim if succeeds { is_fitted(text, place, result) }
-  claim if glyphs.of(text).sum(glyph => glyph.width) <= place.width { succeeds }
-
-  letters = glyphs.of(text)
-  divided = lines.divide(letters, place.width) else fail Problem.too_narrow(place.caption())
-  if divided.size > place.rows {
-    left_over = divided[place.rows..].flat_map(line => line.shown + line.gap)
-    fail Problem.too_long(place.caption(), glyphs.to_text(left_over))
-  }
-
-  var rows: List<Printable> = divided.map(line => {
-    Printable.of(glyphs.to_text(line.shown)) else panic("control characters were refused")
-  })
-
-  rows.grow_to(place.rows, "")
-  proof rows_hold_lines(divided, rows, place.width)
-  rows
 }

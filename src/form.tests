@@ -1,3 +1,6 @@
+import ./preview { Preview }
+import ./reshaping
+
 const job = """
   \{
     "title": "JOB", "submit_key": "enter", "replace": \{ "é": "e", "½": "1/2" },
@@ -142,7 +145,7 @@ test "reshaping changes each character as the office asked, and nothing else" (
 ) {
   times = each(1, 300)
   form = json.decode_strict<Form>(job)
-  expect form.reshape(samples.map(sample => sample.given).join("").repeat(times), true)
+  expect reshaping.reshape(form, samples.map(sample => sample.given).join("").repeat(times), true)
     == samples.map(sample => sample.typed).join("").repeat(times)
 }
 
@@ -161,26 +164,26 @@ test "a refusal can only be corrected if every refused field is editable" {
 test "a preview has the rows that there's room for, and says whether they'd be typed" {
   form = json.decode_strict<Form>(job.replace(`"é": "e"`, `"é": "e", "*": ""`))
   work = form.fields[2]
-  expect form.preview(work, " the  café \{who}")
+  expect Preview.of(form, work, " the  café \{who}")
     == Preview { rows: ["the cafe", `{who}`, ""], verdict: :fits }
-  expect form.preview(work, each("", "  ", "\u{a0}", "* *"))
+  expect Preview.of(form, work, each("", "  ", "\u{a0}", "* *"))
     == Preview { rows: ["", "", ""], verdict: :blank }
-  expect form.preview(work, "£5")
+  expect Preview.of(form, work, "£5")
     == Preview { rows: ["£5"], verdict: :refused(:untypable("Work", '£')) }
-  expect form.preview(form.fields[0], "Ann Okafor")
+  expect Preview.of(form, form.fields[0], "Ann Okafor")
     == Preview { rows: ["ANN"], verdict: :refused(:too_long("Who", "OKAFOR")) }
 }
 
 test "text that takes no room is blank, even where any character can be typed" {
   form = json.decode_strict<Form>(unicode_job)
-  expect form.preview(form.fields[2], each("\u{200b}", "\u{feff} \u{200b}")).verdict is :blank
-  expect form.preview(form.fields[2], "a\u{200b}").verdict is :fits
+  expect Preview.of(form, form.fields[2], each("\u{200b}", "\u{feff} \u{200b}")).verdict is :blank
+  expect Preview.of(form, form.fields[2], "a\u{200b}").verdict is :fits
 }
 
 test "a correction is planned or refused just as it was previewed" (text: Text) {
   form = json.decode_strict<Form>(each(job, unicode_job))
   values: Record = Map.of_pairs([("who", "Ann"), ("what", "it")])
-  preview = form.preview(form.fields[2], text)
+  preview = Preview.of(form, form.fields[2], text)
   entries = form.plan(values, Map.of_pairs([(2, copy text)])) catch unfit {
     expect preview.verdict is :refused(problem) and unfit.problems == [problem]
     return

@@ -2,8 +2,9 @@
 import unicode
 import extra/tui
 import ./editor { Editor }
-import ./form { Form, Preview, Verdict }
+import ./form { Form }
 import ./office { Office, Side }
+import ./preview { Preview, Verdict }
 import ./switcher { Hint, Switcher }
 
 const plain_bar = tui.Style { reverse: true }
