@@ -1,7 +1,8 @@
 // Takes the clerk through a record's refused fields, one at a time.
 import extra/tui
 import ./draft { Draft }
-import ./form { Corrections, Field, FieldText, Form }
+import ./form { Field, Form }
+import ./planning { Corrections, FieldText }
 import ./preview { Preview }
 import ./transfer { Amendment, Offer }
 

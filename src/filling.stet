@@ -1,9 +1,10 @@
 // Types a plan into the form and reads it back. It looks at the form before every key, so it never
 // types ahead of the program.
-import ./form { Entry, Form, flattening_keeps_rows, row_count, rows_of }
+import ./form { Form, flattening_keeps_rows, row_count, rows_of }
 import ./grid { Grid, Slot }
 import ./keys { Stroke }
 import ./layout { Filler }
+import ./planning { Entry }
 
 // `row` is an index of the plan's entries, and `offset` counts columns from that row's start.
 pub data Cursor { row: Size, offset: Size }

@@ -86,7 +86,7 @@ spec fn is_fitted(text: Str, place: Place, rows: [Printable]) -> Bool {
 }
 
 // The text is these rows in order, with nothing else but spaces after each.
-pub spec fn is_divided_into(text: [u8], rows: [Printable]) -> Bool {
+spec fn is_divided_into(text: [u8], rows: [Printable]) -> Bool {
   row = rows.last() else return text.is_empty()
   any start in 0..=text.size {
     is_divided_into(text[..start], rows[..rows.size - 1])

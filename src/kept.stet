@@ -1,6 +1,6 @@
 // The text that the clerk has accepted, for the next try. Each record has its own, so that one
 // tenant's details never turn up in another's editor.
-import ./form { Corrections }
+import ./planning { Corrections }
 import ./record { Record }
 import ./transfer { Amendment }
 

@@ -2,8 +2,9 @@
 import json { Json }
 import extra/tui
 import ./codes { Code }
-import ./form { Corrections, Entry, Form }
+import ./form { Form }
 import ./keys
+import ./planning { Corrections, Entry }
 import ./record { Record, RecordScreen, value_in }
 
 pub type Name = Text where not it.is_blank(), "can't be blank"
@@ -141,7 +142,7 @@ pub spec fn Office.is_planned(
   entries: [Entry],
 ) -> Bool {
   any values: Record {
-    adds_codes(values, record, @codes) and @form.is_planned(values, corrections, entries)
+    adds_codes(values, record, @codes) and planning.is_planned(@form, values, corrections, entries)
   }
 }
 
@@ -177,7 +178,7 @@ pub fn Office.plan(self, record: Record, corrections: Corrections = Map()) -> Li
     }
   }
 
-  @form.plan(values, corrections)
+  planning.plan(@form, values, corrections)
 }
 
 pub fn Office.program(self, side: Side) -> read Program {

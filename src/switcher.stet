@@ -274,7 +274,7 @@ pub fn Switcher.advance(edit self, now: MonotonicTime) {
         @send(:destination, @office.form.keys.value.encode(stroke, has_application_arrows), now)
       }
       :copied => {
-        @mode = :idle(:copied(@office.form.captions_of(transfer.corrections())))
+        @mode = :idle(:copied(@office.form.captions_of(transfer.corrections().keys())))
         @kept = Kept.new()
       }
       :failed(reason) => @abandon_copy(reason)

@@ -1,10 +1,10 @@
 // One copy, from the hotkey to its report: read the record, plan the form, type it and check both
 // screens again.
 import ./filling { Filling }
-import ./form { Corrections, Entry, FieldText, Unfit }
 import ./grid { Grid }
 import ./keys { Stroke }
 import ./office { Office, Side }
+import ./planning { Corrections, Entry, FieldText, Unfit }
 import ./record { Record }
 
 // A program's screen, and how long ago the program last wrote anything or was sent a key. Unless

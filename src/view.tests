@@ -1,7 +1,7 @@
 import json
-import ./form { FieldText }
 import ./glyphs
 import ./helpers { office_file }
+import ./planning { FieldText }
 import ./transfer { Offer }
 
 const start = MonotonicTime.distant_past() + 1h
