@@ -297,6 +297,9 @@ fn Switcher.restart(edit self, side: Side) {
 }
 
 fn Switcher.send(edit self, side: Side, bytes: [u8], now: MonotonicTime) {
+  claim @requests
+    == if bytes.is_empty() { old @requests } else { old @requests + [:send(side, copy bytes)] }
+
   // A key ends a silence too, since the program is about to answer it.
   claim bytes.is_empty() or @terminal(side).last_activity == now
 
