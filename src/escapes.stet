@@ -48,6 +48,7 @@ pub fn Lexer.new() -> Lexer { Lexer {} }
 // Returns the token that this character completes, if any. The contents of strings are dropped.
 pub fn Lexer.read(edit self, character: Char) -> Token? {
   match character {
+    ' '..='~' if @state is :control => return @extend_control(character)
     '\u{1b}' => self = Lexer { state: :control }
     // These cancel a control.
     '\u{18}' | '\u{1a}' => @state = :text
@@ -60,7 +61,6 @@ pub fn Lexer.read(edit self, character: Char) -> Token? {
     '\u{7}' if @state is :title => @state = :text
     _ if @state is :title | :string => {}
     _ if @state is :text or character < ' ' => return :character(character)
-    ' '..='~' => return @extend_control(character)
     else => {
       @state = :text
       return :garbled
