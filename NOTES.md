@@ -49,7 +49,6 @@ These are in the clerk's words.
   shows between the first key and the read-back doesn't matter.
 - If `moves_on_when_full` is wrong, the copy stops at the first full row that has more text after it,
   unless it's `false` and the form takes longer than `settle_ms` to move.
-- Nothing is saved or logged, so nothing stops a clerk from copying the same request twice.
 
 ### Reports
 - A screen that can't be followed is reported before any other problem, the source's first, at any stage

@@ -146,42 +146,18 @@ draws its screen in a way that carry can't follow.". The window may then be show
 
 A refusal lasts until that program is started again or clears its whole screen, as `ESC [ 2 J`, `ESC [ J`
 from the top left and `ESC c` do. It comes back if the program then draws in a mode or a character set that
-it left on, or returns from the alternate screen to a main one that was refused. Controls that change no
-text, such as colours, titles, the bell, the cursor's shape and queries, never cause one.
+it left on, or returns from the alternate screen to a main one that was refused. The controls that carry
+knows to change no text, such as colours, titles, the bell, the cursor's shape and queries, don't cause one.
 
 ## Limits
+### Those that can send a wrong job
+With these, the bar can say "Copied and checked" though the job is wrong.
 - **The office file stands for the real programs.** It's all that carry knows of their screens, keys
   and codes, and the demo's are made up. If a screen doesn't match it as a copy begins, or any field's
   text won't fit, nothing at all is typed.
-- **The editor needs three rows more than the field's text fills,** besides the bar, to show all of it
-  at once. In a shorter window it shows the rows near the cursor, and says which those are.
-- **carry can't tell whether you've read kept text.** It ignores an F9 that it reads before it has drawn
-  that text, but takes the next one. So don't hold F9 down.
 - **A record can look finished when it isn't,** if the source rests at its prompt halfway through
   drawing it, or `prompt` is `""`. Then set `settle_ms` above the program's longest pause. Otherwise
   two tenants can be mixed, and that's only reported if the rest is drawn before the copy ends.
-- **With a clock in each program, a long `settle_ms` can fail every copy.** A copy only succeeds at a
-  moment when both programs have been silent for that long, and clocks that tick in turn may leave none.
-- **A word that's wrapped at its hyphen gains a space,** so Smith-Jones can be copied as "Smith- Jones".
-- **A row is typed whole,** and then read back. So a form that doubles a key can misplace text. That's
-  reported, unless all that's wrong is in a stepped-over field with no `shows`. In the last field, an
-  extra character could submit a form that submits itself when that's full.
-- **Each record field needs its full `width` and `rows`.** Whole words beyond those are left behind
-  with no warning.
-- **A screen can't show whether a `filler` that ends a row is text or padding.** With `breaks_words`, a
-  lone one in the last column is text if the next row has text, so 12.5 across two rows is kept. If it
-  was really one column of padding, it's copied too, and no space comes between those rows. Any other
-  filler that ends a row is padding, even if spaces follow it. So a record that pads with `.` loses a
-  full stop or "..." there, and a form that does can lose a row's final full stop without the read-back
-  noticing.
-- **A stop key that's pressed too late goes to the form.** It's never the `submit_key` or the
-  `next_key`, but carry knows of no other way to submit. So choose a key that the form ignores.
-- **A second Esc dismisses a stopped copy's warning,** however soon it comes. Enter would then submit
-  the half-filled form.
-- **A second Enter, after starting a program again, goes to that program.**
-- **Fields that touch can stop a copy.** On a form that doesn't move on by itself, the cursor after a
-  full field looks as if it has moved into one that begins in the very next column. If there's more to
-  type, the copy stops there.
 - **Each code point takes its own columns,** as in the demo's programs, so ⚠️ takes one and 👍🏽 four. The
   widths are those of Unicode 17. If a program counts a character differently, as one that joins emoji
   does, or an older system does for ☰, the rest of that row is misplaced. Part of it can then stay in the
@@ -193,6 +169,46 @@ text, such as colours, titles, the bell, the cursor's shape and queries, never c
   cursor that wasn't just saved on the same screen can misplace it. A character with more than 13 accents
   can lose some, and shift its row. Concealed text is read as spaces, and a request to resize the terminal
   is ignored.
+- **Each record field needs its full `width` and `rows`.** Whole words beyond those are left behind
+  with no warning.
+- **`breaks_words` joins every full row to the next.** On a program that wraps whole words, "flat 1" at
+  the end of a full row and "2 doors" on the next become "flat 12 doors".
+- **A screen can't show whether a `filler` that ends a row is text or padding.** With `breaks_words`, a
+  lone one in the last column is text if the next row has text, so 12.5 across two rows is kept. If it
+  was really one column of padding, it's copied too, and no space comes between those rows. Any other
+  filler that ends a row is padding, even if spaces follow it. So a record that pads with `.` loses a
+  full stop or "..." there, and a form that does can lose a row's final full stop without the read-back
+  noticing.
+- **A word that's wrapped at its hyphen gains a space,** so Smith-Jones can be copied as "Smith- Jones".
+- **carry can't tell whether you've read kept text.** It ignores an F9 that it reads before it has drawn
+  that text, but takes the next one. So don't hold F9 down.
+- **The same request can be copied twice.** Nothing is saved or logged, so carry doesn't notice.
+
+With these, a form can be submitted before it's right.
+- **A row is typed whole,** and then read back. So a form that doubles a key can misplace text. That's
+  reported, unless all that's wrong is in a stepped-over field with no `shows`. In the last field, an
+  extra character could submit a form that submits itself when that's full.
+- **A stop key that's pressed too late goes to the form.** It's never the `submit_key` or the
+  `next_key`, but carry knows of no other way to submit. So choose a key that the form ignores.
+- **A second Esc dismisses a stopped copy's warning,** however soon it comes. Enter would then submit
+  the half-filled form.
+
+### Those that can stop a good copy
+- **With a clock in each program, a long `settle_ms` can fail every copy.** A copy only succeeds at a
+  moment when both programs have been silent for that long, and clocks that tick in turn may leave none.
+- **A whole row has to be echoed within `timeout_ms`,** even if the form is still making progress.
+- **Fields that touch can stop a copy.** On a form that doesn't move on by itself, the cursor after a
+  full field looks as if it has moved into one that begins in the very next column. If there's more to
+  type, the copy stops there.
+- **A control that carry doesn't know can be refused though it changes no text,** as the `ESC [ 0 % m`
+  that Vim sends is.
+
+### Those that are only awkward
+- **An invisible character is refused with what look like empty quotation marks.** For U+200B, the bar
+  says `Work can't take the character "".`. In the editor, delete the words around it and type them again.
+- **The editor needs three rows more than the field's text fills,** besides the bar, to show all of it
+  at once. In a shorter window it shows the rows near the cursor, and says which those are.
+- **A second Enter, after starting a program again, goes to that program.**
 
 ## How far it's checked
 **The proofs are about carry's own picture of each screen.** Building that from a program's output is

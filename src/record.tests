@@ -61,6 +61,10 @@ test "wherever the rows break a description, it's read whole, though it has the 
   expect read_broken(rows, filler, width) == glyphs.single_spaced(kept)
 }
 
+test "a full row is joined to the next, even if it ends in a whole word" {
+  expect read_broken(["Try flat 1", "2 doors", "", ""], " ", 10) == "Try flat 12 doors"
+}
+
 test "any other filler that ends a row is padding" {
   expect read_broken([each("Tap 12..", "Tap 12. "), "5 mm....", "", ""], ".") == "Tap 12 5 mm"
   expect read_broken(["Tap a12.", each("........", ""), "5 mm", ""], ".") == "Tap a12 5 mm"

@@ -92,6 +92,14 @@ test "each step has all of timeout_ms" {
   expect transfer.next(request("Ann"), job_form(), 9s) == :failed(`Site shows "" instead of "ALD".`)
 }
 
+test "a row that's only partly echoed gets no more time" {
+  var transfer = new_transfer()
+  expect transfer.next(request("Ann"), job_form()) == :press(:text("ALD"))
+  expect transfer.next(request("Ann"), job_form("A", cursor: "2;8"), 4s) is :pending(_)
+  expect transfer.next(request("Ann"), job_form("AL", cursor: "2;9"), 5s)
+    == :failed(`Site shows "AL" instead of "ALD".`)
+}
+
 test "a form that's in use is refused at once" {
   var transfer = new_transfer()
   expect transfer.next(request("Ann"), job_form(work: "Old")) == :failed("Work line 1 isn't empty.")
