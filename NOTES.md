@@ -40,11 +40,8 @@ These are in the clerk's words.
   `settle_ms` can't be copied.
 
 ### Filling in the form
-- A copy only begins with the cursor at the start of the form's first listed field. It never clears a
-  form, so after a copy that stopped partway, the clerk corrects or clears what was typed.
 - Runs of spaces become one, and a word is only split if it's wider than a whole line.
 - A field in capitals uses a letter's own stand-in, or else its capital's.
-- To require that a field is empty, give it `"shows": ""` or `"value": ""`.
 - `shows` isn't reshaped by `upper` or `replace`, and spaces at its ends are ignored. What the field
   shows between the first key and the read-back doesn't matter.
 - If `moves_on_when_full` is wrong, the copy stops at the first full row that has more text after it,

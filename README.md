@@ -1,16 +1,55 @@
 # carry
 
-Runs two terminal programs in one window, and at a hotkey copies the record on one's screen into the
-other's form. It converts codes by the office's rules, divides long text among short lines, types it
-in and reads it back. The clerk corrects any text that won't fit, and submits the form.
+carry is for clerks who retype each repair request from a tenancy program into a contractor's job program.
+It runs both terminal programs in one window. At a hotkey, it reads the record that's showing in one of
+them, the *source*, and types it into the form of the other, the *destination*. On the way it converts
+codes by the office's rules and divides long text among short lines. It then reads the form back, and
+leaves you to submit it.
 
-## Running it
-It needs Linux and a window of at least 80 by 24. The demo's two programs need Python 3.
+## Copying a request
+You need Linux and a window of at least 80 by 24. An [office file](#the-office-file) tells carry about the
+two programs. The demo has one for two made-up programs, which need Python 3. Run it from this folder:
 
     stet build
     tmp/main demo/office.json
 
-- **F9** copies the visible record. The bar at the bottom says how that went.
+The window shows the tenancy program's first request:
+
+    Request no: R-1041
+
+    Tenant:     Mrs Amina Okafor               Phone: 020 7946 0112
+
+    Block:      Alder House          Floor: 3    Apartment: 12
+
+    Details:    Kitchen tap drips all night and the cupboard below is
+                soaked. Tenant is at home after 2pm, please knock loudly.
+
+Press F9. The window switches to the job program, and carry fills in its form:
+
+    Your ref:   R-1041____
+    Location:   ALD-03-012__
+    Priority:   3
+
+    Contact:    MRS AMINA OKAFOR________
+    Tel:        020 7946 0112_
+
+    Work:       Kitchen tap drips all night and_
+                the cupboard below is soaked.___
+                Tenant is at home after 2pm,____
+                please knock loudly.____________
+
+The bar at the bottom of the window then says:
+
+    Copied and checked. Look it over, and press ENTER to submit it.
+
+Press Enter to submit the job. Then press F8 to return to the tenancy program, `n` to show its next
+request and F9 to copy that. The third request has to be shortened, as below, and the fourth is refused,
+since its block has no code. `q` ends the tenancy program, and Ctrl-X ends the job program.
+
+carry has three keys of its own:
+- **F9** copies the visible record. The form has to be empty, with its cursor at the start of the first
+  field that the office file lists. carry never clears a form, so if a copy stops partway, you correct or
+  clear what was typed.
 - **F8** switches between the programs, which both keep running.
 - **Esc**, or the office's `stop_key`, stops a copy, or dismisses the report of a failed one. Until
   then, no key reaches either program. At other times, every key but F8 and F9 goes to the visible
@@ -19,10 +58,6 @@ It needs Linux and a window of at least 80 by 24. The demo's two programs need P
 To leave, end both programs, or close the window. A program that has ended can be started again with
 Enter. If carry can't start, it says why and exits with 2. So it does if both programs end before any of
 your keys has reached either: it prints how each one ended, and the text on its screen.
-
-In the demo, press F9, and Enter to submit the job. Then F8, `n` and F9 copy the next request. The
-third has to be shortened, as below, and the fourth is in a block that has no code. `q` ends the
-tenancy program, and Ctrl-X the job program.
 
 ## Correcting text that won't fit
 If a copy is refused only for the size or characters of fields that the office has made editable, the
@@ -121,7 +156,7 @@ A field with no `value` is stepped over. Give it `shows`: the text of its first 
 with any other rows empty. If it shows anything else before the first key, nothing is typed, and if it
 does at the end, the copy fails. `shows` can't be beside a `value`, or wider than the field. Without
 it the field isn't checked, which suits one that the form fills in itself, but an earlier tenant's
-text can stay there.
+text can stay there. To require that a field is empty, give it `"shows": ""` or `"value": ""`.
 
 The form also needs `moves_on_when_full`: whether its cursor leaves a full row by itself. If so, carry
 waits for that, and presses no key. A field that differs from the rest can have its own. If the form
