@@ -245,51 +245,126 @@ With these, a form can be submitted before it's right.
   at once. In a shorter window it shows the rows near the cursor, and says which those are.
 - **A second Enter, after starting a program again, goes to that program.**
 
-## How far it's checked
+## What's proved, and what's only tested
+`stet prove --thorough` checks the proofs, which hold for every input. `stet test --thorough --scripts`
+runs the tests, which only try some.
+
 **The proofs are about carry's own picture of each screen.** Building that from a program's output is
 only tested, and it can be wrong, as when a program counts columns differently. A screen can also look
 finished while it shows parts of two records. The [limits](#limits) have both, and either can mix two
 tenants though every proof holds.
 
-A screen is *settled* after `settle_ms` with no output and no key. The numbers are those of the rules in
-[NOTES.md](NOTES.md).
+The numbers below are those of the rules in [NOTES.md](NOTES.md). A screen is *settled* after `settle_ms`
+with no output and no key.
 
-| Rule | Proved | Only tested |
-|-|-|-|
-| 1. Tenants aren't mixed | Everything to be typed is worked out before the first key, and doesn't change. It comes from your corrections and one settled screen, with its cursor at the prompt. Only padding is left out of a field's rows. Typing waits for a settled form whose fields to be filled are empty, and whose `shows` are right. | Refusing a value that runs past its field's edge. Removing all of the padding. |
-| 1. Corrections keep to their record | Corrections are only used if the source has settled again on the record that was refused. The editor is only given text that was kept for that record. Two records count as the same if all of their listed fields are. | Just what the rules share, below. |
-| 2. It never submits | A copy never types the submit key or the start of it, and types nothing into the source. It only presses the next-field key in a listed row, and never in the last one, or in a full one that the office says moves on by itself. None of your keys is passed on during a copy or a failure's report. At other times a key sends only itself. | What a terminal sends for each key, and what it answers when its program asks it something. |
-| 2. Stopping never submits | The stop key stops a copy or dismisses a report, and nothing is sent when it does. No other key does either, except that the copy key takes up an offer to correct. | That the stop key can't submit at other times, when it goes to the program. That depends on refusing an office file whose stop key could be taken for its `submit_key` or `next_key`. |
-| 3. What won't fit is reported first | If any field's text won't fit its rows, the copy is refused at once and no key is pressed. Text that fits on one row is never refused for its size. | Measuring characters, accepting all longer text that fits, and that the report names every refused field. |
-| 3. Nothing is sent while correcting | At the offer, in the editor and while you look at the record from there, no key is passed on and nothing is typed. The copy only goes on when the copy key accepts the last field. If a program has ended while the editor is open, the copy fails. | That the editor closes when it should. |
-| 4. No text is lost | A field's text is its `value`, filled in from the record and its codes, or else your correction. Once it's reshaped, its rows hold exactly that text, in order, less only spaces at the breaks. Unless `accepts_unicode` is set, it's all printable ASCII. | Reshaping (`replace`, `upper` and accents), and keeping words whole. |
-| 5. No code is guessed | Nothing is typed unless every code is the `to` of one of its rules. That rule's `from` is the whole value, its `when` holds, and the number is from `min` to `max`. | That a rule which matches is never passed over, and that a field with a code can't be editable. |
-| 6. "Copied" is true | A copy only succeeds when one settled screen shows every filled row's text and every `shows`, with only spaces before and padding after. The source has to have settled on the same record again. None of your keys can make it succeed. | That a right form is accepted. |
-| 7. Text goes in its own field | Text is only sent while its own row is empty, with the cursor at the start. | What the program does with it. A row is sent whole, as the limits say. |
-| 8. Corrections are typed as shown | Text is only accepted if it fits and isn't empty. Accepting it changes that field alone, which then gets the rows of that text's preview. The other fields come from the record. | That the editor shows that preview, and what each key does to the text. Offering the editor just when every refused field is editable, and on just those fields. |
-| 9. Accepted text is kept | Accepting a field keeps its text for that record. Fields that you haven't accepted in this try, and all other records, keep what they had. No other key changes what's kept, and nor does a program's output, its end or a failed copy. A success drops all of it. | That a field opens with its kept text, and the cursor, the heading and Ctrl-R. |
-| 9. Kept text is accepted again | A copy only uses corrections that you accepted in that try. A field with kept text can't be accepted until the editor has been drawn at that field. | That the drawing shows the text. Nothing checks that you had time to read it. |
-| 10. A number keeps its sign | Nothing of its own. | Reading a sign that's inside its field, and refusing one that's across the field's edge. A sign is a +, - or − directly before a digit. |
-| 11. Erased text isn't copied | While either screen is marked as one that carry can't follow, a copy reads no record, types nothing and doesn't succeed. | Marking the right screens, and following the rest. The tests' answers were worked out by hand, and not taken from a real xterm. |
-| 12. A failed start is reported | Nothing. | All of it. |
+### 1. Tenants aren't mixed
+It's proved that everything to be typed is worked out before the first key, and doesn't change. It comes
+from your corrections and from one settled screen, whose cursor is at the prompt. Only padding is left out
+of a field's rows. Typing waits for a settled form whose fields to be filled are empty, and whose `shows`
+are right.
 
-Several rules share these:
-- **Finding fields.** It's proved that a field is measured from a place where its label is shown, from
-  the title on. Choosing the right place is only tested: refusing a label that shows twice, and ignoring
-  one that's inside a field or a longer word.
-- **Waiting for a screen to settle.** It's proved that a silence is counted from that program's own last
-  output or key, and that a pause of carry's own isn't taken for one. Turning `settle_ms` into a time is
-  only tested.
-- **Also only tested:** passing keys and output to and from the programs, noticing that one has ended,
+It's also proved that your corrections are only used if the source has settled again on the record that
+was refused, and that the editor is only given text that was kept for that record. Two records count as
+the same if all of their listed fields are.
+
+Refusing a value that runs past its field's edge is only tested, and so is removing all of the padding.
+
+### 2. carry never submits
+It's proved that a copy never types the submit key or the start of it, and types nothing into the source.
+It only presses the next-field key in a listed row. It never does so in the last one, or in a full one that
+the office says moves on by itself.
+
+It's also proved that none of your keys is passed on during a copy or a failure's report, and that at other
+times a key sends only itself. The stop key stops a copy or dismisses a report. No other key does either,
+except that the copy key takes up an offer to correct.
+
+What a terminal sends for each key is only tested, as is what it answers when its program asks it
+something. So is refusing an office file whose stop key could be taken for its `submit_key` or `next_key`,
+which is what keeps a late stop key from submitting.
+
+### 3. What won't fit is reported first
+It's proved that if any field's text won't fit its rows, the copy is refused at once and no key is pressed.
+Text that fits on one row is never refused for its size. No key is passed on and nothing is typed at the
+offer, in the editor or while you look at the record from there. The copy only goes on when the copy key
+accepts the last field, and it fails if a program has ended while the editor is open.
+
+It's only tested that characters are measured rightly, that all longer text that fits is accepted, that the
+report names every refused field, and that the editor closes when it should.
+
+### 4. No text is lost
+It's proved that a field's text is its `value`, filled in from the record and its codes, or else your
+correction. Once that's reshaped, the field's rows hold exactly that text, in order, less only spaces at the
+breaks. Unless `accepts_unicode` is set, it's all printable ASCII.
+
+Reshaping, which deals with `replace`, `upper` and accents, is only tested. So is keeping words whole.
+
+### 5. No code is guessed
+It's proved that nothing is typed unless every code is the `to` of one of its rules. That rule's `from` is
+the whole value, its `when` holds, and the number is from `min` to `max`.
+
+It's only tested that a rule which matches is never passed over, and that a field with a code can't be
+editable.
+
+### 6. "Copied" is true
+It's proved that a copy only succeeds when one settled screen shows every filled row's text and every
+`shows`, with only spaces before and padding after. The source has to have settled on the same record
+again, and none of your keys can make a copy succeed.
+
+It's only tested that a right form is accepted.
+
+### 7. Text goes in its own field
+It's proved that text is only sent while its own row is empty, with the cursor at the start.
+
+What the program does with it is only tested. A row is sent whole, as the limits say.
+
+### 8. Corrections are typed as shown
+It's proved that text is only accepted if it fits and isn't empty. Accepting it changes that field alone,
+which then gets the rows of that text's preview. The other fields come from the record.
+
+It's only tested that the editor shows that preview, and what each key does to the text. So is offering the
+editor just when every refused field is editable, and on just those fields.
+
+### 9. Accepted text is kept, and has to be accepted again
+It's proved that accepting a field keeps its text for that record. Fields that you haven't accepted in this
+try, and all other records, keep what they had. No other key changes what's kept, and nor does a program's
+output, its end or a failed copy. A success drops all of it.
+
+It's also proved that a copy only uses corrections that you accepted in that try, and that a field with kept
+text can't be accepted until the editor has been drawn at that field.
+
+It's only tested that a field opens with its kept text and that the drawing shows it. So are the cursor, the
+heading and Ctrl-R. Nothing checks that you had time to read the text.
+
+### 10. A number keeps its sign
+This is only tested. A sign is a +, - or − directly before a digit. The tests show that one inside its field
+is read, and that one across the field's edge is refused.
+
+### 11. Erased text isn't copied
+It's proved that while either screen is marked as one that carry can't follow, a copy reads no record, types
+nothing and doesn't succeed.
+
+Marking the right screens is only tested, and so is following the rest. The tests' answers were worked out by
+hand, and not taken from a real xterm.
+
+### 12. A failed start is reported
+This is only tested.
+
+### What several rules rely on
+- It's proved that a field is measured from a place where its label is shown, from the title on. Choosing
+  the right place is only tested. That means refusing a label that shows twice, and ignoring one that's
+  inside a field or a longer word.
+- It's proved that a silence is counted from that program's own last output or key, and that a pause of
+  carry's own isn't taken for one. Turning `settle_ms` into a time is only tested.
+- Passing keys and output to and from the programs is only tested. So are noticing that one has ended,
   making runs of spaces one, reading the braces in `from`, `to` and `value`, and all that the bar says.
-- **Not checked at all:** a stepped-over field with no `shows`, the parts of the form outside the office
-  file's widths, and a change that a program makes once the copy is over.
+- The office file is checked as it's read. Indexes and arithmetic are checked as carry runs, and so is the
+  rule that a code never replaces another value. The proofs are about calls that don't panic, and a panic
+  would end carry and both programs.
+- Nothing checks a stepped-over field with no `shows`, the parts of the form outside the office file's
+  widths and rows, or a change that a program makes once the copy is over.
 
 Few of the proofs would object to a carry that refused every copy. Tests show that good ones go
 through. They include generated programs that pause while drawing or before they leave a row, lag, and
 lose or double keys, a form that changes after the last key, and a machine or a window that holds carry
-up. The scripts in test/ drive the built program through tmux, with real curses programs.
-
-**Checked at run time:** the office file as it's read, that a code never replaces another value, and
-indexes and arithmetic. The proofs are about calls that don't panic, and a panic would end carry and
-both programs.
+up. Those in src/demo/ play a clerk against models of the demo's programs, and the scripts in test/ drive the
+built program through tmux, with real curses programs.
