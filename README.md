@@ -275,8 +275,8 @@ It only presses the next-field key in a listed row. It never does so in the last
 the office says moves on by itself.
 
 It's also proved that none of your keys is passed on during a copy or a failure's report, and that at other
-times a key sends only itself. The stop key stops a copy or dismisses a report. No other key does either,
-except that the copy key takes up an offer to correct.
+times a key sends only itself. The stop key stops a copy or dismisses a report, and nothing is sent when it
+does. No other key does either, except that the copy key takes up an offer to correct.
 
 What a terminal sends for each key is only tested, as is what it answers when its program asks it
 something. So is refusing an office file whose stop key could be taken for its `submit_key` or `next_key`,
@@ -321,8 +321,8 @@ What the program does with it is only tested. A row is sent whole, as the limits
 It's proved that text is only accepted if it fits and isn't empty. Accepting it changes that field alone,
 which then gets the rows of that text's preview. The other fields come from the record.
 
-It's only tested that the editor shows that preview, and what each key does to the text. So is offering the
-editor just when every refused field is editable, and on just those fields.
+It's only tested that the editor shows that preview, that each key changes the text as it should, and that
+the editor is offered just when every refused field is editable, and on just those fields.
 
 ### 9. Accepted text is kept, and has to be accepted again
 It's proved that accepting a field keeps its text for that record. Fields that you haven't accepted in this
@@ -332,8 +332,8 @@ output, its end or a failed copy. A success drops all of it.
 It's also proved that a copy only uses corrections that you accepted in that try, and that a field with kept
 text can't be accepted until the editor has been drawn at that field.
 
-It's only tested that a field opens with its kept text and that the drawing shows it. So are the cursor, the
-heading and Ctrl-R. Nothing checks that you had time to read the text.
+It's only tested that a field opens with its kept text, that the drawing shows it, and that the cursor, the
+heading and Ctrl-R are as described above. Nothing checks that you had time to read the text.
 
 ### 10. A number keeps its sign
 This is only tested. A sign is a +, - or − directly before a digit. The tests show that one inside its field
